@@ -1,0 +1,21 @@
+# Notes
+
+## Open questions
+- **May a share be negative?** Someone whose 50¢ cookie earns the group free delivery can take more
+  off the bill than they add, and their Shapley value is then below zero. Stopping at zero would
+  charge the others less than their fair shares, so the library returns the negative share: the
+  others owe that diner money.
+- **What if the real bill isn't the menu's price for the whole group,** as with a tip? The caller
+  passes the real bill, and it stands for the whole group's price. The difference therefore falls
+  evenly on all the diners, even one who ordered nothing. To share a tip by what people ate, add it
+  to every subgroup's price too.
+
+## Rules that must always hold
+1. Our shares add up to the real bill, to the cent.
+2. In exact mode, I pay what I add to the bill, averaged over every order in which we could have
+   joined, give or take less than a cent.
+3. In exact mode, two of us who have the same effect on every order pay within a cent of each other.
+4. The ordering tool is never asked to price the same subgroup twice in one split.
+5. We're told of every examined subgroup that would pay less by ordering separately, and of no
+   other.
+6. The same prices, options and seed always give us the same shares.

@@ -1,0 +1,1 @@
+// Splits a group order's bill by Shapley value.
