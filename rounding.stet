@@ -1,0 +1,51 @@
+// Turns exact shares, which are fractions of a cent, into whole cents that add up to the bill.
+
+// Each diner's share in cents is their numerator over the denominator.
+pub data Fractions { numerators: List<i128>, denominator: Int }
+
+// Every share is rounded down, and then each cent that's missing goes to whoever is furthest below
+// their exact share. This is the largest remainder method.
+pub fn to_cents(exact: Fractions, bill: Int) -> List<Int> {
+  proved require exact.denominator > 0, exact.numerators.sum() == bill * exact.denominator
+
+  claim result.size == exact.numerators.size
+  claim result.sum() == bill
+  claim every diner, share in result {
+    is_within_a_cent(share, exact.numerators[diner], exact.denominator)
+  }
+
+  one_cent = i128(exact.denominator)
+  var shares = List<Int>(), shortfalls = List<i128>(), missing = i128(bill)
+  for done, numerator in exact.numerators {
+    invariant shares.size == done and shortfalls.size == done
+    invariant shares.sum() + missing == bill
+    invariant shortfalls.sum() + shares.sum() * one_cent == exact.numerators[..done].sum()
+    invariant every i in 0..done { shortfalls[i] == exact.numerators[i] - shares[i] * one_cent }
+    invariant every shortfall in shortfalls { 0 <= shortfall < one_cent }
+
+    share = Int(numerator.floor_div(one_cent))
+    shares.push(share)
+    shortfalls.push(numerator - share * one_cent)
+    missing -= share
+  }
+
+  while missing > 0 {
+    invariant shares.size == exact.numerators.size and shortfalls.size == shares.size
+    invariant missing >= 0 and shares.sum() + missing == bill
+    invariant shortfalls.sum() == missing * one_cent
+    invariant every i, share in shares { shortfalls[i] == exact.numerators[i] - share * one_cent }
+    invariant every shortfall in shortfalls { -one_cent < shortfall < one_cent }
+
+    diner = shortfalls.find_max_by(shortfall => shortfall) else panic("a bill needs a diner")
+    shares[diner] += 1
+    shortfalls[diner] -= one_cent
+    missing -= 1
+  }
+
+  shares
+}
+
+// True if `share` is less than a cent from the fraction, on either side.
+pub spec fn is_within_a_cent(share: Int, numerator: Int, denominator: Int) -> Bool {
+  -denominator < numerator - share * denominator < denominator
+}
