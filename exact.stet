@@ -5,22 +5,40 @@
 // is its price plus the potentials it would have without each member in turn, all over its size. A
 // diner's Shapley value is how far the whole group's potential falls when that diner leaves.
 
+import ./book { Book, Cents }
+import ./problem { Problem }
 import ./rounding { Fractions }
 
 // 20! is the largest factorial that fits in an Int, and 20 diners already need a million prices.
 pub const max_diners = 20
 
 pub type Headcount = Int where 1 <= it <= max_diners
-pub type Diner = Int where 0 <= it < max_diners
+type Diner = Int where 0 <= it < max_diners
 
 // A subgroup, with bit `d` set if diner `d` is in it.
-pub type Mask = u32
+type Mask = u32
 
-pub fn everyone(diners: Headcount) -> Mask { (u32(1) << diners) - 1 }
+fn everyone(diners: Headcount) -> Mask { (u32(1) << diners) - 1 }
 
-pub fn has(group: Mask, diner: Diner) -> Bool { (group >> diner) & 1 == 1 }
+fn has(group: Mask, diner: Diner) -> Bool { (group >> diner) & 1 == 1 }
 
 fn without(group: Mask, diner: Diner) -> Mask { group & ~(u32(1) << diner) }
+
+// Returns the table that `shapley_values` needs.
+pub fn price_every_group(
+  diners: Headcount,
+  bill: Cents,
+  edit book: Book,
+  price: fn([Bool]) -> Int,
+) -> List<Int> fails Problem {
+  var prices: List<Int> = [0]
+  for group in 1..everyone(diners) {
+    prices.push(book.look_up(List.filled_by(diners, diner => has(group, diner)), price))
+  }
+
+  prices.push(bill)
+  prices
+}
 
 // `prices` has the price of each subgroup, at the index that's its mask.
 pub fn shapley_values(prices: [Int], diners: Headcount) -> Fractions {

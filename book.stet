@@ -1,0 +1,22 @@
+// Remembers what the ordering tool has answered, so that no subgroup is priced twice.
+
+import ./problem { Problem }
+
+pub type Cents = Int where it >= 0
+
+// A subgroup is a list with an item for each diner, which is true if they're in it.
+pub type Book { pub readonly prices: Map<List<Bool>, Cents> }
+
+pub fn Book.new() -> Book { Book { prices: Map() } }
+
+// Returns a subgroup's price, and only asks `price` for it the first time.
+pub fn Book.look_up(edit self, group: [Bool], price: fn([Bool]) -> Int) -> Cents fails Problem {
+  if @prices.get(group) is some(known) { return known }
+
+  cents = Cents.of(ask(group, price)) else fail :unpriced
+  @prices[group] = cents
+  cents
+}
+
+// A claim can't name a callback's calls, so every call of `price` has to go through here.
+fn ask(group: [Bool], price: fn([Bool]) -> Int) -> Int { price(group) }

@@ -1,0 +1,11 @@
+// Why a bill couldn't be split.
+pub type Problem = no_diners | negative_bill | unpriced
+
+// Returns a message for the problem. It isn't to be freed, and has no zero byte at its end.
+export fn Problem.message(self) -> Str {
+  match self {
+    :no_diners => "there has to be at least one diner"
+    :negative_bill => "the bill can't be negative"
+    :unpriced => "a subgroup couldn't be priced"
+  }
+}
