@@ -5,11 +5,29 @@ import ./book { Book }
 import ./exact
 import ./problem { Problem }
 import ./rounding
+import ./sampled
+
+pub data Options {
+  // A group of up to this many diners is split exactly, which takes 2^diners - 2 prices. It can be
+  // from 0, to always sample, to 20.
+  exact_up_to: Int = 16,
+  // How many joining orders to sample for a larger group, which has to be at least 1. Each takes up
+  // to diners - 1 prices. Four times as many orders make the estimates twice as accurate.
+  orders: Int = 2000,
+  // Chooses which orders are sampled.
+  seed: u64 = 0,
+}
+
+// Returns options that split up to 16 diners exactly, and otherwise sample 2,000 orders.
+export fn default_options() -> Options { Options {} }
+
+pub type Method = exact | sampled
 
 pub data Split {
   // What each diner pays, in cents. A share is negative if that diner saves the others more than
   // their own food costs.
   shares: List<Int>,
+  method: Method,
   // How many subgroups were priced.
   examined: Size,
 }
@@ -20,14 +38,20 @@ pub data Split {
 // the cents that those diners would pay if they ordered by themselves. If it can't say, it returns
 // a negative number, and the split fails without asking again. It's never asked about the empty
 // group, which costs nothing, or the whole group, which costs `bill`.
-export fn split(diners: Int, bill: Int, price: fn([Bool]) -> Int) -> Split fails Problem {
-  require diners <= exact.max_diners
-
+export fn split(diners: Int, bill: Int, options: Options, price: fn([Bool]) -> Int) -> Split
+    fails Problem {
+  // These are failures and not rules on the types, because a broken rule would abort a C program.
   if diners < 1 { fail :no_diners }
   if bill < 0 { fail :negative_bill }
+  if not 0 <= options.exact_up_to <= exact.max_diners { fail :bad_exact_limit }
+  if options.orders < 1 { fail :no_orders }
 
   var book = Book.new()
-  prices = exact.price_every_group(diners, bill, edit book, price)
-  shares = rounding.to_cents(exact.shapley_values(prices, diners), bill)
-  Split { shares, examined: book.prices.size }
+  method: Method = if diners <= options.exact_up_to { :exact } else { :sampled }
+  values = match method {
+    :exact => exact.shapley_values(exact.price_every_group(diners, bill, edit book, price), diners)
+    :sampled => sampled.shapley_values(diners, bill, options.orders, options.seed, edit book, price)
+  }
+
+  Split { shares: rounding.to_cents(values, bill), method, examined: book.prices.size }
 }

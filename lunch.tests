@@ -10,7 +10,7 @@ fn with_delivery(meals: [Int], group: [Bool]) -> Int {
 
 fn split_meals(meals: [Int]) -> Split {
   bill = with_delivery(meals, List.filled(meals.size, true))
-  split(meals.size, bill, group => with_delivery(meals, group))
+  split(meals.size, bill, Options {}, group => with_delivery(meals, group))
 }
 
 test "a delivery fee is shared evenly" {
@@ -23,22 +23,23 @@ test "those who earn the free delivery get the benefit" {
 
 test "a diner who saves the others more than they cost gets a negative share" {
   // The second diner's cookie costs 50 to pick up, and earns the first one free delivery.
-  expect split(2, 3000, group => if group[0] { 3550 } else { 50 }).shares == [3250, -250]
+  expect split(2, 3000, Options {}, group => if group[0] { 3550 } else { 50 }).shares
+    == [3250, -250]
 }
 
 test "a tip falls evenly on everyone" {
-  expect split(3, 2700 + 301, group => with_delivery([500, 700, 900], group)).shares
+  expect split(3, 2700 + 301, Options {}, group => with_delivery([500, 700, 900], group)).shares
     == [801, 1000, 1200]
 }
 
 test "one diner pays the bill, and nothing is priced" {
-  alone = split(1, 950, _ => panic("nothing should be priced"))
+  alone = split(1, 950, Options { exact_up_to: each(0, 1) }, _ => panic("nothing should be priced"))
   expect alone.shares == [950] and alone.examined == 0
 }
 
 test "exact mode prices each smaller group once" {
   var asked = List<List<Bool>>()
-  result = split(5, 1000, group => {
+  result = split(5, 1000, Options {}, group => {
     asked.push(group)
     500
   })
@@ -49,7 +50,7 @@ test "exact mode prices each smaller group once" {
 
 test "a price that's refused ends the split at once" {
   var asked = 0
-  expect split(4, 1000, _ => {
+  expect split(4, 1000, Options { exact_up_to: each(0, 4) }, _ => {
     asked += 1
     if asked == 3 { -1 } else { 500 }
   }) fails :unpriced
@@ -58,6 +59,57 @@ test "a price that's refused ends the split at once" {
 }
 
 test "bad arguments are refused before anything is priced" {
-  expect split(each(0, -1), 100, _ => panic("priced")) fails :no_diners
-  expect split(2, -1, _ => panic("priced")) fails :negative_bill
+  expect split(each(0, -1), 100, Options {}, _ => panic("priced")) fails :no_diners
+  expect split(2, -1, Options {}, _ => panic("priced")) fails :negative_bill
+  expect split(2, 100, Options { orders: each(0, -1) }, _ => panic("priced")) fails :no_orders
+  expect split(
+    2,
+    100,
+    Options { exact_up_to: each(-1, 21) },
+    _ => panic("priced"),
+  ) fails :bad_exact_limit
+}
+
+test "sampling begins just above the exact limit" {
+  options = Options { exact_up_to: 3, orders: 10 }
+  expect split(3, 900, options, _ => 300).method == :exact
+  expect split(4, 900, options, _ => 300).method == :sampled
+}
+
+fn sample_meals(meals: [Int], orders: Int, seed: u64) -> Split {
+  bill = with_delivery(meals, List.filled(meals.size, true))
+  options = Options { exact_up_to: 0, orders, seed }
+  split(meals.size, bill, options, group => with_delivery(meals, group))
+}
+
+const six_meals: List<Int> = [1450, 325, 900, 1200, 150, 775]
+
+test "a seed decides the sampled shares" {
+  expect sample_meals(six_meals, 50, 7) == sample_meals(six_meals, 50, 7)
+  expect sample_meals(six_meals, 50, 7).shares != sample_meals(six_meals, 50, 8).shares
+}
+
+// What a diner adds is their meal, give or take 600. So over 10,000 orders the standard error is at
+// most 6 cents, and this allows four times that.
+test "sampled shares come close to the exact ones" {
+  estimates = sample_meals(six_meals, 10_000, u64(each(1..=3))).shares
+  for diner, share in split_meals(six_meals).shares {
+    expect (estimates[diner] - share).abs() <= 24
+  }
+}
+
+test "with no fees or deals, a large group's sampled shares are just their meals" {
+  meals = List.filled_by(70, diner => 3000 + diner)
+  expect sample_meals(meals, 3, 1).shares == meals
+}
+
+test "sampling prices no subgroup twice, however often it comes up" {
+  var asked = List<List<Bool>>()
+  result = split(4, 1000, Options { exact_up_to: 0, orders: 500 }, group => {
+    asked.push(group)
+    500
+  })
+
+  expect asked.size == 14 and Set.of(asked).size == 14 and result.examined == 14
+  expect asked.all(group => group.size == 4 and group.has(true) and group.has(false))
 }

@@ -1,0 +1,35 @@
+// Estimates Shapley values from a random sample of the joining orders.
+
+import random
+import ./book { Book, Cents }
+import ./problem { Problem }
+import ./rounding { Fractions }
+
+// In any one order, what the diners add comes to the bill. So the estimates do too.
+pub fn shapley_values(
+  diners: Int,
+  bill: Cents,
+  orders: Int,
+  seed: u64,
+  edit book: Book,
+  price: fn([Bool]) -> Int,
+) -> Fractions fails Problem {
+  require diners >= 1, orders >= 1
+
+  var rng = random.new(seed)
+  var order = List.filled_by(diners, diner => diner)
+  var totals = List.filled(diners, i128(0))
+  for _ in 0..orders {
+    rng.shuffle(edit order)
+
+    var group = List.filled(diners, false), so_far = 0
+    for place, diner in order {
+      group[diner] = true
+      cents = if place == diners - 1 { bill } else { book.look_up(group, price) }
+      totals[diner] += cents - so_far
+      so_far = cents
+    }
+  }
+
+  Fractions { numerators: totals, denominator: orders }
+}
