@@ -2,6 +2,7 @@
 // over the orders in which the diners could have joined.
 
 import ./book { Book }
+import ./breakaways { Breakaway }
 import ./exact
 import ./problem { Problem }
 import ./rounding
@@ -30,6 +31,9 @@ pub data Split {
   method: Method,
   // How many subgroups were priced.
   examined: Size,
+  // Those of them that would pay less by ordering separately, with the largest saving first. After
+  // sampling, there may be others that weren't examined.
+  breakaways: List<Breakaway>,
 }
 
 // Splits a bill of `bill` cents among diners who are numbered from 0.
@@ -53,5 +57,6 @@ export fn split(diners: Int, bill: Int, options: Options, price: fn([Bool]) -> I
     :sampled => sampled.shapley_values(diners, bill, options.orders, options.seed, edit book, price)
   }
 
-  Split { shares: rounding.to_cents(values, bill), method, examined: book.prices.size }
+  shares = rounding.to_cents(values, bill)
+  Split { shares, method, examined: book.prices.size, breakaways: breakaways.find(book, shares) }
 }

@@ -113,3 +113,86 @@ test "sampling prices no subgroup twice, however often it comes up" {
   expect asked.size == 14 and Set.of(asked).size == 14 and result.examined == 14
   expect asked.all(group => group.size == 4 and group.has(true) and group.has(false))
 }
+
+test "nobody would leave when ordering together only saves a fee" {
+  expect split_meals([500, 700, 900]).breakaways.is_empty()
+}
+
+test "a pair that earns free delivery without the diner who's credited for it is told so" {
+  result = split_meals([3000, 1500, 1500])
+  expect result.shares == [2800, 1600, 1600]
+  expect result.breakaways == [Breakaway { members: [false, true, true], price: 3000, saving: 200 }]
+}
+
+test "a subgroup that would pay the same isn't pointed out, but a cent is enough" {
+  expect split(2, 1000, Options {}, _ => 500).breakaways.is_empty()
+  expect split(2, 1001, Options {}, _ => 500).breakaways
+    == [Breakaway { members: [true, false], price: 500, saving: 1 }]
+}
+
+test "a saving that's too large to report fails the split" {
+  // Diners 0 and 1 each pay over half of the largest Int, since they drive up the price of any
+  // group that lacks diner 4. Yet the two of them by themselves would pay nothing.
+  expect split(5, Int.max_value(), Options {}, group => {
+    is_dear =
+      group[0] != group[1] and not group[4] or group[0] and group[1] and group[2..].has(true)
+    if is_dear { Int.max_value() } else { 0 }
+  }) fails :too_large
+}
+
+type FewDiners = Int where 1 <= it <= 5
+type FewOrders = Int where 1 <= it <= 12
+
+fn listed_price(prices: [u16], group: [Bool]) -> Int {
+  var at = 0
+  for is_in in group {
+    at = at * 2 + if is_in { 1 } else { 0 }
+  }
+
+  prices[at]
+}
+
+test "any menu's split keeps the rules" (
+  diners: FewDiners,
+  bill: u16,
+  prices: [u16; 32],
+  is_exact: Bool,
+  orders: FewOrders,
+  seed: u64,
+) {
+  var asked = List<List<Bool>>()
+  options = Options { exact_up_to: if is_exact { 20 } else { 0 }, orders, seed }
+  result = split(diners, bill, options, group => {
+    asked.push(group)
+    listed_price(prices, group)
+  })
+
+  expect result.shares.size == diners and result.shares.sum() == bill
+  expect Set.of(asked).size == asked.size and result.examined == asked.size
+
+  var expected = List<Breakaway>()
+  for members in asked {
+    price = listed_price(prices, members)
+    paid = List.filled_by(diners, i => if members[i] { result.shares[i] } else { 0 }).sum()
+    if price < paid {
+      expected.push(Breakaway { members, price, saving: paid - price })
+    }
+  }
+
+  expect result.breakaways == expected.sorted_by(breakaway => -breakaway.saving)
+}
+
+test "twins pay within a cent of each other" (bill: u16, prices: [u16; 32]) {
+  // The price depends on how many of diners 1 and 3 there are, and not on which.
+  shares = split(5, bill, Options {}, group => {
+    listed_price(prices, [
+      group[0],
+      group[1] or group[3],
+      group[2],
+      group[1] and group[3],
+      group[4],
+    ])
+  }).shares
+
+  expect (shares[1] - shares[3]).abs() <= 1
+}
