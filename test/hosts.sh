@@ -23,3 +23,6 @@ Ann, Cy, Dee, Eli would save $1.20 by ordering separately.
 Bo, Cy, Dee, Eli would save $1.20 by ordering separately.
 Ann, Bo, Cy, Eli would save $0.70 by ordering separately.
 END
+
+build tests
+dist/tests

@@ -1,0 +1,154 @@
+// Tests the built library from C, including at the sizes that are too slow for its own tests.
+#include <stdio.h>
+#include <stdlib.h>
+#include <string.h>
+
+#include "lunch.h"
+#include "menu.h"
+
+#define EXPECT(condition) \
+  ((condition) ? (void)0 : (printf("line %d: expected %s\n", __LINE__, #condition), exit(1)))
+
+enum { MOST_DINERS = 200 };
+
+// The orders repeat, so that diners who are KINDS apart are twins.
+enum { KINDS = 7 };
+static Order orders[MOST_DINERS];
+
+static void take_orders(void) {
+  for (int diner = 0; diner < MOST_DINERS; diner++) {
+    int kind = diner % KINDS;
+    orders[diner] = (Order){"", .sandwiches = kind & 1, .soups = kind >> 1 & 1, .drinks = kind >> 2};
+  }
+}
+
+// Splits a bill, and checks what has to hold of every split.
+static lunch_Split split(int diners, int64_t bill, lunch_Options options, lunch_split_price price,
+                         void *context) {
+  lunch_SplitOrProblem result = lunch_split(diners, bill, &options, price, context);
+  EXPECT(result.kind == lunch_SplitOrProblem_ok);
+  EXPECT(result.ok.shares.size == (size_t)diners);
+
+  __int128 total = 0;
+  for (int diner = 0; diner < diners; diner++) total += result.ok.shares.data[diner];
+  EXPECT(total == bill);
+  return result.ok;
+}
+
+static lunch_Options exact_up_to(int diners) {
+  lunch_Options options = lunch_default_options();
+  options.exact_up_to = diners;
+  return options;
+}
+
+// Prices a subgroup from the menu, and marks it in `was_asked`, which has a bool for each one.
+static int64_t price_once(void *was_asked, lunch_BoolSlice group) {
+  size_t at = 0;
+  for (size_t diner = 0; diner < group.size; diner++) at |= (size_t)group.data[diner] << diner;
+  EXPECT(!((bool *)was_asked)[at]);
+  ((bool *)was_asked)[at] = true;
+  return menu_price(orders, group);
+}
+
+static int64_t saving_of(const lunch_Split *result, lunch_BoolSlice group) {
+  int64_t paid = 0;
+  for (size_t diner = 0; diner < group.size; diner++) {
+    if (group.data[diner]) paid += result->shares.data[diner];
+  }
+  return paid - menu_price(orders, group);
+}
+
+static void test_the_largest_exact_split(void) {
+  static bool was_asked[1 << 20];
+  lunch_Split result = split(20, menu_bill(orders, 20), exact_up_to(20), price_once, was_asked);
+  EXPECT(result.method == lunch_Method_exact && result.examined == (1 << 20) - 2);
+  EXPECT(result.shares.data[0] == 0);  // This diner ordered nothing.
+  for (int a = 0; a < 20; a++) {
+    for (int b = a; b < 20; b += KINDS) {
+      EXPECT(llabs(result.shares.data[a] - result.shares.data[b]) <= 1);
+    }
+  }
+
+  size_t would_leave = 0;
+  for (int mask = 1; mask < (1 << 20) - 1; mask++) {
+    bool group[20];
+    for (int diner = 0; diner < 20; diner++) group[diner] = mask >> diner & 1;
+    would_leave += saving_of(&result, (lunch_BoolSlice){group, 20}) > 0;
+  }
+  EXPECT(would_leave > 0 && result.breakaways.size == would_leave);
+
+  for (size_t i = 0; i < result.breakaways.size; i++) {
+    const lunch_Breakaway *breakaway = &result.breakaways.data[i];
+    lunch_BoolSlice members = {breakaway->members.data, breakaway->members.size};
+    EXPECT(breakaway->price == menu_price(orders, members));
+    EXPECT(breakaway->saving > 0 && breakaway->saving == saving_of(&result, members));
+  }
+  lunch_drop_Split(&result);
+}
+
+static int64_t fixed_price(void *cents, lunch_BoolSlice group) {
+  (void)group;
+  return *(int64_t *)cents;
+}
+
+// No other prices make the library's sums as large as these do.
+static void test_the_largest_prices(void) {
+  int64_t most = INT64_MAX;
+  lunch_Split result = split(20, most, exact_up_to(20), fixed_price, &most);
+  for (int diner = 0; diner < 20; diner++) {
+    EXPECT(result.shares.data[diner] == most / 20 + (diner < most % 20));
+  }
+  lunch_drop_Split(&result);
+
+  result = split(3, most, exact_up_to(0), fixed_price, &most);
+  lunch_drop_Split(&result);
+}
+
+static void test_sampling_against_the_exact_shares(void) {
+  static bool was_asked[1 << 14];
+  int64_t bill = menu_bill(orders, 14);
+  lunch_Split exact = split(14, bill, lunch_default_options(), menu_price, orders);
+  lunch_Split sampled = split(14, bill, exact_up_to(0), price_once, was_asked);
+  EXPECT(exact.method == lunch_Method_exact && sampled.method == lunch_Method_sampled);
+  for (int diner = 0; diner < 14; diner++) {
+    EXPECT(llabs(sampled.shares.data[diner] - exact.shares.data[diner]) <= 25);
+  }
+  lunch_drop_Split(&exact);
+  lunch_drop_Split(&sampled);
+}
+
+static void test_a_whole_office(void) {
+  int64_t bill = menu_bill(orders, MOST_DINERS);
+  lunch_Split first = split(MOST_DINERS, bill, lunch_default_options(), menu_price, orders);
+  lunch_Split again = split(MOST_DINERS, bill, lunch_default_options(), menu_price, orders);
+  EXPECT(first.method == lunch_Method_sampled && first.shares.data[0] == 0);
+  EXPECT(memcmp(first.shares.data, again.shares.data, MOST_DINERS * sizeof(int64_t)) == 0);
+  lunch_drop_Split(&first);
+  lunch_drop_Split(&again);
+}
+
+static bool fails(lunch_Problem problem, int diners, int64_t bill, lunch_Options options) {
+  int64_t refusal = -1;
+  lunch_SplitOrProblem result = lunch_split(diners, bill, &options, fixed_price, &refusal);
+  return result.kind == lunch_SplitOrProblem_failed && result.failed == problem &&
+         lunch_Problem_message(problem).size > 0;
+}
+
+static void test_that_problems_do_not_abort(void) {
+  EXPECT(fails(lunch_Problem_no_diners, -1, 100, exact_up_to(16)));
+  EXPECT(fails(lunch_Problem_negative_bill, 3, -1, exact_up_to(16)));
+  EXPECT(fails(lunch_Problem_bad_exact_limit, 3, 100, exact_up_to(21)));
+  EXPECT(fails(lunch_Problem_no_orders, 3, 100, (lunch_Options){0}));
+  EXPECT(fails(lunch_Problem_unpriced, 3, 100, exact_up_to(16)));
+  EXPECT(fails(lunch_Problem_unpriced, 3, 100, exact_up_to(0)));
+}
+
+int main(void) {
+  take_orders();
+  test_the_largest_exact_split();
+  test_the_largest_prices();
+  test_sampling_against_the_exact_shares();
+  test_a_whole_office();
+  test_that_problems_do_not_abort();
+  return 0;
+}
