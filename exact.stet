@@ -5,6 +5,8 @@
 // is its price plus the potentials it would have without each member in turn, all over its size. A
 // diner's Shapley value is how far the whole group's potential falls when that diner leaves.
 
+part proofs/exact
+
 import ./book { Book, Cents }
 import ./problem { Problem }
 import ./rounding { Fractions }
@@ -22,7 +24,22 @@ fn everyone(diners: Headcount) -> Mask { (u32(1) << diners) - 1 }
 
 fn has(group: Mask, diner: Diner) -> Bool { (group >> diner) & 1 == 1 }
 
-fn without(group: Mask, diner: Diner) -> Mask { group & ~(u32(1) << diner) }
+fn without(group: Mask, diner: Diner) -> Mask {
+  claim result <= group and (result < group) == has(group, diner)
+
+  group & ~(u32(1) << diner)
+}
+
+spec fn size_of(group: Mask, diners: Headcount) -> Int {
+  range_list(0, diners).count(diner => has(group, diner))
+}
+
+// The number of orders in which `n` diners can join.
+spec fn order_count(n: Int) -> Int {
+  claim result >= 1
+
+  if n <= 1 { 1 } else { n * order_count(n - 1) }
+}
 
 // Returns the table that `shapley_values` needs.
 pub fn price_every_group(
@@ -31,8 +48,13 @@ pub fn price_every_group(
   edit book: Book,
   price: fn([Bool]) -> Int,
 ) -> List<Int> fails Problem {
+  claim if succeeds { result.size == everyone(diners) + 1 and result[0] == 0 }
+  claim if succeeds { result[everyone(diners)] == bill }
+
   var prices: List<Int> = [0]
   for group in 1..everyone(diners) {
+    invariant prices.size == group and prices[0] == 0
+
     prices.push(book.look_up(List.filled_by(diners, diner => has(group, diner)), price))
   }
 
@@ -44,14 +66,16 @@ pub fn price_every_group(
 pub fn shapley_values(prices: [Int], diners: Headcount) -> Fractions {
   require prices.size == everyone(diners) + 1 and prices[0] == 0
 
+  claim result.numerators.size == diners and result.denominator > 0
+  claim result.numerators.sum() == prices[everyone(diners)] * result.denominator
+
   potentials = scaled_potentials(prices, diners)
   all = everyone(diners)
-  Fractions {
-    numerators: List.filled_by(diners, diner => {
-      potentials[all] - diners * potentials[without(all, diner)]
-    }),
-    denominator: factorial(diners),
-  }
+  numerators =
+    List.filled_by(diners, diner => { potentials[all] - diners * potentials[without(all, diner)] })
+
+  proof falls_add_up(prices, diners, numerators)
+  Fractions { numerators, denominator: factorial(diners) }
 }
 
 // Returns each subgroup's potential times the factorial of its size, which is a whole number. Even
@@ -59,10 +83,19 @@ pub fn shapley_values(prices: [Int], diners: Headcount) -> Fractions {
 fn scaled_potentials(prices: [Int], diners: Headcount) -> List<i128> {
   require prices.size == everyone(diners) + 1
 
+  claim result.size == prices.size
+  claim every group in 0..everyone(diners) + 1 { result[group] == potential(prices, diners, group) }
+
   var potentials: List<i128> = [0]
   for group in 1..everyone(diners) + 1 {
+    invariant potentials.size == group
+    invariant every done in 0..group { potentials[done] == potential(prices, diners, done) }
+
     var size = 0, smaller = i128(0)
     for diner in 0..diners {
+      invariant size == range_list(0, diner).count(member => has(group, member))
+      invariant smaller == one_short(prices, diners, group, diner)
+
       if has(group, diner) {
         size += 1
         smaller += potentials[without(group, diner)]
@@ -76,7 +109,14 @@ fn scaled_potentials(prices: [Int], diners: Headcount) -> List<i128> {
 }
 
 fn factorial(n: Int) -> Int {
+  claim result == order_count(n)
+
   var product = 1
-  for factor in 1..n + 1 { product *= factor }
+  for factor in 1..n + 1 {
+    invariant product == order_count(factor - 1)
+
+    product *= factor
+  }
+
   product
 }

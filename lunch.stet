@@ -44,6 +44,8 @@ pub data Split {
 // group, which costs nothing, or the whole group, which costs `bill`.
 export fn split(diners: Int, bill: Int, options: Options, price: fn([Bool]) -> Int) -> Split
     fails Problem {
+  claim if succeeds { result.shares.size == diners and result.shares.sum() == bill }
+
   // These are failures and not rules on the types, because a broken rule would abort a C program.
   if diners < 1 { fail :no_diners }
   if bill < 0 { fail :negative_bill }

@@ -16,14 +16,25 @@ pub fn shapley_values(
 ) -> Fractions fails Problem {
   require diners >= 1, orders >= 1
 
+  claim if succeeds {
+    result.numerators.size == diners and result.denominator == orders
+  }
+
+  claim if succeeds { result.numerators.sum() == bill * orders }
+
   var rng = random.new(seed)
   var order = List.filled_by(diners, diner => diner)
   var totals = List.filled(diners, i128(0))
-  for _ in 0..orders {
+  for done in 0..orders {
+    invariant order.size == diners and totals.size == diners and totals.sum() == bill * done
+
     rng.shuffle(edit order)
 
     var group = List.filled(diners, false), so_far = 0
     for place, diner in order {
+      invariant totals.size == diners and totals.sum() == bill * done + so_far
+      invariant if place == diners { so_far == bill }
+
       group[diner] = true
       cents = if place == diners - 1 { bill } else { book.look_up(group, price) }
       totals[diner] += cents - so_far
