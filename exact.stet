@@ -41,6 +41,39 @@ spec fn order_count(n: Int) -> Int {
   if n <= 1 { 1 } else { n * order_count(n - 1) }
 }
 
+// What `diner` adds to the price on joining, totaled over every order in which `group` could form.
+// This defines the Shapley value, and says nothing of potentials. The orders are sorted by who
+// joins last. If that's `diner`, they add the same however the others joined. If it's someone else,
+// they add what they do in that order of the group without that person.
+spec fn added(prices: [Int], diners: Headcount, group: Mask, diner: Diner) -> Int {
+  decreases (group, diners + 1)
+
+  added_by_last(prices, diners, group, diner, diners)
+}
+
+// The same, for the orders whose last to join has a number below `end`.
+spec fn added_by_last(
+  prices: [Int],
+  diners: Headcount,
+  group: Mask,
+  diner: Diner,
+  end: Int,
+) -> Int {
+  decreases (group, end)
+
+  if not 0 < end <= diners { return 0 }
+  last = end - 1
+  earlier = added_by_last(prices, diners, group, diner, last)
+  if not has(group, last) { return earlier }
+
+  others = without(group, last)
+  if last != diner { return earlier + added(prices, diners, others, diner) }
+  earlier
+    + order_count(size_of(others, diners)) * (price_of(prices, group) - price_of(prices, others))
+}
+
+spec fn price_of(prices: [Int], group: Mask) -> Int { prices.get(group) else 0 }
+
 // Returns the table that `shapley_values` needs.
 pub fn price_every_group(
   diners: Headcount,
@@ -66,7 +99,11 @@ pub fn price_every_group(
 pub fn shapley_values(prices: [Int], diners: Headcount) -> Fractions {
   require prices.size == everyone(diners) + 1 and prices[0] == 0
 
-  claim result.numerators.size == diners and result.denominator > 0
+  claim result.numerators.size == diners and result.denominator == order_count(diners)
+  claim every diner in 0..diners {
+    result.numerators[diner] == added(prices, diners, everyone(diners), diner)
+  }
+
   claim result.numerators.sum() == prices[everyone(diners)] * result.denominator
 
   potentials = scaled_potentials(prices, diners)
@@ -75,6 +112,11 @@ pub fn shapley_values(prices: [Int], diners: Headcount) -> Fractions {
     List.filled_by(diners, diner => { potentials[all] - diners * potentials[without(all, diner)] })
 
   proof falls_add_up(prices, diners, numerators)
+  proof everyone_is_in(diners)
+  prove every diner in 0..diners { numerators[diner] == added(prices, diners, all, diner) } by {
+    fall_is_added(prices, diners, all, diner)
+  }
+
   Fractions { numerators, denominator: factorial(diners) }
 }
 

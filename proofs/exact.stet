@@ -7,7 +7,7 @@ spec fn potential(prices: [Int], diners: Headcount, group: Mask) -> Int {
   decreases (group, diners + 1)
 
   if group == 0 { return 0 }
-  order_count(size_of(group, diners) - 1) * (prices.get(group) else 0)
+  order_count(size_of(group, diners) - 1) * price_of(prices, group)
     + one_short(prices, diners, group, diners)
 }
 
@@ -41,5 +41,85 @@ proof fn falls_add_up(prices: [Int], diners: Headcount, falls: [i128]) {
   prove every n in 0..=diners {
     falls[..n].sum()
       == n * potential(prices, diners, all) - diners * one_short(prices, diners, all, n)
+  }
+}
+
+proof fn leaving(diners: Headcount, group: Mask, member: Diner) {
+  require member < diners, has(group, member)
+
+  claim every other in 0..max_diners {
+    has(without(group, member), other) == (has(group, other) and other != member)
+  }
+
+  claim size_of(without(group, member), diners) == size_of(group, diners) - 1
+
+  prove every other in 0..max_diners {
+    has(without(group, member), other) == (has(group, other) and other != member)
+  } by bits
+
+  prove every n in 0..=diners {
+    range_list(0, n).count(diner => has(without(group, member), diner))
+      == range_list(0, n).count(diner => has(group, diner)) - if member < n { 1 } else { 0 }
+  }
+}
+
+proof fn leaving_commutes(group: Mask, a: Diner, b: Diner) {
+  claim without(without(group, a), b) == without(without(group, b), a) by bits
+}
+
+proof fn has_a_member(diners: Headcount, group: Mask) {
+  require 0 < group <= everyone(diners)
+
+  claim size_of(group, diners) >= 1
+
+  prove any diner in 0..20 { diner < diners and has(group, diner) } by bits
+}
+
+// A member adds to a group's orders just what its scaled potential loses when they leave.
+proof fn fall_is_added(prices: [Int], diners: Headcount, group: Mask, diner: Diner) {
+  require price_of(prices, 0) == 0, group <= everyone(diners), diner < diners, has(group, diner)
+  decreases (group, diners + 1)
+
+  claim added(prices, diners, group, diner)
+    == potential(prices, diners, group)
+      - size_of(group, diners) * potential(prices, diners, without(group, diner))
+
+  others = without(group, diner)
+  leaving(diners, group, diner)
+  fall_is_added_by_last(prices, diners, group, diner, diners)
+  if others > 0 { has_a_member(diners, others) }
+}
+
+proof fn fall_is_added_by_last(
+  prices: [Int],
+  diners: Headcount,
+  group: Mask,
+  diner: Diner,
+  end: Int,
+) {
+  require price_of(prices, 0) == 0, group <= everyone(diners), diner < diners, has(group, diner)
+  require 0 <= end <= diners
+  decreases (group, end)
+
+  spec others = without(group, diner)
+  claim added_by_last(prices, diners, group, diner, end)
+    == one_short(prices, diners, group, end)
+      - size_of(others, diners) * one_short(prices, diners, others, end)
+      + if diner < end {
+        order_count(size_of(others, diners)) * (price_of(prices, group) - price_of(prices, others))
+          - potential(prices, diners, others)
+      } else {
+        0
+      }
+
+  if end > 0 {
+    last = end - 1
+    fall_is_added_by_last(prices, diners, group, diner, last)
+    leaving(diners, group, diner)
+    if has(group, last) and last != diner {
+      leaving(diners, group, last)
+      leaving_commutes(group, diner, last)
+      fall_is_added(prices, diners, without(group, last), diner)
+    }
   }
 }
