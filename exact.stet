@@ -72,6 +72,31 @@ spec fn added_by_last(
     + order_count(size_of(others, diners)) * (price_of(prices, group) - price_of(prices, others))
 }
 
+// True if swapping `a` for `b` never changes a subgroup's price.
+pub spec fn are_twins(prices: [Int], diners: Headcount, a: Diner, b: Diner) -> Bool {
+  every group in 0..everyone(diners) + 1 {
+    if has(group, a) and has(group, b) {
+      price_of(prices, without(group, a)) == price_of(prices, without(group, b))
+    }
+  }
+}
+
+// True if each share is less than a cent from the average over all joining orders, and twins'
+// shares are at most a cent apart.
+pub spec fn are_fair(shares: [Int], prices: [Int]) -> Bool {
+  spec diners = shares.size
+  1 <= diners <= max_diners and every a in 0..diners {
+    rounding.is_within_a_cent(
+      shares[a],
+      added(prices, diners, everyone(diners), a),
+      order_count(diners),
+    )
+      and every b in 0..diners {
+        if are_twins(prices, diners, a, b) { shares[a] - shares[b] <= 1 }
+      }
+  }
+}
+
 spec fn price_of(prices: [Int], group: Mask) -> Int { prices.get(group) else 0 }
 
 // Returns the table that `shapley_values` needs.
@@ -104,6 +129,12 @@ pub fn shapley_values(prices: [Int], diners: Headcount) -> Fractions {
     result.numerators[diner] == added(prices, diners, everyone(diners), diner)
   }
 
+  claim every a in 0..diners {
+    every b in 0..diners {
+      if are_twins(prices, diners, a, b) { result.numerators[a] == result.numerators[b] }
+    }
+  }
+
   claim result.numerators.sum() == prices[everyone(diners)] * result.denominator
 
   potentials = scaled_potentials(prices, diners)
@@ -115,6 +146,14 @@ pub fn shapley_values(prices: [Int], diners: Headcount) -> Fractions {
   proof everyone_is_in(diners)
   prove every diner in 0..diners { numerators[diner] == added(prices, diners, all, diner) } by {
     fall_is_added(prices, diners, all, diner)
+  }
+
+  prove every a in 0..diners {
+    every b in 0..diners {
+      if are_twins(prices, diners, a, b) { numerators[a] == numerators[b] }
+    }
+  } by {
+    twins_have_equal_potentials(prices, diners, all, a, b)
   }
 
   Fractions { numerators, denominator: factorial(diners) }

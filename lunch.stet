@@ -45,6 +45,10 @@ pub data Split {
 export fn split(diners: Int, bill: Int, options: Options, price: fn([Bool]) -> Int) -> Split
     fails Problem {
   claim if succeeds { result.shares.size == diners and result.shares.sum() == bill }
+  claim if succeeds { (result.method is :exact) == (diners <= options.exact_up_to) }
+  claim if succeeds and result.method is :exact {
+    any exact.price_every_group returned prices { exact.are_fair(result.shares, prices) }
+  }
 
   // These are failures and not rules on the types, because a broken rule would abort a C program.
   if diners < 1 { fail :no_diners }

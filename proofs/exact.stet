@@ -123,3 +123,56 @@ proof fn fall_is_added_by_last(
     }
   }
 }
+
+proof fn twins_have_equal_potentials(
+  prices: [Int],
+  diners: Headcount,
+  group: Mask,
+  a: Diner,
+  b: Diner,
+) {
+  require group <= everyone(diners), a < diners, b < diners, has(group, a), has(group, b)
+  require are_twins(prices, diners, a, b)
+  decreases (group, diners + 1)
+
+  claim potential(prices, diners, without(group, a)) == potential(prices, diners, without(group, b))
+
+  if a != b {
+    leaving(diners, group, a)
+    leaving(diners, group, b)
+    twins_one_short(prices, diners, group, a, b, diners)
+  }
+}
+
+// The group without `a` can lose `b`, where the one without `b` can lose `a`. Any other member who
+// leaves both still leaves them a twin apart.
+proof fn twins_one_short(
+  prices: [Int],
+  diners: Headcount,
+  group: Mask,
+  a: Diner,
+  b: Diner,
+  end: Int,
+) {
+  require group <= everyone(diners), a < diners, b < diners, has(group, a), has(group, b)
+  require are_twins(prices, diners, a, b), a != b, 0 <= end <= diners
+  decreases (group, end)
+
+  spec neither = potential(prices, diners, without(without(group, a), b))
+  claim one_short(prices, diners, without(group, a), end) - (if b < end { neither } else { 0 })
+    == one_short(prices, diners, without(group, b), end) - (if a < end { neither } else { 0 })
+
+  if end > 0 {
+    last = end - 1
+    twins_one_short(prices, diners, group, a, b, last)
+    leaving(diners, group, a)
+    leaving(diners, group, b)
+    leaving_commutes(group, a, b)
+    if has(group, last) and last != a and last != b {
+      leaving(diners, group, last)
+      leaving_commutes(group, a, last)
+      leaving_commutes(group, b, last)
+      twins_have_equal_potentials(prices, diners, without(group, last), a, b)
+    }
+  }
+}
