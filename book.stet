@@ -18,5 +18,11 @@ pub fn Book.look_up(edit self, group: [Bool], price: fn([Bool]) -> Int) -> Cents
   cents
 }
 
+// True if the book has every answer that the ordering tool has given, and nothing else.
+pub spec fn Book.is_up_to_date(self) -> Bool {
+  (every ask(group, _) returned cents { @prices.get(group) == cents })
+    and every group, cents in @prices { ask(group) returned cents }
+}
+
 // A claim can't name a callback's calls, so every call of `price` has to go through here.
 fn ask(group: [Bool], price: fn([Bool]) -> Int) -> Int { price(group) }

@@ -103,17 +103,22 @@ spec fn price_of(prices: [Int], group: Mask) -> Int { prices.get(group) else 0 }
 pub fn price_every_group(
   diners: Headcount,
   bill: Cents,
-  edit book: Book,
+  edit answers: Book,
   price: fn([Bool]) -> Int,
 ) -> List<Int> fails Problem {
+  proved require answers.prices.is_empty()
+
+  claim before book.ask(group, _) { book.ask(group) never called }
+  claim if succeeds { answers.is_up_to_date() }
   claim if succeeds { result.size == everyone(diners) + 1 and result[0] == 0 }
   claim if succeeds { result[everyone(diners)] == bill }
 
   var prices: List<Int> = [0]
   for group in 1..everyone(diners) {
     invariant prices.size == group and prices[0] == 0
+    invariant answers.is_up_to_date()
 
-    prices.push(book.look_up(List.filled_by(diners, diner => has(group, diner)), price))
+    prices.push(answers.look_up(List.filled_by(diners, diner => has(group, diner)), price))
   }
 
   prices.push(bill)

@@ -50,19 +50,29 @@ export fn split(diners: Int, bill: Int, options: Options, price: fn([Bool]) -> I
     any exact.price_every_group returned prices { exact.are_fair(result.shares, prices) }
   }
 
+  // No subgroup is priced twice.
+  claim before book.ask(group, _) { book.ask(group) never called }
+
   // These are failures and not rules on the types, because a broken rule would abort a C program.
   if diners < 1 { fail :no_diners }
   if bill < 0 { fail :negative_bill }
   if not 0 <= options.exact_up_to <= exact.max_diners { fail :bad_exact_limit }
   if options.orders < 1 { fail :no_orders }
 
-  var book = Book.new()
+  var answers = Book.new()
   method: Method = if diners <= options.exact_up_to { :exact } else { :sampled }
   values = match method {
-    :exact => exact.shapley_values(exact.price_every_group(diners, bill, edit book, price), diners)
-    :sampled => sampled.shapley_values(diners, bill, options.orders, options.seed, edit book, price)
+    :exact =>
+      exact.shapley_values(exact.price_every_group(diners, bill, edit answers, price), diners)
+    :sampled =>
+      sampled.shapley_values(diners, bill, options.orders, options.seed, edit answers, price)
   }
 
   shares = rounding.to_cents(values, bill)
-  Split { shares, method, examined: book.prices.size, breakaways: breakaways.find(book, shares) }
+  Split {
+    shares,
+    method,
+    examined: answers.prices.size,
+    breakaways: breakaways.find(answers, shares),
+  }
 }

@@ -11,11 +11,14 @@ pub fn shapley_values(
   bill: Cents,
   orders: Int,
   seed: u64,
-  edit book: Book,
+  edit answers: Book,
   price: fn([Bool]) -> Int,
 ) -> Fractions fails Problem {
   require diners >= 1, orders >= 1
+  proved require answers.prices.is_empty()
 
+  claim before book.ask(group, _) { book.ask(group) never called }
+  claim if succeeds { answers.is_up_to_date() }
   claim if succeeds {
     result.numerators.size == diners and result.denominator == orders
   }
@@ -27,6 +30,7 @@ pub fn shapley_values(
   var totals = List.filled(diners, i128(0))
   for done in 0..orders {
     invariant order.size == diners and totals.size == diners and totals.sum() == bill * done
+    invariant answers.is_up_to_date()
 
     rng.shuffle(edit order)
 
@@ -34,9 +38,10 @@ pub fn shapley_values(
     for place, diner in order {
       invariant totals.size == diners and totals.sum() == bill * done + so_far
       invariant if place == diners { so_far == bill }
+      invariant answers.is_up_to_date()
 
       group[diner] = true
-      cents = if place == diners - 1 { bill } else { book.look_up(group, price) }
+      cents = if place == diners - 1 { bill } else { answers.look_up(group, price) }
       totals[diner] += cents - so_far
       so_far = cents
     }
