@@ -15,6 +15,20 @@ pub data Breakaway {
 
 // Returns the largest saving first, and equal ones in the order in which they were priced.
 pub fn find(book: Book, shares: [Int]) -> List<Breakaway> fails Problem {
+  claim if succeeds {
+    every breakaway in result {
+      book.prices.get(breakaway.members) == breakaway.price and is_true_of(breakaway, shares)
+    }
+  }
+
+  claim if succeeds {
+    every members, price in book.prices {
+      if price < total_of(members, shares) {
+        any breakaway in result { breakaway.members == members }
+      }
+    }
+  }
+
   var found = List<Breakaway>()
   for members, price in book.prices {
     excess = paid_by(members, shares) - price
@@ -27,11 +41,25 @@ pub fn find(book: Book, shares: [Int]) -> List<Breakaway> fails Problem {
   found
 }
 
+// True if the subgroup would save something, and just as much as the breakaway says.
+pub spec fn is_true_of(breakaway: Breakaway, shares: [Int]) -> Bool {
+  breakaway.saving > 0 and breakaway.saving == total_of(breakaway.members, shares) - breakaway.price
+}
+
+pub spec fn total_of(members: [Bool], shares: [Int]) -> Int {
+  range_list(0, shares.size).sum(i => if members.get(i) == true { shares.get(i) else 0 } else { 0 })
+}
+
 fn paid_by(members: [Bool], shares: [Int]) -> i128 {
   require members.size == shares.size
 
+  claim result == total_of(members, shares)
+
   var total = i128(0)
   for diner, is_member in members {
+    invariant total == range_list(0, diner)
+      .sum(i => if members.get(i) == true { shares.get(i) else 0 } else { 0 })
+
     if is_member { total += shares[diner] }
   }
 

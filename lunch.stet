@@ -53,6 +53,22 @@ export fn split(diners: Int, bill: Int, options: Options, price: fn([Bool]) -> I
   // No subgroup is priced twice.
   claim before book.ask(group, _) { book.ask(group) never called }
 
+  // The breakaways are just those subgroups that were priced below their shares.
+  claim if succeeds {
+    every breakaway in result.breakaways {
+      book.ask(breakaway.members) returned breakaway.price
+        and breakaways.is_true_of(breakaway, result.shares)
+    }
+  }
+
+  claim if succeeds {
+    every book.ask(group, _) returned cents {
+      if cents < breakaways.total_of(group, result.shares) {
+        any breakaway in result.breakaways { breakaway.members == group }
+      }
+    }
+  }
+
   // These are failures and not rules on the types, because a broken rule would abort a C program.
   if diners < 1 { fail :no_diners }
   if bill < 0 { fail :negative_bill }
