@@ -24,5 +24,9 @@ pub spec fn Book.is_up_to_date(self) -> Bool {
     and every group, cents in @prices { ask(group) returned cents }
 }
 
+pub spec fn was_refused() -> Bool {
+  any ask returned cents { cents < 0 }
+}
+
 // A claim can't name a callback's calls, so every call of `price` has to go through here.
 fn ask(group: [Bool], price: fn([Bool]) -> Int) -> Int { price(group) }

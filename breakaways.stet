@@ -29,6 +29,10 @@ pub fn find(book: Book, shares: [Int]) -> List<Breakaway> fails Problem {
     }
   }
 
+  claim if fails {
+    any members, price in book.prices { total_of(members, shares) - price > Int.max_value() }
+  }
+
   var found = List<Breakaway>()
   for members, price in book.prices {
     excess = paid_by(members, shares) - price

@@ -99,6 +99,23 @@ pub spec fn are_fair(shares: [Int], prices: [Int]) -> Bool {
 
 spec fn price_of(prices: [Int], group: Mask) -> Int { prices.get(group) else 0 }
 
+// A subgroup as the ordering tool is given it.
+spec fn members_of(group: Mask, diners: Headcount) -> List<Bool> {
+  range_list(0, diners).map(diner => has(group, diner))
+}
+
+// True if the table has the bill for everyone, and the ordering tool's answer for each smaller
+// group.
+pub spec fn is_price_table(prices: [Int], diners: Headcount, bill: Int) -> Bool {
+  prices.size == everyone(diners) + 1
+    and prices[0] == 0
+    and prices[everyone(diners)] == bill
+    and every group in 1..everyone(diners) {
+      cents = prices[group]
+      book.ask(members_of(group, diners)) returned cents
+    }
+}
+
 // Returns the table that `shapley_values` needs.
 pub fn price_every_group(
   diners: Headcount,
@@ -110,15 +127,20 @@ pub fn price_every_group(
 
   claim before book.ask(group, _) { book.ask(group) never called }
   claim if succeeds { answers.is_up_to_date() }
-  claim if succeeds { result.size == everyone(diners) + 1 and result[0] == 0 }
-  claim if succeeds { result[everyone(diners)] == bill }
+  claim if succeeds { is_price_table(result, diners, bill) }
+  claim if fails { book.was_refused() }
 
   var prices: List<Int> = [0]
   for group in 1..everyone(diners) {
     invariant prices.size == group and prices[0] == 0
     invariant answers.is_up_to_date()
+    invariant every done in 1..group {
+      answers.prices.get(members_of(done, diners)) == prices[done]
+    }
 
-    prices.push(answers.look_up(List.filled_by(diners, diner => has(group, diner)), price))
+    members = List.filled_by(diners, diner => has(group, diner))
+    prove members == members_of(group, diners)
+    prices.push(answers.look_up(members, price))
   }
 
   prices.push(bill)

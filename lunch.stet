@@ -47,7 +47,9 @@ export fn split(diners: Int, bill: Int, options: Options, price: fn([Bool]) -> I
   claim if succeeds { result.shares.size == diners and result.shares.sum() == bill }
   claim if succeeds { (result.method is :exact) == (diners <= options.exact_up_to) }
   claim if succeeds and result.method is :exact {
-    any exact.price_every_group returned prices { exact.are_fair(result.shares, prices) }
+    any exact.price_every_group returned prices {
+      exact.is_price_table(prices, diners, bill) and exact.are_fair(result.shares, prices)
+    }
   }
 
   // No subgroup is priced twice.
@@ -67,6 +69,14 @@ export fn split(diners: Int, bill: Int, options: Options, price: fn([Bool]) -> I
         any breakaway in result.breakaways { breakaway.members == group }
       }
     }
+  }
+
+  // Good arguments are only refused for want of a price, or for a saving that's too large to
+  // report.
+  claim if diners >= 1 and bill >= 0 and 0 <= options.exact_up_to <= 20 and options.orders >= 1 {
+    succeeds or book.was_refused() or breakaways.find failed _
+  } else {
+    fails and book.ask never called
   }
 
   // These are failures and not rules on the types, because a broken rule would abort a C program.

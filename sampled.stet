@@ -24,6 +24,7 @@ pub fn shapley_values(
   }
 
   claim if succeeds { result.numerators.sum() == bill * orders }
+  claim if fails { book.was_refused() }
 
   var rng = random.new(seed)
   var order = List.filled_by(diners, diner => diner)
