@@ -20,11 +20,20 @@ type Diner = Int where 0 <= it < max_diners
 // A subgroup, with bit `d` set if diner `d` is in it.
 type Mask = u32
 
-fn everyone(diners: Headcount) -> Mask { (u32(1) << diners) - 1 }
+fn everyone(diners: Headcount) -> Mask {
+  claim result + 1 == 1 << diners
 
-fn has(group: Mask, diner: Diner) -> Bool { (group >> diner) & 1 == 1 }
+  (u32(1) << diners) - 1
+}
+
+fn has(group: Mask, diner: Diner) -> Bool {
+  claim result == (group / (1 << diner) % 2 == 1)
+
+  (group >> diner) & 1 == 1
+}
 
 fn without(group: Mask, diner: Diner) -> Mask {
+  claim result == if has(group, diner) { group - (1 << diner) } else { group }
   claim result <= group and (result < group) == has(group, diner)
 
   group & ~(u32(1) << diner)
