@@ -85,6 +85,8 @@ fn sample_meals(meals: [Int], orders: Int, seed: u64) -> Split {
 const six_meals: List<Int> = [1450, 325, 900, 1200, 150, 775]
 
 test "a seed decides the sampled shares" {
+  // These are recorded from a run. If they change, an old bill can't be split the same way again.
+  expect sample_meals(six_meals, 50, 7).shares == [1378, 397, 936, 1080, 198, 811]
   expect sample_meals(six_meals, 50, 7) == sample_meals(six_meals, 50, 7)
   expect sample_meals(six_meals, 50, 7).shares != sample_meals(six_meals, 50, 8).shares
 }

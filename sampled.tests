@@ -1,0 +1,29 @@
+type FewDiners = Int where 1 <= it <= 5
+type FewOrders = Int where 1 <= it <= 12
+
+test "the estimates average what each diner adds in the seed's orders" (
+  diners: FewDiners,
+  orders: FewOrders,
+  seed: u64,
+  bill: u16,
+  prices: [u16; 32],
+) {
+  var rng = random.new(seed), order = List.filled_by(diners, diner => diner)
+  var totals = List.filled(diners, i128(0))
+  for _ in 0..orders {
+    rng.shuffle(edit order)
+    costs = List.filled_by(diners + 1, size => {
+      if size == 0 { return 0 }
+      Int(if size == diners { bill } else { prices[order[..size].sum(diner => 1 << diner)] })
+    })
+
+    for place, diner in order { totals[diner] += costs[place + 1] - costs[place] }
+  }
+
+  var answers = Book.new()
+  estimates = shapley_values(diners, bill, orders, seed, edit answers, group => {
+    Int(prices[List.filled_by(diners, diner => if group[diner] { 1 << diner } else { 0 }).sum()])
+  })
+
+  expect estimates == Fractions { numerators: totals, denominator: orders }
+}
