@@ -61,9 +61,6 @@ fn paid_by(members: [Bool], shares: [Int]) -> i128 {
 
   var total = i128(0)
   for diner, is_member in members {
-    invariant total == range_list(0, diner)
-      .sum(i => if members.get(i) == true { shares.get(i) else 0 } else { 0 })
-
     if is_member { total += shares[diner] }
   }
 

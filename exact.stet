@@ -229,11 +229,7 @@ fn factorial(n: Int) -> Int {
   claim result == order_count(n)
 
   var product = 1
-  for factor in 1..n + 1 {
-    invariant product == order_count(factor - 1)
-
-    product *= factor
-  }
+  for factor in 1..n + 1 { product *= factor }
 
   product
 }

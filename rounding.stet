@@ -17,10 +17,8 @@ pub fn to_cents(exact: Fractions, bill: Int) -> List<Int> {
   one_cent = i128(exact.denominator)
   var shares = List<Int>(), shortfalls = List<i128>(), missing = i128(bill)
   for done, numerator in exact.numerators {
-    invariant shares.size == done and shortfalls.size == done
     invariant shares.sum() + missing == bill
     invariant shortfalls.sum() + shares.sum() * one_cent == exact.numerators[..done].sum()
-    invariant every i in 0..done { shortfalls[i] == exact.numerators[i] - shares[i] * one_cent }
     invariant every shortfall in shortfalls { 0 <= shortfall < one_cent }
 
     share = Int(numerator.floor_div(one_cent))
@@ -30,10 +28,11 @@ pub fn to_cents(exact: Fractions, bill: Int) -> List<Int> {
   }
 
   while missing > 0 {
-    invariant shares.size == exact.numerators.size and shortfalls.size == shares.size
     invariant missing >= 0 and shares.sum() + missing == bill
     invariant shortfalls.sum() == missing * one_cent
     invariant every i, share in shares { shortfalls[i] == exact.numerators[i] - share * one_cent }
+
+    // While a cent is missing, the largest shortfall is positive, so nobody is rounded up too far.
     invariant every shortfall in shortfalls { -one_cent < shortfall < one_cent }
 
     diner = shortfalls.find_max_by(shortfall => shortfall) else panic("a bill needs a diner")

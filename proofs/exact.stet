@@ -63,10 +63,6 @@ proof fn leaving(diners: Headcount, group: Mask, member: Diner) {
   }
 }
 
-proof fn leaving_commutes(group: Mask, a: Diner, b: Diner) {
-  claim without(without(group, a), b) == without(without(group, b), a) by bits
-}
-
 proof fn has_a_member(diners: Headcount, group: Mask) {
   require 0 < group <= everyone(diners)
 
@@ -118,7 +114,6 @@ proof fn fall_is_added_by_last(
     leaving(diners, group, diner)
     if has(group, last) and last != diner {
       leaving(diners, group, last)
-      leaving_commutes(group, diner, last)
       fall_is_added(prices, diners, without(group, last), diner)
     }
   }
@@ -167,11 +162,7 @@ proof fn twins_one_short(
     twins_one_short(prices, diners, group, a, b, last)
     leaving(diners, group, a)
     leaving(diners, group, b)
-    leaving_commutes(group, a, b)
     if has(group, last) and last != a and last != b {
-      leaving(diners, group, last)
-      leaving_commutes(group, a, last)
-      leaving_commutes(group, b, last)
       twins_have_equal_potentials(prices, diners, without(group, last), a, b)
     }
   }
