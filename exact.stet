@@ -5,7 +5,7 @@
 // is its price plus the potentials it would have without each member in turn, all over its size. A
 // diner's Shapley value is how far the whole group's potential falls when that diner leaves.
 
-part proofs/exact
+part fairness, proofs/exact
 
 import ./book { Book, Cents }
 import ./problem { Problem }
@@ -37,92 +37,6 @@ fn without(group: Mask, diner: Diner) -> Mask {
   claim result <= group and (result < group) == has(group, diner)
 
   group & ~(u32(1) << diner)
-}
-
-spec fn size_of(group: Mask, diners: Headcount) -> Int {
-  range_list(0, diners).count(diner => has(group, diner))
-}
-
-// The number of orders in which `n` diners can join.
-spec fn order_count(n: Int) -> Int {
-  claim result >= 1
-
-  if n <= 1 { 1 } else { n * order_count(n - 1) }
-}
-
-// What `diner` adds to the price on joining, totaled over every order in which `group` could form.
-// This defines the Shapley value, and says nothing of potentials. The orders are sorted by who
-// joins last. If that's `diner`, they add the same however the others joined. If it's someone else,
-// they add what they do in that order of the group without that person.
-spec fn added(prices: [Int], diners: Headcount, group: Mask, diner: Diner) -> Int {
-  decreases (group, diners + 1)
-
-  added_by_last(prices, diners, group, diner, diners)
-}
-
-// The same, for the orders whose last to join has a number below `end`.
-spec fn added_by_last(
-  prices: [Int],
-  diners: Headcount,
-  group: Mask,
-  diner: Diner,
-  end: Int,
-) -> Int {
-  decreases (group, end)
-
-  if not 0 < end <= diners { return 0 }
-  last = end - 1
-  earlier = added_by_last(prices, diners, group, diner, last)
-  if not has(group, last) { return earlier }
-
-  others = without(group, last)
-  if last != diner { return earlier + added(prices, diners, others, diner) }
-  earlier
-    + order_count(size_of(others, diners)) * (price_of(prices, group) - price_of(prices, others))
-}
-
-// True if swapping `a` for `b` never changes a subgroup's price.
-pub spec fn are_twins(prices: [Int], diners: Headcount, a: Diner, b: Diner) -> Bool {
-  every group in 0..everyone(diners) + 1 {
-    if has(group, a) and has(group, b) {
-      price_of(prices, without(group, a)) == price_of(prices, without(group, b))
-    }
-  }
-}
-
-// True if each share is less than a cent from the average over all joining orders, and twins'
-// shares are at most a cent apart.
-pub spec fn are_fair(shares: [Int], prices: [Int]) -> Bool {
-  spec diners = shares.size
-  1 <= diners <= max_diners and every a in 0..diners {
-    rounding.is_within_a_cent(
-      shares[a],
-      added(prices, diners, everyone(diners), a),
-      order_count(diners),
-    )
-      and every b in 0..diners {
-        if are_twins(prices, diners, a, b) { shares[a] - shares[b] <= 1 }
-      }
-  }
-}
-
-spec fn price_of(prices: [Int], group: Mask) -> Int { prices.get(group) else 0 }
-
-// A subgroup as the ordering tool is given it.
-spec fn members_of(group: Mask, diners: Headcount) -> List<Bool> {
-  range_list(0, diners).map(diner => has(group, diner))
-}
-
-// True if the table has the bill for everyone, and the ordering tool's answer for each smaller
-// group.
-pub spec fn is_price_table(prices: [Int], diners: Headcount, bill: Int) -> Bool {
-  prices.size == everyone(diners) + 1
-    and prices[0] == 0
-    and prices[everyone(diners)] == bill
-    and every group in 1..everyone(diners) {
-      cents = prices[group]
-      book.ask(members_of(group, diners)) returned cents
-    }
 }
 
 // Returns the table that `shapley_values` needs.
@@ -176,7 +90,7 @@ pub fn shapley_values(prices: [Int], diners: Headcount) -> Fractions {
   potentials = scaled_potentials(prices, diners)
   all = everyone(diners)
   numerators =
-    List.filled_by(diners, diner => { potentials[all] - diners * potentials[without(all, diner)] })
+    List.filled_by(diners, diner => potentials[all] - diners * potentials[without(all, diner)])
 
   proof falls_add_up(prices, diners, numerators)
   proof everyone_is_in(diners)
