@@ -19,3 +19,11 @@
 5. We're told of every examined subgroup that would pay less by ordering separately, and of no
    other.
 6. The same prices, options and seed always give us the same shares.
+
+## Other rules
+- Exact shares are rounded down, and the spare cents go to those with the largest remainders. In a
+  tie, the diner with the lower number pays the cent.
+- A subgroup's saving is measured against the rounded shares, so one cent of rounding can be enough
+  to list it. A subgroup that would pay just the same isn't listed.
+- Subgroups with equal savings are listed in the order in which they were priced.
+- Every option is checked on every call, even one that the group's size leaves unused.

@@ -1,2 +1,87 @@
 # Fair shares of lunch
-A library for C programs that splits a group order's bill by Shapley value.
+A library for C programs that splits a group order's bill by Shapley value. Each diner pays what they
+add to the bill, averaged over the orders in which the diners could have joined, so fees, bundles and
+discounts are shared fairly. Your program keeps the menus and says what any subgroup would have paid.
+The library returns the shares, and the subgroups that would do better by ordering separately.
+
+## Using it
+```c
+#include <inttypes.h>
+#include <stdio.h>
+#include "lunch.h"
+
+// The cents that a subgroup would pay by itself. Delivery is $6, or free from $30 of food.
+static int64_t price(void *meals, lunch_BoolSlice group) {
+  int64_t food = 0;
+  for (size_t diner = 0; diner < group.size; diner++) {
+    if (group.data[diner]) food += ((int64_t *)meals)[diner];
+  }
+  return food < 3000 ? food + 600 : food;
+}
+
+int main(void) {
+  int64_t meals[] = {1500, 1500, 300}, bill = 3300;
+  lunch_Options options = lunch_default_options();
+  lunch_SplitOrProblem result = lunch_split(3, bill, &options, price, meals);
+  if (result.kind == lunch_SplitOrProblem_failed) {
+    lunch_Str message = lunch_Problem_message(result.failed);
+    fprintf(stderr, "%.*s\n", (int)message.size, message.data);
+    return 1;
+  }
+
+  for (size_t diner = 0; diner < result.ok.shares.size; diner++) {
+    printf("%" PRId64 "\n", result.ok.shares.data[diner]);  // 1400, 1400 and 500
+  }
+  lunch_drop_Split(&result.ok);
+}
+```
+Save that as example.c, and build it. The header, out/lunch.h, describes every field.
+```sh
+stet release lunch.stet --lib c -o out
+cc -O2 -iquote out example.c out/lunch_rt.c out/liblunch.a -pthread -o out/example && out/example
+```
+hosts/c/ has a small ordering tool with bundles and a discount, whose demo also prints
+`result.ok.breakaways`, the subgroups that would save by leaving:
+```sh
+cc -O2 -iquote out hosts/c/demo.c hosts/c/menu.c out/lunch_rt.c out/liblunch.a -pthread -o out/demo && out/demo
+```
+
+- `bill` is what was really paid. `price` is never asked about the whole group or the empty one.
+- If `price` can't say, it returns a negative number, and the split stops and fails as `unpriced`.
+- A share can be negative, if that diner saves the others more than their own food costs.
+
+| Option | Default | What it sets |
+|-|-|-|
+| `exact_up_to` | 16 | The largest group that's split exactly, from 0 to 20. That prices all 2^diners - 2 subgroups. |
+| `orders` | 2000 | How many joining orders are sampled for a larger group. Each prices up to diners - 1 subgroups. |
+| `seed` | 0 | Which orders those are. The same seed and prices give the same result. |
+
+Sampled shares are estimates, so two diners with the same order may pay a few cents apart, or more
+if the fees are large. Four times the orders halves the error.
+
+With the demo's menu, an exact split takes 0.04 s for 16 diners, and 0.6 s and 110 MB for 20.
+Sampling keeps about orders × diners² bytes, so at the default 200 diners take 0.6 s and 110 MB, and
+1,000 take 11 s and 2 GB. Running out of memory aborts the program, unless the call is inside
+`lunch_TRY` (see out/lunch_rt.h).
+
+## What's proved
+These are claims on `split` in lunch.stet, about the calls that return.
+- The shares add up to the bill, to the cent, in both modes.
+- In exact mode, each share is less than a cent from what that diner adds to the bill, averaged over
+  all joining orders (as fairness.stet defines it). Two diners who have the same effect on every
+  subgroup's price pay within a cent of each other.
+- No subgroup is priced twice in one split. The proof counts the calls of `ask` in book.stet, which
+  is the one line that calls `price`. That nothing else calls it is only tested.
+- Every subgroup that was priced below its members' shares is listed, with its price and saving, and
+  no other is.
+- Bad arguments fail before anything is priced. Good ones only fail if `price` refuses, or a saving
+  doesn't fit in 64 bits.
+
+## What's only tested
+- That sampled shares are the average over the seed's orders, repeat with the seed, and come close to
+  the exact ones.
+- Who gets the spare cents, and that the largest saving is listed first.
+- That the whole group and the empty one are never priced, and nothing is after a refusal.
+- That the arithmetic doesn't overflow, and indexes are in range. Both are checked at run time, and
+  tried with 20 diners at the largest 64-bit prices.
+- The C interface and the demo, by test/hosts.sh.

@@ -41,7 +41,10 @@ pub data Split {
 // `price` is given an item for each diner, which is true if they're in the subgroup, and returns
 // the cents that those diners would pay if they ordered by themselves. If it can't say, it returns
 // a negative number, and the split fails without asking again. It's never asked about the empty
-// group, which costs nothing, or the whole group, which costs `bill`.
+// group, which costs nothing, or the whole group, which costs `bill`. The items are only
+// valid until `price` returns.
+//
+// From C, free a result that's `ok` with lunch_drop_Split. A failure holds nothing to free.
 export fn split(diners: Int, bill: Int, options: Options, price: fn([Bool]) -> Int) -> Split
     fails Problem {
   claim if succeeds { result.shares.size == diners and result.shares.sum() == bill }
