@@ -56,8 +56,9 @@ cc -O2 -iquote out hosts/c/demo.c hosts/c/menu.c out/lunch_rt.c out/liblunch.a -
 | `orders` | 2000 | How many joining orders are sampled for a larger group. Each prices up to diners - 1 subgroups. |
 | `seed` | 0 | Which orders those are. The same seed and prices give the same result. |
 
-Sampled shares are estimates, so two diners with the same order may pay a few cents apart, or more
-if the fees are large. Four times the orders halves the error.
+Sampled shares are estimates, so two diners with the same order may pay different amounts. With the
+demo's menu, 18 diners and the default orders, a share was 5 cents from the exact one on average, and
+26 at worst over 50 seeds. Four times the orders halves the error.
 
 With the demo's menu, an exact split takes 0.04 s for 16 diners, and 0.6 s and 110 MB for 20.
 Sampling keeps about orders × diners² bytes, so at the default 200 diners take 0.6 s and 110 MB, and
