@@ -73,6 +73,9 @@ These are claims on `split` in lunch.stet, about the calls that return.
   subgroup's price pay within a cent of each other.
 - No subgroup is priced twice in one split. The proof counts the calls of `ask` in book.stet, which
   is the one line that calls `price`. That nothing else calls it is only tested.
+- The whole group and the empty one are never priced. `examined` is the number of subgroups that
+  were, and in exact mode that's all 2^diners - 2 of them.
+- A split fails as `unpriced` just when `price` has refused, and nothing is asked after a refusal.
 - Every subgroup that was priced below its members' shares is listed, with its price and saving, and
   no other is.
 - Bad arguments fail before anything is priced. Good ones only fail if `price` refuses, or a saving
@@ -82,7 +85,6 @@ These are claims on `split` in lunch.stet, about the calls that return.
 - That sampled shares are the average over the seed's orders, repeat with the seed, and come close to
   the exact ones.
 - Who gets the spare cents, and that the largest saving is listed first.
-- That the whole group and the empty one are never priced, and nothing is after a refusal.
 - That the arithmetic doesn't overflow, and indexes are in range. Both are checked at run time, and
   tried with 20 diners at the largest 64-bit prices.
 - The C interface and the demo, by test/hosts.sh.

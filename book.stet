@@ -18,10 +18,17 @@ pub fn Book.look_up(edit self, group: [Bool], price: fn([Bool]) -> Int) -> Cents
   cents
 }
 
-// True if the book has every answer that the ordering tool has given, and nothing else.
+// True if the book has every answer that the ordering tool has given, and nothing else, and
+// none was given twice.
 pub spec fn Book.is_up_to_date(self) -> Bool {
   (every ask(group, _) returned cents { @prices.get(group) == cents })
-    and every group, cents in @prices { ask(group) returned cents }
+    and (every group, cents in @prices { ask(group) returned cents })
+    and @prices.size == ask.calls.size
+}
+
+// True if the group has some of the diners, but not all of them.
+pub spec fn is_subgroup(group: [Bool], diners: Int) -> Bool {
+  group.size == diners and group.has(true) and group.has(false)
 }
 
 pub spec fn was_refused() -> Bool {

@@ -39,7 +39,7 @@ fn without(group: Mask, diner: Diner) -> Mask {
   group & ~(u32(1) << diner)
 }
 
-// Returns the table that `shapley_values` needs.
+// Returns the table that `fair_shares` needs.
 pub fn price_every_group(
   diners: Headcount,
   bill: Cents,
@@ -49,20 +49,30 @@ pub fn price_every_group(
   proved require answers.prices.is_empty()
 
   claim before book.ask(group, _) { book.ask(group) never called }
+  claim before book.ask(group, _) { book.is_subgroup(group, diners) and not book.was_refused() }
   claim if succeeds { answers.is_up_to_date() }
+  claim if succeeds { answers.prices.size == (1 << diners) - 2 }
   claim if succeeds { is_price_table(result, diners, bill) }
-  claim if fails { book.was_refused() }
+  claim if fails { fails :unpriced and book.was_refused() }
 
   var prices: List<Int> = [0]
   for group in 1..everyone(diners) {
     invariant prices.size == group and prices[0] == 0
-    invariant answers.is_up_to_date()
+    invariant answers.is_up_to_date() and answers.prices.size == group - 1
     invariant every done in 1..group {
       answers.prices.get(members_of(done, diners)) == prices[done]
     }
 
+    invariant every later in group..everyone(diners) {
+      not answers.prices.has(members_of(later, diners))
+    }
+
     members = List.filled_by(diners, diner => has(group, diner))
     prove members == members_of(group, diners)
+    prove every later in group + 1..everyone(diners) { members_of(later, diners) != members } by {
+      masks_differ(diners, group, later)
+    }
+
     prices.push(answers.look_up(members, price))
   }
 
@@ -71,7 +81,16 @@ pub fn price_every_group(
 }
 
 // `prices` has the price of each subgroup, at the index that's its mask.
-pub fn shapley_values(prices: [Int], diners: Headcount) -> Fractions {
+pub fn fair_shares(prices: [Int], diners: Headcount) -> List<Int> {
+  require prices.size == everyone(diners) + 1 and prices[0] == 0
+
+  claim result.size == diners and result.sum() == prices[everyone(diners)]
+  claim are_fair(result, prices)
+
+  rounding.to_cents(shapley_values(prices, diners), prices[everyone(diners)])
+}
+
+fn shapley_values(prices: [Int], diners: Headcount) -> Fractions {
   require prices.size == everyone(diners) + 1 and prices[0] == 0
 
   claim result.numerators.size == diners and result.denominator == order_count(diners)

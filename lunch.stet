@@ -58,6 +58,17 @@ export fn split(diners: Int, bill: Int, options: Options, price: fn([Bool]) -> I
   // No subgroup is priced twice.
   claim before book.ask(group, _) { book.ask(group) never called }
 
+  // Nor is the whole group or the empty one ever priced.
+  claim before book.ask(group, _) { book.is_subgroup(group, diners) }
+
+  // A refusal is the last thing that's asked, and it's the one way to fail as `unpriced`.
+  claim before book.ask(_, _) { not book.was_refused() }
+  claim (fails :unpriced) == book.was_refused()
+
+  // `examined` counts the questions, and an exact split asks every one that there is.
+  claim if succeeds { result.examined == book.ask.calls.size }
+  claim if succeeds and result.method is :exact { result.examined == (1 << diners) - 2 }
+
   // The breakaways are just those subgroups that were priced below their shares.
   claim if succeeds {
     every breakaway in result.breakaways {
@@ -90,14 +101,16 @@ export fn split(diners: Int, bill: Int, options: Options, price: fn([Bool]) -> I
 
   var answers = Book.new()
   method: Method = if diners <= options.exact_up_to { :exact } else { :sampled }
-  values = match method {
-    :exact =>
-      exact.shapley_values(exact.price_every_group(diners, bill, edit answers, price), diners)
-    :sampled =>
-      sampled.shapley_values(diners, bill, options.orders, options.seed, edit answers, price)
+  shares = match method {
+    :exact => exact.fair_shares(exact.price_every_group(diners, bill, edit answers, price), diners)
+    :sampled => {
+      values =
+        sampled.shapley_values(diners, bill, options.orders, options.seed, edit answers, price)
+
+      rounding.to_cents(values, bill)
+    }
   }
 
-  shares = rounding.to_cents(values, bill)
   Split {
     shares,
     method,

@@ -18,13 +18,14 @@ pub fn shapley_values(
   proved require answers.prices.is_empty()
 
   claim before book.ask(group, _) { book.ask(group) never called }
+  claim before book.ask(group, _) { book.is_subgroup(group, diners) and not book.was_refused() }
   claim if succeeds { answers.is_up_to_date() }
   claim if succeeds {
     result.numerators.size == diners and result.denominator == orders
   }
 
   claim if succeeds { result.numerators.sum() == bill * orders }
-  claim if fails { book.was_refused() }
+  claim if fails { fails :unpriced and book.was_refused() }
 
   var rng = random.new(seed)
   var order = List.filled_by(diners, diner => diner)
@@ -40,6 +41,7 @@ pub fn shapley_values(
       invariant totals.size == diners and totals.sum() == bill * done + so_far
       invariant if place == diners { so_far == bill }
       invariant answers.is_up_to_date()
+      invariant group.size == diners and group.count_of(false) >= diners - place
 
       group[diner] = true
       cents = if place == diners - 1 { bill } else { answers.look_up(group, price) }

@@ -71,6 +71,17 @@ proof fn has_a_member(diners: Headcount, group: Mask) {
   prove any diner in 0..20 { diner < diners and has(group, diner) } by bits
 }
 
+proof fn masks_differ(diners: Headcount, a: Mask, b: Mask) {
+  require a < b <= everyone(diners)
+
+  claim members_of(a, diners) != members_of(b, diners)
+
+  prove any diner in 0..20 { diner < diners and has(a, diner) != has(b, diner) } by bits
+  prove every diner in 0..diners {
+    members_of(a, diners)[diner] == has(a, diner) and members_of(b, diners)[diner] == has(b, diner)
+  }
+}
+
 // A member adds to a group's orders just what its scaled potential loses when they leave.
 proof fn fall_is_added(prices: [Int], diners: Headcount, group: Mask, diner: Diner) {
   require price_of(prices, 0) == 0, group <= everyone(diners), diner < diners, has(group, diner)
