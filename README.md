@@ -66,13 +66,13 @@ Sampling keeps about orders × diners² bytes, so at the default 200 diners take
 `lunch_TRY` (see out/lunch_rt.h).
 
 ## What's proved
-These are claims on `split` in lunch.stet, about the calls that return.
+These are claims on `split` in lunch.stet, about the calls that return. They count the calls of `ask`
+in book.stet, and proved.stet shows that those are just the calls of `price`, with the same answers.
 - The shares add up to the bill, to the cent, in both modes.
 - In exact mode, each share is less than a cent from what that diner adds to the bill, averaged over
   all joining orders (as fairness.stet defines it). Two diners who have the same effect on every
   subgroup's price pay within a cent of each other.
-- No subgroup is priced twice in one split. The proof counts the calls of `ask` in book.stet, which
-  is the one line that calls `price`. That nothing else calls it is only tested.
+- No subgroup is priced twice in one split.
 - The whole group and the empty one are never priced. `examined` is the number of subgroups that
   were, and in exact mode that's all 2^diners - 2 of them.
 - A split fails as `unpriced` just when `price` has refused, and nothing is asked after a refusal.

@@ -36,4 +36,9 @@ pub spec fn was_refused() -> Bool {
 }
 
 // A claim can't name a callback's calls, so every call of `price` has to go through here.
-fn ask(group: [Bool], price: fn([Bool]) -> Int) -> Int { price(group) }
+// proved.stet shows that they all do, and that this makes just one.
+fn ask(group: [Bool], price: fn([Bool]) -> Int) -> Int {
+  claim result == price(group)
+
+  price(group)
+}

@@ -69,6 +69,7 @@ pub fn price_every_group(
 
     members = List.filled_by(diners, diner => has(group, diner))
     prove members == members_of(group, diners)
+    proof is_a_subgroup(diners, group)
     prove every later in group + 1..everyone(diners) { members_of(later, diners) != members } by {
       masks_differ(diners, group, later)
     }

@@ -71,6 +71,16 @@ proof fn has_a_member(diners: Headcount, group: Mask) {
   prove any diner in 0..20 { diner < diners and has(group, diner) } by bits
 }
 
+proof fn is_a_subgroup(diners: Headcount, group: Mask) {
+  require 0 < group < everyone(diners)
+
+  claim book.is_subgroup(members_of(group, diners), diners)
+
+  prove any diner in 0..20 { diner < diners and has(group, diner) } by bits
+  prove any diner in 0..20 { diner < diners and not has(group, diner) } by bits
+  prove every diner in 0..diners { members_of(group, diners)[diner] == has(group, diner) }
+}
+
 proof fn masks_differ(diners: Headcount, a: Mask, b: Mask) {
   require a < b <= everyone(diners)
 

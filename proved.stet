@@ -1,0 +1,30 @@
+// A claim can't name a callback's calls, so the claims on `split` are about those of `book.ask`.
+// This file ties those to the callback itself. None of it is built into the library.
+
+import ./book
+import ./lunch { Options, Split }
+
+// Stands for any ordering tool, even one that would answer differently each time.
+pub port Tool {
+  price(group: [Bool]) -> Int
+}
+
+pub fn split_with_tool(diners: Int, bill: Int, options: Options) -> Split {
+  // The tool gets just the questions that `ask` was given, and `ask` returns just what it said.
+  claim Tool.price.calls.size == book.ask.calls.size
+  claim every group: List<Bool> { Tool.price(group) never called or book.ask(group) called }
+  claim every group: List<Bool> {
+    every cents: Int {
+      (book.ask(group) returned cents) == (Tool.price(group) returned cents)
+    }
+  }
+
+  // It's never asked about a subgroup twice, about everyone or no one, or after it has refused.
+  claim before Tool.price(group) { Tool.price(group) never called }
+  claim before Tool.price(group) { book.is_subgroup(group, diners) }
+  claim before Tool.price(_) {
+    every Tool.price(_) returned cents { cents >= 0 }
+  }
+
+  lunch.split(diners, bill, options, group => Tool.price(group))
+}
