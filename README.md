@@ -72,6 +72,8 @@ in book.stet, and proved.stet shows that those are just the calls of `price`, wi
 - In exact mode, each share is less than a cent from what that diner adds to the bill, averaged over
   all joining orders (as fairness.stet defines it). Two diners who have the same effect on every
   subgroup's price pay within a cent of each other.
+- In sampled mode, each share is less than a cent from what that diner adds to the bill, averaged
+  over the seed's orders (as averages.stet defines it).
 - No subgroup is priced twice in one split.
 - The whole group and the empty one are never priced. `examined` is the number of subgroups that
   were, and in exact mode that's all 2^diners - 2 of them.
@@ -82,8 +84,7 @@ in book.stet, and proved.stet shows that those are just the calls of `price`, wi
   doesn't fit in 64 bits.
 
 ## What's only tested
-- That sampled shares are the average over the seed's orders, repeat with the seed, and come close to
-  the exact ones.
+- That sampled shares repeat with the seed, and come close to the exact ones.
 - Who gets the spare cents, and that the largest saving is listed first.
 - That the arithmetic doesn't overflow, and indexes are in range. Both are checked at run time, and
   tried with 20 diners at the largest 64-bit prices.

@@ -5,7 +5,9 @@ import ./problem { Problem }
 pub type Cents = Int where it >= 0
 
 // A subgroup is a list with an item for each diner, which is true if they're in it.
-pub type Book { pub readonly prices: Map<List<Bool>, Cents> }
+pub type Menu = Map<List<Bool>, Cents>
+
+pub type Book { pub readonly prices: Menu }
 
 pub fn Book.new() -> Book { Book { prices: Map() } }
 
@@ -18,10 +20,15 @@ pub fn Book.look_up(edit self, group: [Bool], price: fn([Bool]) -> Int) -> Cents
   cents
 }
 
+// True if the menu agrees with the ordering tool about every subgroup that it has been asked about.
+pub spec fn has_every_answer(menu: Menu) -> Bool {
+  every ask(group, _) returned cents { menu.get(group) == cents }
+}
+
 // True if the book has every answer that the ordering tool has given, and nothing else, and
 // none was given twice.
 pub spec fn Book.is_up_to_date(self) -> Bool {
-  (every ask(group, _) returned cents { @prices.get(group) == cents })
+  has_every_answer(@prices)
     and (every group, cents in @prices { ask(group) returned cents })
     and @prices.size == ask.calls.size
 }

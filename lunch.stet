@@ -1,7 +1,7 @@
 // Splits a group order's bill by Shapley value: each diner pays what they add to the bill, averaged
 // over the orders in which the diners could have joined.
 
-import ./book { Book }
+import ./book { Book, Menu }
 import ./breakaways { Breakaway }
 import ./exact
 import ./problem { Problem }
@@ -53,6 +53,19 @@ export fn split(diners: Int, bill: Int, options: Options, price: fn([Bool]) -> I
     any exact.price_every_group returned prices {
       exact.is_price_table(prices, diners, bill) and exact.are_fair(result.shares, prices)
     }
+  }
+
+  // The shares are the same averages on any menu that has the tool's answers, and there is one.
+  claim if succeeds and result.method is :sampled {
+    every menu: Menu {
+      if book.has_every_answer(menu) {
+        sampled.are_averages(result.shares, menu, bill, options.orders, options.seed)
+      }
+    }
+  }
+
+  claim if succeeds {
+    any menu: Menu { book.has_every_answer(menu) }
   }
 
   // No subgroup is priced twice.

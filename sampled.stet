@@ -1,7 +1,9 @@
 // Estimates Shapley values from a random sample of the joining orders.
 
+part averages, proofs/sampled
+
 import random
-import ./book { Book, Cents }
+import ./book { Book, Cents, Menu }
 import ./problem { Problem }
 import ./rounding { Fractions }
 
@@ -25,6 +27,16 @@ pub fn shapley_values(
   }
 
   claim if succeeds { result.numerators.sum() == bill * orders }
+  claim if succeeds {
+    every menu: Menu {
+      if book.has_every_answer(menu) {
+        every diner, total in result.numerators {
+          total == total_added(menu, bill, seed, result.numerators.size, orders, diner)
+        }
+      }
+    }
+  }
+
   claim if fails { fails :unpriced and book.was_refused() }
 
   var rng = random.new(seed)
@@ -33,8 +45,18 @@ pub fn shapley_values(
   for done in 0..orders {
     invariant order.size == diners and totals.size == diners and totals.sum() == bill * done
     invariant answers.is_up_to_date()
+    invariant rng == draw(seed, diners, done).rng and order == draw(seed, diners, done).order
+    invariant every menu: Menu {
+      if book.has_every_answer(menu) {
+        every diner in 0..diners {
+          totals[diner] == total_added(menu, bill, seed, diners, done, diner)
+        }
+      }
+    }
 
     rng.shuffle(edit order)
+    prove order == draw(seed, diners, done + 1).order
+    proof has_each_diner_once(order)
 
     var group = List.filled(diners, false), so_far = 0
     for place, diner in order {
@@ -42,8 +64,24 @@ pub fn shapley_values(
       invariant if place == diners { so_far == bill }
       invariant answers.is_up_to_date()
       invariant group.size == diners and group.count_of(false) >= diners - place
+      invariant group == first_to_join(order, place)
+      invariant every menu: Menu {
+        if book.has_every_answer(menu) { so_far == cost(menu, bill, order, place) }
+      }
 
+      invariant every menu: Menu {
+        if book.has_every_answer(menu) {
+          every other in 0..diners {
+            totals[other]
+              == total_added(menu, bill, seed, diners, done, other)
+                + if group[other] { added(menu, bill, order, other) } else { 0 }
+          }
+        }
+      }
+
+      prove order.find(diner) == place and not group[diner]
       group[diner] = true
+      prove group == first_to_join(order, place + 1)
       cents = if place == diners - 1 { bill } else { answers.look_up(group, price) }
       totals[diner] += cents - so_far
       so_far = cents

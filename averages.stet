@@ -1,0 +1,61 @@
+// What the claims on sampling mean. None of this is built into the library.
+
+part of sampled
+
+spec data Draw { rng: random.Rng, order: List<Int> }
+
+// The diners start in the order of their numbers, and each draw shuffles the one before it.
+spec fn draw(seed: u64, diners: Int, count: Int) -> Draw {
+  require 0 <= diners <= Size.max_items()
+
+  claim result.order.size == diners
+  claim is_permutation(result.order, range_list(0, diners))
+
+  if count <= 0 {
+    return Draw { rng: random.new(seed), order: range_list(0, diners) }
+  }
+
+  earlier = draw(seed, diners, count - 1)
+  var rng = earlier.rng, order = earlier.order
+  rng.shuffle(edit order)
+  Draw { rng, order }
+}
+
+// The subgroup of the first `count` diners to join.
+spec fn first_to_join(order: [Int], count: Int) -> List<Bool> {
+  range_list(0, order.size).map(diner => order.find(diner) is some(place) and place < count)
+}
+
+// What the first `count` diners to join would pay.
+spec fn cost(menu: Menu, bill: Int, order: [Int], count: Int) -> Int {
+  if count == 0 { return 0 }
+  if count == order.size { return bill }
+  menu.get(first_to_join(order, count)) else 0
+}
+
+// What `diner` adds to the price on joining in this order.
+spec fn added(menu: Menu, bill: Int, order: [Int], diner: Int) -> Int {
+  place = order.find(diner) else return 0
+  cost(menu, bill, order, place + 1) - cost(menu, bill, order, place)
+}
+
+// The same, totaled over the seed's first `orders` orders.
+spec fn total_added(menu: Menu, bill: Int, seed: u64, diners: Int, orders: Int, diner: Int) -> Int {
+  require 0 <= diners <= Size.max_items()
+
+  if orders <= 0 { return 0 }
+  total_added(menu, bill, seed, diners, orders - 1, diner)
+    + added(menu, bill, draw(seed, diners, orders).order, diner)
+}
+
+// True if each share is less than a cent from what that diner adds, averaged over the seed's
+// orders.
+pub spec fn are_averages(shares: [Int], menu: Menu, bill: Int, orders: Int, seed: u64) -> Bool {
+  shares.size <= Size.max_items() and every diner, share in shares {
+    rounding.is_within_a_cent(
+      share,
+      total_added(menu, bill, seed, shares.size, orders, diner),
+      orders,
+    )
+  }
+}
