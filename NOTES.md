@@ -17,11 +17,13 @@
 3. In exact mode, two of us who have the same effect on every order pay within a cent of each other.
 4. In sampled mode, I pay what I add to the bill, averaged over the seed's joining orders, give or
    take less than a cent.
-5. The ordering tool is never asked to price the same subgroup twice in one split, or anything more
+5. In either mode, I never pay more than the most that I add to any group's price, or less than the
+   least.
+6. The ordering tool is never asked to price the same subgroup twice in one split, or anything more
    once it has refused.
-6. We're told of every examined subgroup that would pay less by ordering separately, and of no
+7. We're told of every examined subgroup that would pay less by ordering separately, and of no
    other.
-7. The same prices, options and seed always give us the same shares.
+8. The same prices, options and seed always give us the same shares.
 
 ## Other rules
 - Exact shares are rounded down, and the spare cents go to those with the largest remainders. In a

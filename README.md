@@ -74,6 +74,8 @@ in book.stet, and proved.stet shows that those are just the calls of `price`, wi
   subgroup's price pay within a cent of each other.
 - In sampled mode, each share is less than a cent from what that diner adds to the bill, averaged
   over the seed's orders (as averages.stet defines it).
+- In both modes, nobody pays more than the most that they add to a priced subgroup, or less than the
+  least (as bounds.stet defines it). So a diner who always adds the same amount pays exactly that.
 - No subgroup is priced twice in one split.
 - The whole group and the empty one are never priced. `examined` is the number of subgroups that
   were, and in exact mode that's all 2^diners - 2 of them.

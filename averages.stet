@@ -26,6 +26,18 @@ spec fn first_to_join(order: [Int], count: Int) -> List<Bool> {
   range_list(0, order.size).map(diner => order.find(diner) is some(place) and place < count)
 }
 
+// True if the menu has each subgroup that forms as the diners join in this order.
+spec fn is_priced(menu: Menu, order: [Int]) -> Bool {
+  every count in 1..order.size { menu.has(first_to_join(order, count)) }
+}
+
+// The same, for the seed's first `orders` orders.
+spec fn are_priced(menu: Menu, seed: u64, diners: Int, orders: Int) -> Bool {
+  require 0 <= diners <= Size.max_items()
+
+  every count in 1..=orders { is_priced(menu, draw(seed, diners, count).order) }
+}
+
 // What the first `count` diners to join would pay.
 spec fn cost(menu: Menu, bill: Int, order: [Int], count: Int) -> Int {
   if count == 0 { return 0 }
@@ -51,11 +63,13 @@ spec fn total_added(menu: Menu, bill: Int, seed: u64, diners: Int, orders: Int, 
 // True if each share is less than a cent from what that diner adds, averaged over the seed's
 // orders.
 pub spec fn are_averages(shares: [Int], menu: Menu, bill: Int, orders: Int, seed: u64) -> Bool {
-  shares.size <= Size.max_items() and every diner, share in shares {
-    rounding.is_within_a_cent(
-      share,
-      total_added(menu, bill, seed, shares.size, orders, diner),
-      orders,
-    )
-  }
+  shares.size <= Size.max_items()
+    and are_priced(menu, seed, shares.size, orders)
+    and every diner, share in shares {
+      rounding.is_within_a_cent(
+        share,
+        total_added(menu, bill, seed, shares.size, orders, diner),
+        orders,
+      )
+    }
 }

@@ -7,7 +7,8 @@
 
 part fairness, proofs/exact
 
-import ./book { Book, Cents }
+import ./book { Book, Cents, Menu }
+import ./bounds
 import ./problem { Problem }
 import ./rounding { Fractions }
 
@@ -87,6 +88,11 @@ pub fn fair_shares(prices: [Int], diners: Headcount) -> List<Int> {
 
   claim result.size == diners and result.sum() == prices[everyone(diners)]
   claim are_fair(result, prices)
+  claim every menu: Menu {
+    if is_table_of(prices, diners, menu) { bounds.are_kept(result, menu, prices[everyone(diners)]) }
+  } by {
+    fair_shares_keep_the_bounds(result, prices, menu, prices[everyone(diners)])
+  }
 
   rounding.to_cents(shapley_values(prices, diners), prices[everyone(diners)])
 }

@@ -87,3 +87,10 @@ pub spec fn is_price_table(prices: [Int], diners: Headcount, bill: Int) -> Bool 
       book.ask(members_of(group, diners)) returned cents
     }
 }
+
+// True if the table has the menu's price for each group but the empty one and the whole one.
+spec fn is_table_of(prices: [Int], diners: Headcount, menu: Menu) -> Bool {
+  prices.size == everyone(diners) + 1
+    and prices[0] == 0
+    and every group in 1..everyone(diners) { menu.get(members_of(group, diners)) == prices[group] }
+}

@@ -2,6 +2,7 @@
 // over the orders in which the diners could have joined.
 
 import ./book { Book, Menu }
+import ./bounds
 import ./breakaways { Breakaway }
 import ./exact
 import ./problem { Problem }
@@ -68,6 +69,13 @@ export fn split(diners: Int, bill: Int, options: Options, price: fn([Bool]) -> I
     any menu: Menu { book.has_every_answer(menu) }
   }
 
+  // In either mode, nobody pays more than the most that they add, or less than the least.
+  claim if succeeds {
+    every menu: Menu {
+      if book.has_every_answer(menu) { bounds.are_kept(result.shares, menu, bill) }
+    }
+  }
+
   // No subgroup is priced twice.
   claim before book.ask(group, _) { book.ask(group) never called }
 
@@ -120,7 +128,9 @@ export fn split(diners: Int, bill: Int, options: Options, price: fn([Bool]) -> I
       values =
         sampled.shapley_values(diners, bill, options.orders, options.seed, edit answers, price)
 
-      rounding.to_cents(values, bill)
+      averages = rounding.to_cents(values, bill)
+      proof sampled.averages_keep_the_bounds(averages, bill, options.orders, options.seed)
+      averages
     }
   }
 

@@ -198,3 +198,20 @@ test "twins pay within a cent of each other" (bill: u16, prices: [u16; 32]) {
 
   expect (shares[1] - shares[3]).abs() <= 1
 }
+
+test "a diner who always adds the same pays just that, however few orders are sampled" (
+  meal: u16,
+  prices: [u16; 32],
+  is_exact: Bool,
+  orders: FewOrders,
+  seed: u64,
+) {
+  options = Options { exact_up_to: if is_exact { 20 } else { 0 }, orders, seed }
+  bill = Int(meal) + listed_price(prices, [true, true, true, true])
+  shares = split(5, bill, options, group => {
+    others = if group[1..].has(true) { listed_price(prices, group[1..]) } else { 0 }
+    if group[0] { others + meal } else { others }
+  }).shares
+
+  expect shares[0] == meal
+}

@@ -4,6 +4,7 @@ part averages, proofs/sampled
 
 import random
 import ./book { Book, Cents, Menu }
+import ./bounds
 import ./problem { Problem }
 import ./rounding { Fractions }
 
@@ -30,9 +31,10 @@ pub fn shapley_values(
   claim if succeeds {
     every menu: Menu {
       if book.has_every_answer(menu) {
-        every diner, total in result.numerators {
-          total == total_added(menu, bill, seed, result.numerators.size, orders, diner)
-        }
+        are_priced(menu, seed, result.numerators.size, orders)
+          and every diner, total in result.numerators {
+            total == total_added(menu, bill, seed, result.numerators.size, orders, diner)
+          }
       }
     }
   }
@@ -48,7 +50,7 @@ pub fn shapley_values(
     invariant rng == draw(seed, diners, done).rng and order == draw(seed, diners, done).order
     invariant every menu: Menu {
       if book.has_every_answer(menu) {
-        every diner in 0..diners {
+        are_priced(menu, seed, diners, done) and every diner in 0..diners {
           totals[diner] == total_added(menu, bill, seed, diners, done, diner)
         }
       }
@@ -66,7 +68,11 @@ pub fn shapley_values(
       invariant group.size == diners and group.count_of(false) >= diners - place
       invariant group == first_to_join(order, place)
       invariant every menu: Menu {
-        if book.has_every_answer(menu) { so_far == cost(menu, bill, order, place) }
+        if book.has_every_answer(menu) {
+          so_far == cost(menu, bill, order, place)
+            and are_priced(menu, seed, diners, done)
+            and every count in 1..min(place + 1, diners) { menu.has(first_to_join(order, count)) }
+        }
       }
 
       invariant every menu: Menu {

@@ -188,3 +188,132 @@ proof fn twins_one_short(
     }
   }
 }
+
+// True if `diner` adds from `least` to `most` to each subgroup in the table.
+spec fn adds_between(
+  prices: [Int],
+  diners: Headcount,
+  diner: Diner,
+  least: Int,
+  most: Int,
+) -> Bool {
+  every group in 0..everyone(diners) + 1 {
+    if has(group, diner) {
+      least <= price_of(prices, group) - price_of(prices, without(group, diner)) <= most
+    }
+  }
+}
+
+proof fn added_is_bounded(
+  prices: [Int],
+  diners: Headcount,
+  group: Mask,
+  diner: Diner,
+  least: Int,
+  most: Int,
+) {
+  require group <= everyone(diners), diner < diners, has(group, diner)
+  require adds_between(prices, diners, diner, least, most)
+  decreases (group, diners + 1)
+
+  spec orders = order_count(size_of(group, diners))
+  claim least * orders <= added(prices, diners, group, diner) <= most * orders
+
+  leaving(diners, group, diner)
+  added_by_last_is_bounded(prices, diners, group, diner, least, most, diners)
+  prove orders == size_of(group, diners) * order_count(size_of(group, diners) - 1)
+}
+
+proof fn added_by_last_is_bounded(
+  prices: [Int],
+  diners: Headcount,
+  group: Mask,
+  diner: Diner,
+  least: Int,
+  most: Int,
+  end: Int,
+) {
+  require group <= everyone(diners), diner < diners, has(group, diner), 0 <= end <= diners
+  require adds_between(prices, diners, diner, least, most)
+  decreases (group, end)
+
+  spec each = order_count(size_of(group, diners) - 1)
+  spec orders = range_list(0, end).count(member => has(group, member)) * each
+  claim least * orders <= added_by_last(prices, diners, group, diner, end) <= most * orders
+
+  if end > 0 {
+    last = end - 1
+    added_by_last_is_bounded(prices, diners, group, diner, least, most, last)
+    if has(group, last) {
+      leaving(diners, group, last)
+      if last != diner {
+        added_is_bounded(prices, diners, without(group, last), diner, least, most)
+      } else {
+        change = price_of(prices, group) - price_of(prices, without(group, diner))
+        prove least <= change <= most
+        prove least * each <= each * change <= most * each
+      }
+    }
+  }
+}
+
+proof fn price_is_known(prices: [Int], diners: Headcount, menu: Menu, bill: Int, group: Mask) {
+  require is_table_of(prices, diners, menu),
+    prices[everyone(diners)] == bill,
+    group <= everyone(diners)
+
+  claim bounds.known_price(menu, bill, members_of(group, diners)) == price_of(prices, group)
+
+  everyone_is_in(diners)
+  prove members_of(group, diners)[0] == has(group, 0)
+  if 0 < group < everyone(diners) { is_a_subgroup(diners, group) }
+}
+
+proof fn table_keeps_the_bounds(
+  prices: [Int],
+  diners: Headcount,
+  menu: Menu,
+  bill: Int,
+  diner: Diner,
+  least: Int,
+  most: Int,
+) {
+  require is_table_of(prices, diners, menu), prices[everyone(diners)] == bill, diner < diners
+  require bounds.always_adds(menu, bill, diners, diner, least, most)
+
+  claim adds_between(prices, diners, diner, least, most)
+
+  prove every group in 0..everyone(diners) + 1 {
+    if has(group, diner) {
+      least <= price_of(prices, group) - price_of(prices, without(group, diner)) <= most
+    }
+  } by {
+    leaving(diners, group, diner)
+    price_is_known(prices, diners, menu, bill, group)
+    price_is_known(prices, diners, menu, bill, without(group, diner))
+    prove members_of(without(group, diner), diners).get(diner) == false
+    prove members_of(without(group, diner), diners).with_item_at(diner, true)
+      == members_of(group, diners)
+  }
+}
+
+proof fn fair_shares_keep_the_bounds(shares: [Int], prices: [Int], menu: Menu, bill: Int) {
+  require are_fair(shares, prices),
+    is_table_of(prices, shares.size, menu),
+    prices[everyone(shares.size)] == bill
+
+  claim bounds.are_kept(shares, menu, bill)
+
+  diners = shares.size
+  everyone_is_in(diners)
+  prove every diner, share in shares {
+    every least: Int {
+      every most: Int {
+        if bounds.always_adds(menu, bill, diners, diner, least, most) { least <= share <= most }
+      }
+    }
+  } by {
+    table_keeps_the_bounds(prices, diners, menu, bill, diner, least, most)
+    added_is_bounded(prices, diners, everyone(diners), diner, least, most)
+  }
+}
