@@ -89,5 +89,5 @@ in book.stet, and proved.stet shows that those are just the calls of `price`, wi
 - That sampled shares repeat with the seed, and come close to the exact ones.
 - Who gets the spare cents, and that the largest saving is listed first.
 - That the arithmetic doesn't overflow, and indexes are in range. Both are checked at run time, and
-  tried with 20 diners at the largest 64-bit prices.
+  tried with 20 diners at the largest 64-bit prices, and at prices that swing between 0 and those.
 - The C interface and the demo, by test/hosts.sh.

@@ -1,13 +1,10 @@
 // Tests the built library from C, including at the sizes that are too slow for its own tests.
-#include <stdio.h>
 #include <stdlib.h>
 #include <string.h>
 
+#include "expect.h"
 #include "lunch.h"
 #include "menu.h"
-
-#define EXPECT(condition) \
-  ((condition) ? (void)0 : (printf("line %d: expected %s\n", __LINE__, #condition), exit(1)))
 
 enum { MOST_DINERS = 200 };
 
@@ -91,7 +88,7 @@ static int64_t fixed_price(void *cents, lunch_BoolSlice group) {
   return *(int64_t *)cents;
 }
 
-// No other prices make the library's sums as large as these do.
+// No other prices make the library's potentials as large as these do.
 static void test_the_largest_prices(void) {
   int64_t most = INT64_MAX;
   lunch_Split result = split(20, most, exact_up_to(20), fixed_price, &most);
