@@ -24,7 +24,7 @@ Bo, Cy, Dee, Eli would save $1.20 by ordering separately.
 Ann, Bo, Cy, Eli would save $0.70 by ordering separately.
 END
 
-for tests in tests swing_tests; do
+for tests in tests swing_tests memory_tests; do
   build $tests
   dist/$tests
 done
