@@ -84,11 +84,11 @@ in book.stet, and proved.stet shows that those are just the calls of `price`, wi
   no other is.
 - Bad arguments fail before anything is priced. Good ones only fail if `price` refuses, or a saving
   doesn't fit in 64 bits.
+- No arguments or prices make `split` panic: nothing overflows, and every index is in range. It can
+  still run out of memory.
 
 ## What's only tested
 - That sampled shares repeat with the seed, and come close to the exact ones.
 - Who gets the spare cents, and that the largest saving is listed first.
-- That the arithmetic doesn't overflow, and indexes are in range. Both are checked at run time, and
-  tried with 20 diners at the largest 64-bit prices, and at prices that swing between 0 and those.
 - The C interface and the demo, by test/hosts.sh. That includes that a split leaves no memory behind
   once it's dropped, when it fails partway, or when it runs out inside `lunch_TRY` with a heap.

@@ -33,6 +33,11 @@ pub spec fn Book.is_up_to_date(self) -> Bool {
     and @prices.size == ask.calls.size
 }
 
+// True if each subgroup in the book has an item for each diner.
+pub spec fn Book.is_for(self, diners: Int) -> Bool {
+  every group, _ in @prices { group.size == diners }
+}
+
 // True if the group has some of the diners, but not all of them.
 pub spec fn is_subgroup(group: [Bool], diners: Int) -> Bool {
   group.size == diners and group.has(true) and group.has(false)

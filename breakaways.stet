@@ -15,6 +15,9 @@ pub data Breakaway {
 
 // Returns the largest saving first, and equal ones in the order in which they were priced.
 pub fn find(book: Book, shares: [Int]) -> List<Breakaway> fails Problem {
+  proved require book.is_for(shares.size)
+
+  claim never panics
   claim if succeeds {
     every breakaway in result {
       book.prices.get(breakaway.members) == breakaway.price and is_true_of(breakaway, shares)
@@ -57,6 +60,7 @@ pub spec fn total_of(members: [Bool], shares: [Int]) -> Int {
 fn paid_by(members: [Bool], shares: [Int]) -> i128 {
   require members.size == shares.size
 
+  claim never panics
   claim result == total_of(members, shares)
 
   var total = i128(0)

@@ -5,7 +5,7 @@
 // is its price plus the potentials it would have without each member in turn, all over its size. A
 // diner's Shapley value is how far the whole group's potential falls when that diner leaves.
 
-part fairness, proofs/exact
+part fairness, proofs/exact, proofs/sizes
 
 import ./book { Book, Cents, Menu }
 import ./bounds
@@ -51,15 +51,17 @@ pub fn price_every_group(
 
   claim before book.ask(group, _) { book.ask(group) never called }
   claim before book.ask(group, _) { book.is_subgroup(group, diners) and not book.was_refused() }
-  claim if succeeds { answers.is_up_to_date() }
+  claim if succeeds { answers.is_up_to_date() and answers.is_for(diners) }
   claim if succeeds { answers.prices.size == (1 << diners) - 2 }
-  claim if succeeds { is_price_table(result, diners, bill) }
+  claim if succeeds { is_price_table(result, diners, bill) and are_cents(result) }
   claim if fails { fails :unpriced and book.was_refused() }
 
   var prices: List<Int> = [0]
   for group in 1..everyone(diners) {
-    invariant prices.size == group and prices[0] == 0
-    invariant answers.is_up_to_date() and answers.prices.size == group - 1
+    invariant prices.size == group and prices[0] == 0 and are_cents(prices)
+    invariant answers.is_up_to_date()
+      and answers.is_for(diners)
+      and answers.prices.size == group - 1
     invariant every done in 1..group {
       answers.prices.get(members_of(done, diners)) == prices[done]
     }
@@ -85,7 +87,9 @@ pub fn price_every_group(
 // `prices` has the price of each subgroup, at the index that's its mask.
 pub fn fair_shares(prices: [Int], diners: Headcount) -> List<Int> {
   require prices.size == everyone(diners) + 1 and prices[0] == 0
+  proved require are_cents(prices)
 
+  claim never panics
   claim result.size == diners and result.sum() == prices[everyone(diners)]
   claim are_fair(result, prices)
   claim every menu: Menu {
@@ -99,7 +103,10 @@ pub fn fair_shares(prices: [Int], diners: Headcount) -> List<Int> {
 
 fn shapley_values(prices: [Int], diners: Headcount) -> Fractions {
   require prices.size == everyone(diners) + 1 and prices[0] == 0
+  proved require are_cents(prices)
 
+  claim never panics
+  claim result.fit_in_ints()
   claim result.numerators.size == diners and result.denominator == order_count(diners)
   claim every diner in 0..diners {
     result.numerators[diner] == added(prices, diners, everyone(diners), diner)
@@ -115,11 +122,18 @@ fn shapley_values(prices: [Int], diners: Headcount) -> Fractions {
 
   potentials = scaled_potentials(prices, diners)
   all = everyone(diners)
+  proof everyone_is_in(diners)
+  proof potentials_fit(prices, diners, all)
+  prove 0 <= potentials[all] < 1 << 126
+  prove every diner in 0..diners {
+    without(all, diner) < potentials.size
+      and 0 <= diners * potentials[without(all, diner)] < 1 << 126
+  }
+
   numerators =
     List.filled_by(diners, diner => potentials[all] - diners * potentials[without(all, diner)])
 
   proof falls_add_up(prices, diners, numerators)
-  proof everyone_is_in(diners)
   prove every diner in 0..diners { numerators[diner] == added(prices, diners, all, diner) } by {
     fall_is_added(prices, diners, all, diner)
   }
@@ -132,6 +146,14 @@ fn shapley_values(prices: [Int], diners: Headcount) -> Fractions {
     twins_have_equal_potentials(prices, diners, all, a, b)
   }
 
+  prove every diner in 0..diners {
+    -Int.max_value() * order_count(diners)
+      <= numerators[diner]
+      <= Int.max_value() * order_count(diners)
+  } by {
+    added_is_bounded(prices, diners, all, diner, -Int.max_value(), Int.max_value())
+  }
+
   Fractions { numerators, denominator: factorial(diners) }
 }
 
@@ -139,7 +161,9 @@ fn shapley_values(prices: [Int], diners: Headcount) -> Fractions {
 // if every price is the largest Int, that's under 2^126.
 fn scaled_potentials(prices: [Int], diners: Headcount) -> List<i128> {
   require prices.size == everyone(diners) + 1
+  proved require are_cents(prices)
 
+  claim never panics
   claim result.size == prices.size
   claim every group in 0..everyone(diners) + 1 { result[group] == potential(prices, diners, group) }
 
@@ -148,12 +172,15 @@ fn scaled_potentials(prices: [Int], diners: Headcount) -> List<i128> {
     invariant potentials.size == group
     invariant every done in 0..group { potentials[done] == potential(prices, diners, done) }
 
+    proof potentials_fit(prices, diners, group)
     var size = 0, smaller = i128(0)
     for diner in 0..diners {
       invariant size == range_list(0, diner).count(member => has(group, member))
       invariant smaller == one_short(prices, diners, group, diner)
 
       if has(group, diner) {
+        prove 0 <= one_short(prices, diners, group, diner + 1) < 1 << 126
+        prove potentials[without(group, diner)] == potential(prices, diners, without(group, diner))
         size += 1
         smaller += potentials[without(group, diner)]
       }
@@ -166,10 +193,18 @@ fn scaled_potentials(prices: [Int], diners: Headcount) -> List<i128> {
 }
 
 fn factorial(n: Int) -> Int {
+  proved require n <= max_diners
+
+  claim never panics
   claim result == order_count(n)
 
   var product = 1
-  for factor in 1..n + 1 { product *= factor }
+  for factor in 1..n + 1 {
+    invariant product == order_count(factor - 1)
+
+    proof weights_fit(factor)
+    product *= factor
+  }
 
   product
 }

@@ -48,6 +48,9 @@ pub data Split {
 // From C, free a result that's `ok` with lunch_drop_Split. A failure holds nothing to free.
 export fn split(diners: Int, bill: Int, options: Options, price: fn([Bool]) -> Int) -> Split
     fails Problem {
+  // A panic would abort a C program.
+  claim never panics
+
   claim if succeeds { result.shares.size == diners and result.shares.sum() == bill }
   claim if succeeds { (result.method is :exact) == (diners <= options.exact_up_to) }
   claim if succeeds and result.method is :exact {

@@ -3,11 +3,19 @@
 // Each diner's share in cents is their numerator over the denominator.
 pub data Fractions { numerators: List<i128>, denominator: Int }
 
+// True if each share is at most the largest Int, on either side of zero.
+pub spec fn Fractions.fit_in_ints(self) -> Bool {
+  spec most = Int.max_value() * @denominator
+  every numerator in @numerators { -most <= numerator <= most }
+}
+
 // Every share is rounded down, and then each cent that's missing goes to whoever is furthest below
 // their exact share. This is the largest remainder method.
 pub fn to_cents(exact: Fractions, bill: Int) -> List<Int> {
   proved require exact.denominator > 0, exact.numerators.sum() == bill * exact.denominator
+  proved require exact.fit_in_ints()
 
+  claim never panics
   claim result.size == exact.numerators.size
   claim result.sum() == bill
   claim every diner, share in result {
@@ -18,10 +26,12 @@ pub fn to_cents(exact: Fractions, bill: Int) -> List<Int> {
   var shares = List<Int>(), shortfalls = List<i128>(), missing = i128(bill)
   for done, numerator in exact.numerators {
     invariant shares.sum() + missing == bill
+    invariant -Int.max_value() * done <= bill - missing <= Int.max_value() * done
     invariant shortfalls.sum() + shares.sum() * one_cent == exact.numerators[..done].sum()
     invariant every shortfall in shortfalls { 0 <= shortfall < one_cent }
 
     share = Int(numerator.floor_div(one_cent))
+    prove share >= -Int.max_value()
     shares.push(share)
     shortfalls.push(numerator - share * one_cent)
     missing -= share

@@ -20,14 +20,18 @@ pub fn shapley_values(
   require diners >= 1, orders >= 1
   proved require answers.prices.is_empty()
 
+  claim never panics
   claim before book.ask(group, _) { book.ask(group) never called }
   claim before book.ask(group, _) { book.is_subgroup(group, diners) and not book.was_refused() }
-  claim if succeeds { answers.is_up_to_date() }
+  claim if succeeds { answers.is_up_to_date() and answers.is_for(diners) }
   claim if succeeds {
     result.numerators.size == diners and result.denominator == orders
   }
 
-  claim if succeeds { result.numerators.sum() == bill * orders }
+  claim if succeeds {
+    result.numerators.sum() == bill * orders and result.fit_in_ints()
+  }
+
   claim if succeeds {
     every menu: Menu {
       if book.has_every_answer(menu) {
@@ -46,7 +50,8 @@ pub fn shapley_values(
   var totals = List.filled(diners, i128(0))
   for done in 0..orders {
     invariant order.size == diners and totals.size == diners and totals.sum() == bill * done
-    invariant answers.is_up_to_date()
+    invariant answers.is_up_to_date() and answers.is_for(diners)
+    invariant every total in totals { -Int.max_value() * done <= total <= Int.max_value() * done }
     invariant rng == draw(seed, diners, done).rng and order == draw(seed, diners, done).order
     invariant every menu: Menu {
       if book.has_every_answer(menu) {
@@ -64,8 +69,13 @@ pub fn shapley_values(
     for place, diner in order {
       invariant totals.size == diners and totals.sum() == bill * done + so_far
       invariant if place == diners { so_far == bill }
-      invariant answers.is_up_to_date()
+      invariant answers.is_up_to_date() and answers.is_for(diners)
       invariant group.size == diners and group.count_of(false) >= diners - place
+      invariant so_far >= 0 and every other, total in totals {
+        spec most = Int.max_value() * if group[other] { done + 1 } else { done }
+        -most <= total <= most
+      }
+
       invariant group == first_to_join(order, place)
       invariant every menu: Menu {
         if book.has_every_answer(menu) {
