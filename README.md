@@ -81,14 +81,14 @@ in book.stet, and proved.stet shows that those are just the calls of `price`, wi
   were, and in exact mode that's all 2^diners - 2 of them.
 - A split fails as `unpriced` just when `price` has refused, and nothing is asked after a refusal.
 - Every subgroup that was priced below its members' shares is listed, with its price and saving, and
-  no other is.
+  no other is. None is listed twice, and the largest saving is first.
 - Bad arguments fail before anything is priced. Good ones only fail if `price` refuses, or a saving
-  doesn't fit in 64 bits.
+  doesn't fit in 64 bits. The problem that's returned is one that really applies.
 - No arguments or prices make `split` panic: nothing overflows, and every index is in range. It can
   still run out of memory.
 
 ## What's only tested
 - That sampled shares repeat with the seed, and come close to the exact ones.
-- Who gets the spare cents, and that the largest saving is listed first.
+- Who gets the spare cents, and the order of equal savings.
 - The C interface and the demo, by test/hosts.sh. That includes that a split leaves no memory behind
   once it's dropped, when it fails partway, or when it runs out inside `lunch_TRY` with a heap.

@@ -32,20 +32,33 @@ pub fn find(book: Book, shares: [Int]) -> List<Breakaway> fails Problem {
     }
   }
 
+  claim if succeeds { are_ranked(result) }
   claim if fails {
-    any members, price in book.prices { total_of(members, shares) - price > Int.max_value() }
+    fails :too_large
+      and any members, price in book.prices { total_of(members, shares) - price > Int.max_value() }
   }
 
   var found = List<Breakaway>()
   for members, price in book.prices {
+    invariant found.all_distinct(breakaway => breakaway.members)
+    invariant every breakaway in found { not _rest.has(breakaway.members) }
+
     excess = paid_by(members, shares) - price
     if excess > 0 {
       found.push(Breakaway { members, price, saving: Int.of(excess) else fail :too_large })
     }
   }
 
+  spec unsorted = found
   found.sort_by(breakaway => -breakaway.saving)
+  proof permutation_distinct(found, unsorted, breakaway => breakaway.members)
   found
+}
+
+// True if the largest saving is first, and no subgroup is listed twice.
+pub spec fn are_ranked(found: [Breakaway]) -> Bool {
+  found.all_distinct(breakaway => breakaway.members)
+    and every i in 1..found.size { found[i - 1].saving >= found[i].saving }
 }
 
 // True if the subgroup would save something, and just as much as the breakaway says.

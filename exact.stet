@@ -54,7 +54,8 @@ pub fn price_every_group(
   claim if succeeds { answers.is_up_to_date() and answers.is_for(diners) }
   claim if succeeds { answers.prices.size == (1 << diners) - 2 }
   claim if succeeds { is_price_table(result, diners, bill) and are_cents(result) }
-  claim if fails { fails :unpriced and book.was_refused() }
+  claim succeeds or fails :unpriced
+  claim if fails { book.was_refused() }
 
   var prices: List<Int> = [0]
   for group in 1..everyone(diners) {

@@ -109,13 +109,21 @@ export fn split(diners: Int, bill: Int, options: Options, price: fn([Bool]) -> I
     }
   }
 
+  claim if succeeds { breakaways.are_ranked(result.breakaways) }
+
   // Good arguments are only refused for want of a price, or for a saving that's too large to
   // report.
-  claim if diners >= 1 and bill >= 0 and 0 <= options.exact_up_to <= 20 and options.orders >= 1 {
-    succeeds or book.was_refused() or breakaways.find failed _
-  } else {
-    fails and book.ask never called
-  }
+  spec are_good =
+    diners >= 1 and bill >= 0 and 0 <= options.exact_up_to <= 20 and options.orders >= 1
+  claim are_good == (succeeds or fails :unpriced or fails :too_large)
+  claim if not are_good { book.ask never called }
+
+  // A failure names something that really is wrong.
+  claim if fails :no_diners { diners < 1 }
+  claim if fails :negative_bill { bill < 0 }
+  claim if fails :bad_exact_limit { not 0 <= options.exact_up_to <= 20 }
+  claim if fails :no_orders { options.orders < 1 }
+  claim if fails :too_large { breakaways.find failed _ }
 
   // These are failures and not rules on the types, because a broken rule would abort a C program.
   if diners < 1 { fail :no_diners }

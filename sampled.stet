@@ -43,7 +43,8 @@ pub fn shapley_values(
     }
   }
 
-  claim if fails { fails :unpriced and book.was_refused() }
+  claim succeeds or fails :unpriced
+  claim if fails { book.was_refused() }
 
   var rng = random.new(seed)
   var order = List.filled_by(diners, diner => diner)
