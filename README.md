@@ -76,6 +76,8 @@ in book.stet, and proved.stet shows that those are just the calls of `price`, wi
   over the seed's orders (as averages.stet defines it).
 - In both modes, nobody pays more than the most that they add to a priced subgroup, or less than the
   least (as bounds.stet defines it). So a diner who always adds the same amount pays exactly that.
+- Spare cents go to the largest remainders, and in a tie to the diner with the lower number. That's
+  a claim on `to_cents` in rounding.stet, whose answer `split` is proved to return.
 - No subgroup is priced twice in one split.
 - The whole group and the empty one are never priced. `examined` is the number of subgroups that
   were, and in exact mode that's all 2^diners - 2 of them.
@@ -89,6 +91,6 @@ in book.stet, and proved.stet shows that those are just the calls of `price`, wi
 
 ## What's only tested
 - That sampled shares repeat with the seed, and come close to the exact ones.
-- Who gets the spare cents, and the order of equal savings.
+- The order of equal savings.
 - The C interface and the demo, by test/hosts.sh. That includes that a split leaves no memory behind
   once it's dropped, when it fails partway, or when it runs out inside `lunch_TRY` with a heap.

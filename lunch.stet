@@ -59,6 +59,9 @@ export fn split(diners: Int, bill: Int, options: Options, price: fn([Bool]) -> I
     }
   }
 
+  // The spare cents go where `to_cents` put them.
+  claim if succeeds { rounding.to_cents returned result.shares }
+
   // The shares are the same averages on any menu that has the tool's answers, and there is one.
   claim if succeeds and result.method is :sampled {
     every menu: Menu {

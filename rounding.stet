@@ -22,6 +22,18 @@ pub fn to_cents(exact: Fractions, bill: Int) -> List<Int> {
     is_within_a_cent(share, exact.numerators[diner], exact.denominator)
   }
 
+  // Nobody is rounded up while someone with a larger remainder isn't, or an earlier diner with the
+  // same one.
+  claim every up in 0..result.size {
+    every down in 0..result.size {
+      spec over = result[up] * exact.denominator - exact.numerators[up]
+      spec under = exact.numerators[down] - result[down] * exact.denominator
+      if over > 0 and under >= 0 {
+        exact.denominator - over > under or (exact.denominator - over == under and up < down)
+      }
+    }
+  }
+
   one_cent = i128(exact.denominator)
   var shares = List<Int>(), shortfalls = List<i128>(), missing = i128(bill)
   for done, numerator in exact.numerators {
@@ -44,6 +56,13 @@ pub fn to_cents(exact: Fractions, bill: Int) -> List<Int> {
 
     // While a cent is missing, the largest shortfall is positive, so nobody is rounded up too far.
     invariant every shortfall in shortfalls { -one_cent < shortfall < one_cent }
+    invariant every up, over in shortfalls {
+      every down, under in shortfalls {
+        if over < 0 <= under {
+          over + one_cent > under or (over + one_cent == under and up < down)
+        }
+      }
+    }
 
     diner = shortfalls.find_max_by(shortfall => shortfall) else panic("a bill needs a diner")
     shares[diner] += 1
