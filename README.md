@@ -89,8 +89,11 @@ in book.stet, and proved.stet shows that those are just the calls of `price`, wi
 - No arguments or prices make `split` panic: nothing overflows, and every index is in range. It can
   still run out of memory.
 
+The compiler also checks that `split` reaches nothing outside but `price`, such as a clock or the
+system's random numbers. So the same arguments and prices always give the same result.
+
 ## What's only tested
-- That sampled shares repeat with the seed, and come close to the exact ones.
+- That sampled shares come close to the exact ones.
 - The order of equal savings.
 - The C interface and the demo, by test/hosts.sh. That includes that a split leaves no memory behind
   once it's dropped, when it fails partway, or when it runs out inside `lunch_TRY` with a heap.

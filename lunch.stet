@@ -45,9 +45,12 @@ pub data Split {
 // group, which costs nothing, or the whole group, which costs `bill`. The items are only
 // valid until `price` returns.
 //
+// It can't read the clock or anything else outside, so the same arguments and prices always give
+// the same result.
+//
 // From C, free a result that's `ok` with lunch_drop_Split. A failure holds nothing to free.
 export fn split(diners: Int, bill: Int, options: Options, price: fn([Bool]) -> Int) -> Split
-    fails Problem {
+    fails Problem uses nothing {
   // A panic would abort a C program.
   claim never panics
 

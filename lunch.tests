@@ -70,6 +70,10 @@ test "bad arguments are refused before anything is priced" {
   ) fails :bad_exact_limit
 }
 
+test "the defaults are those that the README gives" {
+  expect default_options() == Options { exact_up_to: 16, orders: 2000, seed: 0 }
+}
+
 test "sampling begins just above the exact limit" {
   options = Options { exact_up_to: 3, orders: 10 }
   expect split(3, 900, options, _ => 300).method == :exact
