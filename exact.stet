@@ -126,11 +126,6 @@ fn shapley_values(prices: [Int], diners: Headcount) -> Fractions {
   all = everyone(diners)
   proof everyone_is_in(diners)
   proof potentials_fit(prices, diners, all)
-  prove 0 <= potentials[all] < 1 << 126
-  prove every diner in 0..diners {
-    without(all, diner) < potentials.size
-      and 0 <= diners * potentials[without(all, diner)] < 1 << 126
-  }
 
   numerators =
     List.filled_by(diners, diner => potentials[all] - diners * potentials[without(all, diner)])
@@ -182,7 +177,6 @@ fn scaled_potentials(prices: [Int], diners: Headcount) -> List<i128> {
 
       if has(group, diner) {
         prove 0 <= one_short(prices, diners, group, diner + 1) < 1 << 126
-        prove potentials[without(group, diner)] == potential(prices, diners, without(group, diner))
         size += 1
         smaller += potentials[without(group, diner)]
       }

@@ -43,7 +43,6 @@ pub fn to_cents(exact: Fractions, bill: Int) -> List<Int> {
     invariant every shortfall in shortfalls { 0 <= shortfall < one_cent }
 
     share = Int(numerator.floor_div(one_cent))
-    prove share >= -Int.max_value()
     shares.push(share)
     shortfalls.push(numerator - share * one_cent)
     missing -= share
@@ -56,6 +55,8 @@ pub fn to_cents(exact: Fractions, bill: Int) -> List<Int> {
 
     // While a cent is missing, the largest shortfall is positive, so nobody is rounded up too far.
     invariant every shortfall in shortfalls { -one_cent < shortfall < one_cent }
+
+    // Whoever has been given a cent was further below their share than anyone who's still waiting.
     invariant every up, over in shortfalls {
       every down, under in shortfalls {
         if over < 0 <= under {

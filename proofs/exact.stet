@@ -76,8 +76,6 @@ proof fn is_a_subgroup(diners: Headcount, group: Mask) {
 
   claim book.is_subgroup(members_of(group, diners), diners)
 
-  prove any diner in 0..20 { diner < diners and has(group, diner) } by bits
-  prove any diner in 0..20 { diner < diners and not has(group, diner) } by bits
   prove every diner in 0..diners { members_of(group, diners)[diner] == has(group, diner) }
 }
 
@@ -221,7 +219,6 @@ proof fn added_is_bounded(
 
   leaving(diners, group, diner)
   added_by_last_is_bounded(prices, diners, group, diner, least, most, diners)
-  prove orders == size_of(group, diners) * order_count(size_of(group, diners) - 1)
 }
 
 proof fn added_by_last_is_bounded(

@@ -7,9 +7,6 @@ proof fn has_each_diner_once(order: [Int]) {
 
   claim every place, diner in order { 0 <= diner < order.size and order.find(diner) == place }
   claim every diner in 0..order.size { order.find(diner) is not none }
-
-  permutation_distinct(order, range_list(0, order.size), diner => diner)
-  permutation_has_same_items(order, range_list(0, order.size))
 }
 
 proof fn cost_is_known(menu: Menu, bill: Int, order: [Int], count: Int) {
@@ -19,12 +16,9 @@ proof fn cost_is_known(menu: Menu, bill: Int, order: [Int], count: Int) {
   claim bounds.known_price(menu, bill, first_to_join(order, count))
     == cost(menu, bill, order, count)
 
-  has_each_diner_once(order)
   group = first_to_join(order, count)
   prove group[order[0]] == (count > 0)
   prove group[order[order.size - 1]] == (count == order.size)
-  prove group.has(true) == (count > 0)
-  prove group.has(false) == (count < order.size)
 }
 
 proof fn added_is_bounded(menu: Menu, bill: Int, order: [Int], diner: Int, least: Int, most: Int) {
@@ -37,8 +31,9 @@ proof fn added_is_bounded(menu: Menu, bill: Int, order: [Int], diner: Int, least
   has_each_diner_once(order)
   place = order.find(diner) else 0
   cost_is_known(menu, bill, order, place)
+
+  // The group that the diner's joining makes has a known price too.
   cost_is_known(menu, bill, order, place + 1)
-  prove first_to_join(order, place).get(diner) == false
   prove first_to_join(order, place).with_item_at(diner, true) == first_to_join(order, place + 1)
 }
 

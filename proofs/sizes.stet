@@ -14,23 +14,6 @@ proof fn weights_fit(size: Int) {
   require size <= max_diners
 
   claim order_count(size) <= Int.max_value() and weight(size) <= Int.max_value()
-
-  prove order_count(20) <= Int.max_value() by { unfold order_count(20) 21 }
-  prove weight(20) <= Int.max_value() by {
-    unfold weight(20) 21
-    unfold order_count(20) 21
-  }
-
-  weights_grow(size, 20)
-}
-
-proof fn weights_grow(size: Int, larger: Int) {
-  require size <= larger
-  decreases larger - size
-
-  claim order_count(size) <= order_count(larger) and weight(size) <= weight(larger)
-
-  if size < larger { weights_grow(size, larger - 1) }
 }
 
 spec fn are_cents(prices: [Int]) -> Bool {
@@ -88,7 +71,6 @@ proof fn potentials_fit(prices: [Int], diners: Headcount, group: Mask) {
   prove every end in 0..=diners { 0 <= one_short(prices, diners, group, end) < 1 << 126 } by {
     one_short_fits(prices, diners, group, end)
     members = range_list(0, end).count(member => has(group, member))
-    prove members <= size
     prove members * weight(size - 1) <= size * weight(size - 1)
   }
 
@@ -98,7 +80,6 @@ proof fn potentials_fit(prices: [Int], diners: Headcount, group: Mask) {
     }
   } by {
     leaving(diners, group, diner)
-    potential_fits(prices, diners, without(group, diner))
     prove size * potential(prices, diners, without(group, diner))
       <= size * weight(size - 1) * Int.max_value()
   }
