@@ -80,7 +80,7 @@ in book.stet, and proved.stet shows that those are just the calls of `price`, wi
   a claim on `to_cents` in rounding.stet, whose answer `split` is proved to return.
 - No subgroup is priced twice in one split.
 - The whole group and the empty one are never priced. `examined` is the number of subgroups that
-  were, and in exact mode that's all 2^diners - 2 of them.
+  were, which is all 2^diners - 2 in exact mode, and at most diners - 1 for each sampled order.
 - A split fails as `unpriced` just when `price` has refused, and nothing is asked after a refusal.
 - Every subgroup that was priced below its members' shares is listed, with its price and saving, and
   no other is. None is listed twice, and the largest saving is first.

@@ -95,9 +95,13 @@ export fn split(diners: Int, bill: Int, options: Options, price: fn([Bool]) -> I
   claim before book.ask(_, _) { not book.was_refused() }
   claim (fails :unpriced) == book.was_refused()
 
-  // `examined` counts the questions, and an exact split asks every one that there is.
+  // `examined` counts the questions. An exact split asks them all, and a sample no more than it
+  // needs.
   claim if succeeds { result.examined == book.ask.calls.size }
   claim if succeeds and result.method is :exact { result.examined == (1 << diners) - 2 }
+  claim if succeeds and result.method is :sampled {
+    result.examined <= options.orders * (diners - 1)
+  }
 
   // The breakaways are just those subgroups that were priced below their shares.
   claim if succeeds {

@@ -43,6 +43,7 @@ pub fn shapley_values(
     }
   }
 
+  claim if succeeds { answers.prices.size <= orders * (diners - 1) }
   claim succeeds or fails :unpriced
   claim if fails { book.was_refused() }
 
@@ -52,6 +53,7 @@ pub fn shapley_values(
   for done in 0..orders {
     invariant order.size == diners and totals.size == diners and totals.sum() == bill * done
     invariant answers.is_up_to_date() and answers.is_for(diners)
+    invariant answers.prices.size <= done * (diners - 1)
     invariant every total in totals { -Int.max_value() * done <= total <= Int.max_value() * done }
     invariant rng == draw(seed, diners, done).rng and order == draw(seed, diners, done).order
     invariant every menu: Menu {
@@ -71,6 +73,7 @@ pub fn shapley_values(
       invariant totals.size == diners and totals.sum() == bill * done + so_far
       invariant if place == diners { so_far == bill }
       invariant answers.is_up_to_date() and answers.is_for(diners)
+      invariant answers.prices.size <= done * (diners - 1) + min(place, diners - 1)
       invariant group.size == diners and group.count_of(false) >= diners - place
       invariant so_far >= 0 and every other, total in totals {
         spec most = Int.max_value() * if group[other] { done + 1 } else { done }
