@@ -4,7 +4,8 @@ import ./problem { Problem }
 
 pub type Cents = Int where it >= 0
 
-// A subgroup is a list with an item for each diner, which is true if they're in it.
+// Subgroups and their prices. A subgroup is a list with an item for each diner, which is true if
+// they're in it.
 pub type Menu = Map<List<Bool>, Cents>
 
 pub type Book { pub readonly prices: Menu }
@@ -25,8 +26,8 @@ pub spec fn has_every_answer(menu: Menu) -> Bool {
   every ask(group, _) returned cents { menu.get(group) == cents }
 }
 
-// True if the book has every answer that the ordering tool has given, and nothing else, and
-// none was given twice.
+// True if the book has every answer that the ordering tool has given, and nothing else, with an
+// entry for each question.
 pub spec fn Book.is_up_to_date(self) -> Bool {
   has_every_answer(@prices)
     and (every group, cents in @prices { ask(group) returned cents })

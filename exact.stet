@@ -148,6 +148,7 @@ fn shapley_values(prices: [Int], diners: Headcount) -> Fractions {
       <= numerators[diner]
       <= Int.max_value() * order_count(diners)
   } by {
+    // One price less another always fits in an Int, so an average of those does too.
     added_is_bounded(prices, diners, all, diner, -Int.max_value(), Int.max_value())
   }
 

@@ -71,6 +71,11 @@ pub spec fn are_fair(shares: [Int], prices: [Int]) -> Bool {
 
 spec fn price_of(prices: [Int], group: Mask) -> Int { prices.get(group) else 0 }
 
+// True if every price is one that the ordering tool could give.
+spec fn are_cents(prices: [Int]) -> Bool {
+  every cents in prices { 0 <= cents <= Int.max_value() }
+}
+
 // A subgroup as the ordering tool is given it.
 spec fn members_of(group: Mask, diners: Headcount) -> List<Bool> {
   range_list(0, diners).map(diner => has(group, diner))

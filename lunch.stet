@@ -45,8 +45,8 @@ pub data Split {
 // group, which costs nothing, or the whole group, which costs `bill`. The items are only
 // valid until `price` returns.
 //
-// It can't read the clock or anything else outside, so the same arguments and prices always give
-// the same result.
+// A split can't read the clock or anything else outside, so the same arguments and prices always
+// give the same result.
 //
 // From C, free a result that's `ok` with lunch_drop_Split. A failure holds nothing to free.
 export fn split(diners: Int, bill: Int, options: Options, price: fn([Bool]) -> Int) -> Split
@@ -65,7 +65,8 @@ export fn split(diners: Int, bill: Int, options: Options, price: fn([Bool]) -> I
   // The spare cents go where `to_cents` put them.
   claim if succeeds { rounding.to_cents returned result.shares }
 
-  // The shares are the same averages on any menu that has the tool's answers, and there is one.
+  // Sampled shares are the averages over the seed's orders, on any menu that has the tool's
+  // answers.
   claim if succeeds and result.method is :sampled {
     every menu: Menu {
       if book.has_every_answer(menu) {
@@ -74,6 +75,7 @@ export fn split(diners: Int, bill: Int, options: Options, price: fn([Bool]) -> I
     }
   }
 
+  // There is such a menu, so a claim about all of them says something.
   claim if succeeds {
     any menu: Menu { book.has_every_answer(menu) }
   }

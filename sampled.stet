@@ -55,6 +55,8 @@ pub fn shapley_values(
     invariant answers.is_up_to_date() and answers.is_for(diners)
     invariant answers.prices.size <= done * (diners - 1)
     invariant every total in totals { -Int.max_value() * done <= total <= Int.max_value() * done }
+
+    // The totals are what each diner has added in the orders that are done.
     invariant rng == draw(seed, diners, done).rng and order == draw(seed, diners, done).order
     invariant every menu: Menu {
       if book.has_every_answer(menu) {
@@ -75,11 +77,14 @@ pub fn shapley_values(
       invariant answers.is_up_to_date() and answers.is_for(diners)
       invariant answers.prices.size <= done * (diners - 1) + min(place, diners - 1)
       invariant group.size == diners and group.count_of(false) >= diners - place
+
+      // An order moves each total by at most the largest price, so none overflows.
       invariant so_far >= 0 and every other, total in totals {
         spec most = Int.max_value() * if group[other] { done + 1 } else { done }
         -most <= total <= most
       }
 
+      // `group` is those who have joined, and `so_far` is their price.
       invariant group == first_to_join(order, place)
       invariant every menu: Menu {
         if book.has_every_answer(menu) {
@@ -89,6 +94,7 @@ pub fn shapley_values(
         }
       }
 
+      // Only their totals count this order yet.
       invariant every menu: Menu {
         if book.has_every_answer(menu) {
           every other in 0..diners {

@@ -1,4 +1,4 @@
-// Why the potentials give the right shares.
+// Why the potentials give the right shares, and why those keep the bounds in bounds.stet.
 
 part of exact
 
@@ -202,6 +202,7 @@ spec fn adds_between(
   }
 }
 
+// An average of what a diner adds can't be outside the range of what they add.
 proof fn added_is_bounded(
   prices: [Int],
   diners: Headcount,

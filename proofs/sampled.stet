@@ -1,4 +1,4 @@
-// Facts about joining orders.
+// Why an average over joining orders is between the least and the most that a diner adds.
 
 part of sampled
 

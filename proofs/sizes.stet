@@ -16,10 +16,6 @@ proof fn weights_fit(size: Int) {
   claim order_count(size) <= Int.max_value() and weight(size) <= Int.max_value()
 }
 
-spec fn are_cents(prices: [Int]) -> Bool {
-  every cents in prices { 0 <= cents <= Int.max_value() }
-}
-
 proof fn potential_fits(prices: [Int], diners: Headcount, group: Mask) {
   require are_cents(prices), group <= everyone(diners)
   decreases (group, diners + 1)
@@ -53,6 +49,7 @@ proof fn one_short_fits(prices: [Int], diners: Headcount, group: Mask, end: Int)
   }
 }
 
+// Bounds each number that's worked out from a subgroup's potentials.
 proof fn potentials_fit(prices: [Int], diners: Headcount, group: Mask) {
   require are_cents(prices), group <= everyone(diners)
 
