@@ -66,34 +66,48 @@ Sampling keeps about orders × diners² bytes, so at the default 200 diners take
 `lunch_TRY` (see out/lunch_rt.h).
 
 ## What's proved
-These are claims on `split` in lunch.stet, about the calls that return. They count the calls of `ask`
-in book.stet, and proved.stet shows that those are just the calls of `price`, with the same answers.
-- The shares add up to the bill, to the cent, in both modes.
-- In exact mode, each share is less than a cent from what that diner adds to the bill, averaged over
-  all joining orders (as fairness.stet defines it). Two diners who have the same effect on every
-  subgroup's price pay within a cent of each other.
-- In sampled mode, each share is less than a cent from what that diner adds to the bill, averaged
-  over the seed's orders (as averages.stet defines it).
-- In both modes, nobody pays more than the most that they add to a priced subgroup, or less than the
-  least (as bounds.stet defines it). So a diner who always adds the same amount pays exactly that.
-- Spare cents go to the largest remainders, and in a tie to the diner with the lower number. That's
-  a claim on `to_cents` in rounding.stet, whose answer `split` is proved to return.
-- No subgroup is priced twice in one split.
-- The whole group and the empty one are never priced. `examined` is the number of subgroups that
-  were, which is all 2^diners - 2 in exact mode, and at most diners - 1 for each sampled order.
-- A split fails as `unpriced` just when `price` has refused, and nothing is asked after a refusal.
-- Every subgroup that was priced below its members' shares is listed, with its price and saving, and
-  no other is. None is listed twice, and the largest saving is first.
-- Bad arguments fail before anything is priced. Good ones only fail if `price` refuses, or a saving
-  doesn't fit in 64 bits. The problem that's returned is one that really applies.
-- No arguments or prices make `split` panic: nothing overflows, and every index is in range. It can
-  still run out of memory.
+These are claims on `split` in lunch.stet, for any arguments and any answers from `price`.
 
-The compiler also checks that `split` reaches nothing outside but `price`, such as a clock or the
-system's random numbers. So the same arguments and prices always give the same result.
+The shares:
+- They add up to the bill, to the cent, in both modes.
+- In exact mode, each is less than a cent from what that diner adds to the bill, averaged over all
+  joining orders (as fairness.stet defines it). Two diners who have the same effect on every
+  subgroup's price pay within a cent of each other.
+- In sampled mode, each is less than a cent from what that diner adds to the bill, averaged over the
+  seed's orders (as averages.stet defines it).
+- In both modes, nobody pays more than the most that they add, or less than the least, among the
+  groups whose price is known both with and without them (as bounds.stet defines it). So a diner who
+  always adds the same amount pays exactly that.
+- They're the answer of `to_cents` in rounding.stet, which gives the spare cents to the largest
+  remainders, and in a tie to the diner with the lower number.
+
+The questions, which the claims count at `ask` in book.stet. proved.stet shows that `price` gets just
+those questions, once each, and that `ask` returns what it said.
+- No subgroup is priced twice in one split, and the whole group and the empty one never are.
+- `examined` is the number of subgroups that were priced. That's all 2^diners - 2 in exact mode, and
+  otherwise at most orders × (diners - 1).
+- A split fails as `unpriced` just when `price` has refused, and nothing is asked after a refusal.
+
+The breakaways and failures:
+- Every subgroup that was priced below its members' shares is listed, with its price and saving, and
+  no other is. None is listed twice, and they go from the largest saving to the smallest.
+- Bad arguments fail before anything is priced, with a problem that names one of them. Good ones only
+  fail if `price` refuses, or a saving doesn't fit in 64 bits.
+- `split` never panics, so nothing overflows and every index is in range.
+
+The compiler also checks that `split` reaches nothing outside but `price`, so it can't read a clock
+or the system's random numbers. The same arguments and prices therefore give the same result.
+
+## Where the proofs stop
+- They're about a call that ends. Nothing proves that it does, or limits its time or memory.
+- They assume the claims of Stet's standard library and its `random` package, which are proved
+  separately. The seed's orders are whichever ones `random` shuffles out.
+- They don't cover the generated C, or a C program that breaks the header's rules.
 
 ## What's only tested
-- That sampled shares come close to the exact ones.
-- The order of equal savings.
-- The C interface and the demo, by test/hosts.sh. That includes that a split leaves no memory behind
-  once it's dropped, when it fails partway, or when it runs out inside `lunch_TRY` with a heap.
+- That sampled shares come close to the exact ones, and that one recorded seed's haven't changed.
+- The order of equal savings, and the default options.
+- The C interface and the demo, by test/hosts.sh. It splits bills among 20 diners at the largest
+  64-bit prices, and at prices that swing between 0 and those.
+- That a split leaves no memory behind once it's dropped, when it fails partway, or when it runs out
+  inside `lunch_TRY` with a heap. test/hosts.sh counts the library's blocks from C.
