@@ -78,8 +78,8 @@ The shares:
 - In both modes, nobody pays more than the most that they add, or less than the least, among the
   groups whose price is known both with and without them (as bounds.stet defines it). So a diner who
   always adds the same amount pays exactly that.
-- They're the answer of `to_cents` in rounding.stet, which gives the spare cents to the largest
-  remainders, and in a tie to the diner with the lower number.
+- In both modes, the spare cents go to those whose averages have the largest remainders, and in a
+  tie to the diner with the lower number.
 
 The questions, which the claims count at `ask` in book.stet. proved.stet shows that `price` gets just
 those questions, once each, and that `ask` returns what it said.

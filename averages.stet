@@ -61,7 +61,7 @@ spec fn total_added(menu: Menu, bill: Int, seed: u64, diners: Int, orders: Int, 
 }
 
 // True if each share is less than a cent from what that diner adds, averaged over the seed's
-// orders.
+// orders, and the spare cents went to the largest remainders.
 pub spec fn are_averages(shares: [Int], menu: Menu, bill: Int, orders: Int, seed: u64) -> Bool {
   shares.size <= Size.max_items()
     and are_priced(menu, seed, shares.size, orders)
@@ -71,5 +71,15 @@ pub spec fn are_averages(shares: [Int], menu: Menu, bill: Int, orders: Int, seed
         total_added(menu, bill, seed, shares.size, orders, diner),
         orders,
       )
+        and every other in 0..shares.size {
+          rounding.is_in_turn(
+            shares,
+            diner,
+            other,
+            total_added(menu, bill, seed, shares.size, orders, diner),
+            total_added(menu, bill, seed, shares.size, orders, other),
+            orders,
+          )
+        }
     }
 }

@@ -93,7 +93,6 @@ pub fn fair_shares(prices: [Int], diners: Headcount) -> List<Int> {
   claim never panics
   claim result.size == diners and result.sum() == prices[everyone(diners)]
   claim are_fair(result, prices)
-  claim rounding.to_cents returned result
   claim every menu: Menu {
     if is_table_of(prices, diners, menu) { bounds.are_kept(result, menu, prices[everyone(diners)]) }
   } by {

@@ -53,8 +53,8 @@ pub spec fn are_twins(prices: [Int], diners: Headcount, a: Diner, b: Diner) -> B
   }
 }
 
-// True if each share is less than a cent from the average over all joining orders, and twins'
-// shares are at most a cent apart.
+// True if each share is less than a cent from the average over all joining orders, the spare cents
+// went to the largest remainders, and twins' shares are at most a cent apart.
 pub spec fn are_fair(shares: [Int], prices: [Int]) -> Bool {
   spec diners = shares.size
   1 <= diners <= max_diners and every a in 0..diners {
@@ -64,7 +64,14 @@ pub spec fn are_fair(shares: [Int], prices: [Int]) -> Bool {
       order_count(diners),
     )
       and every b in 0..diners {
-        if are_twins(prices, diners, a, b) { shares[a] - shares[b] <= 1 }
+        rounding.is_in_turn(
+          shares,
+          a,
+          b,
+          added(prices, diners, everyone(diners), a),
+          added(prices, diners, everyone(diners), b),
+          order_count(diners),
+        ) and if are_twins(prices, diners, a, b) { shares[a] - shares[b] <= 1 }
       }
   }
 }

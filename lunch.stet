@@ -62,9 +62,6 @@ export fn split(diners: Int, bill: Int, options: Options, price: fn([Bool]) -> I
     }
   }
 
-  // The spare cents go where `to_cents` put them.
-  claim if succeeds { rounding.to_cents returned result.shares }
-
   // Sampled shares are the averages over the seed's orders, on any menu that has the tool's
   // answers.
   claim if succeeds and result.method is :sampled {

@@ -22,15 +22,9 @@ pub fn to_cents(exact: Fractions, bill: Int) -> List<Int> {
     is_within_a_cent(share, exact.numerators[diner], exact.denominator)
   }
 
-  // Nobody is rounded up while someone with a larger remainder isn't, or an earlier diner with the
-  // same one.
-  claim every up in 0..result.size {
-    every down in 0..result.size {
-      spec over = result[up] * exact.denominator - exact.numerators[up]
-      spec under = exact.numerators[down] - result[down] * exact.denominator
-      if over > 0 and under >= 0 {
-        exact.denominator - over > under or (exact.denominator - over == under and up < down)
-      }
+  claim every a in 0..result.size {
+    every b in 0..result.size {
+      is_in_turn(result, a, b, exact.numerators[a], exact.numerators[b], exact.denominator)
     }
   }
 
@@ -77,4 +71,23 @@ pub fn to_cents(exact: Fractions, bill: Int) -> List<Int> {
 // True if `share` is less than a cent from the fraction, on either side.
 pub spec fn is_within_a_cent(share: Int, numerator: Int, denominator: Int) -> Bool {
   -denominator < numerator - share * denominator < denominator
+}
+
+// False if diner `a` is rounded up while diner `b` isn't, though `b` has a larger remainder, or the
+// same one and a lower number.
+pub spec fn is_in_turn(
+  shares: [Int],
+  a: Int,
+  b: Int,
+  a_numerator: Int,
+  b_numerator: Int,
+  denominator: Int,
+) -> Bool {
+  require 0 <= a < shares.size, 0 <= b < shares.size
+
+  spec over = shares[a] * denominator - a_numerator
+  spec under = b_numerator - shares[b] * denominator
+  if over > 0 and under >= 0 {
+    denominator - over > under or (denominator - over == under and a < b)
+  }
 }
