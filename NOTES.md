@@ -6,9 +6,10 @@
   charge the others less than their fair shares, so the library returns the negative share: the
   others owe that diner money.
 - **What if the real bill isn't the menu's price for the whole group,** as with a tip? The caller
-  passes the real bill, and it stands for the whole group's price. The difference therefore falls
-  evenly on all the diners, even one who ordered nothing. To share a tip by what people ate, add it
-  to every subgroup's price too.
+  passes the real bill, and it stands for the whole group's price. In exact mode the difference
+  therefore falls evenly on all the diners, even one who ordered nothing. In sampled mode it falls
+  on whoever joins last in each order, which is only roughly even. A tip also counts as something
+  that a subgroup would save by leaving.
 
 ## Rules that must always hold
 1. Our shares add up to the real bill, to the cent.

@@ -46,9 +46,13 @@ hosts/c/ has a small ordering tool with bundles and a discount, whose demo also 
 cc -O2 -iquote out hosts/c/demo.c hosts/c/menu.c out/lunch_rt.c out/liblunch.a -pthread -o out/demo && out/demo
 ```
 
-- `bill` is what was really paid. `price` is never asked about the whole group or the empty one.
+- `bill` is what was really paid, and it stands for the whole group's price. `price` is never asked
+  about the whole group or the empty one.
+- If the bill has a tip, add the same percentage to every price. A tip that's only in the bill falls
+  on everyone, whatever they ate, and can make nearly every subgroup look better off leaving.
 - If `price` can't say, it returns a negative number, and the split stops and fails as `unpriced`.
-- A share can be negative, if that diner saves the others more than their own food costs.
+- A share can be negative, if that diner saves the others more than their own food costs. A voucher
+  that's only in the bill can also make it so.
 
 | Option | Default | What it sets |
 |-|-|-|

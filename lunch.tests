@@ -27,9 +27,24 @@ test "a diner who saves the others more than they cost gets a negative share" {
     == [3250, -250]
 }
 
-test "a tip falls evenly on everyone" {
+test "in exact mode, a tip falls evenly on everyone" {
   expect split(3, 2700 + 301, Options {}, group => with_delivery([500, 700, 900], group)).shares
     == [801, 1000, 1200]
+}
+
+test "a tip that's only in the bill is a saving for those who would leave" {
+  result = split(2, 3000 + 300, Options {}, group => if group[0] { 1000 } else { 2000 })
+  expect result.breakaways.map(breakaway => breakaway.saving) == [150, 150]
+}
+
+test "a tip that's a percentage of every price is shared by what people ate" {
+  result = split(2, 3000 + 300, Options {}, group => if group[0] { 1100 } else { 2200 })
+  expect result.shares == [1100, 2200] and result.breakaways.is_empty()
+}
+
+test "a voucher that's only in the bill pays a diner who ordered nothing" {
+  expect split(2, 2000 - 500, Options {}, group => if group[0] { 2000 } else { 0 }).shares
+    == [1750, -250]
 }
 
 test "one diner pays the bill, and nothing is priced" {
