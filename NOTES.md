@@ -10,6 +10,10 @@
   therefore falls evenly on all the diners, even one who ordered nothing. In sampled mode it falls
   on whoever joins last in each order, which is only roughly even. A tip also counts as something
   that a subgroup would save by leaving.
+- **Should a saving that may just be sampling error be pointed out?** The spec asks for any examined
+  subgroup that would do better, and the shares are what people really pay, so every one is listed.
+- **What about a subgroup that can't order at all,** being below a minimum? An average needs its
+  price, so the tool has to give one, or else the whole split fails.
 
 ## Rules that must always hold
 1. Our shares add up to the real bill, to the cent.
@@ -27,8 +31,6 @@
 8. The same prices, options and seed always give us the same shares.
 
 ## Other rules
-- Exact shares are rounded down, and the spare cents go to those with the largest remainders. In a
-  tie, the diner with the lower number pays the cent.
 - A subgroup's saving is measured against the rounded shares, so one cent of rounding can be enough
   to list it. A subgroup that would pay just the same isn't listed.
 - Subgroups with equal savings are listed in the order in which they were priced.

@@ -51,6 +51,8 @@ cc -O2 -iquote out hosts/c/demo.c hosts/c/menu.c out/lunch_rt.c out/liblunch.a -
 - If the bill has a tip, add the same percentage to every price. A tip that's only in the bill falls
   on everyone, whatever they ate, and can make nearly every subgroup look better off leaving.
 - If `price` can't say, it returns a negative number, and the split stops and fails as `unpriced`.
+  For a subgroup that's below a minimum order, return what it would pay to reach the minimum. A huge
+  number such as INT64_MAX is taken as a real price, and gives huge shares.
 - A share can be negative, if that diner saves the others more than their own food costs. A voucher
   that's only in the bill can also make it so.
 
@@ -62,12 +64,14 @@ cc -O2 -iquote out hosts/c/demo.c hosts/c/menu.c out/lunch_rt.c out/liblunch.a -
 
 Sampled shares are estimates, so two diners with the same order may pay different amounts. With the
 demo's menu, 18 diners and the default orders, a share was 5 cents from the exact one on average, and
-26 at worst over 50 seeds. Four times the orders halves the error.
+26 at worst over 50 seeds. Four times the orders halves the error. Savings are measured against those
+estimates, so a sample can list subgroups that would have no reason to leave under the exact shares.
 
 With the demo's menu, an exact split takes 0.04 s for 16 diners, and 0.6 s and 110 MB for 20.
 Sampling keeps about orders × diners² bytes, so at the default 200 diners take 0.6 s and 110 MB, and
-1,000 take 11 s and 2 GB. Running out of memory aborts the program, unless the call is inside
-`lunch_TRY` (see out/lunch_rt.h).
+1,000 take 11 s and 2 GB. In either mode, the memory can double if most subgroups are breakaways.
+Running out of it aborts the program. To survive that, make the call inside `lunch_TRY`, with a heap
+that has a `limit` (see out/lunch_rt.h).
 
 ## What's proved
 These are claims on `split` in lunch.stet, for any arguments and any answers from `price`.
@@ -106,6 +110,8 @@ or the system's random numbers. The same arguments and prices therefore give the
 - They're about a call that ends. Nothing proves that it does, or limits its time or memory.
 - They assume the claims of Stet's standard library and its `random` package, which are proved
   separately. The seed's orders are whichever ones `random` shuffles out.
+- A `too_large` failure is proved to come from a saving that doesn't fit. That it was measured
+  against the right shares is only tested.
 - They don't cover the generated C, or a C program that breaks the header's rules.
 
 ## What's only tested
