@@ -1,6 +1,7 @@
 // Remembers what the ordering tool has answered, so that no subgroup is priced twice.
 
 import ./problem { Problem }
+import ./tipping { TipRate }
 
 pub type Cents = Int where it >= 0
 
@@ -8,15 +9,21 @@ pub type Cents = Int where it >= 0
 // they're in it.
 pub type Menu = Map<List<Bool>, Cents>
 
-pub type Book { pub readonly prices: Menu }
+// The tip is added as each answer comes in, so shares and breakaways only ever see tipped prices.
+pub type Book { pub readonly rate: TipRate, pub readonly prices: Menu } where rate.is_valid()
 
-pub fn Book.new() -> Book { Book { prices: Map() } }
+pub fn Book.new(rate: TipRate) -> Book {
+  proved require rate.is_valid()
 
-// Returns a subgroup's price, and only asks `price` for it the first time.
+  Book { rate, prices: Map() }
+}
+
+// Returns a subgroup's tipped price, and only asks `price` for it the first time.
 pub fn Book.look_up(edit self, group: [Bool], price: fn([Bool]) -> Int) -> Cents fails Problem {
   if @prices.get(group) is some(known) { return known }
 
-  cents = Cents.of(ask(group, price)) else fail :unpriced
+  answer = Cents.of(ask(group, price)) else fail :unpriced
+  cents = @rate.add_to(answer) else fail :too_large
   @prices[group] = cents
   cents
 }

@@ -8,6 +8,7 @@ import ./exact
 import ./problem { Problem }
 import ./rounding
 import ./sampled
+import ./tipping { TipRate }
 
 pub data Options {
   // A group of up to this many diners is split exactly, which takes 2^diners - 2 prices. It can be
@@ -18,9 +19,14 @@ pub data Options {
   orders: Int = 2000,
   // Chooses which orders are sampled.
   seed: u64 = 0,
+  // How many cents of the bill are tip, which has to be 0, or above 0 and below the bill. Every
+  // subgroup is taken to tip at the same rate, so its price is multiplied by bill / (bill - tip),
+  // to the nearest cent, with a half going up.
+  tip: Int = 0,
 }
 
-// Returns options that split up to 16 diners exactly, and otherwise sample 2,000 orders.
+// Returns options that split up to 16 diners exactly, and otherwise sample 2,000 orders. They have
+// no tip.
 export fn default_options() -> Options { Options {} }
 
 pub type Method = exact | sampled
@@ -37,13 +43,13 @@ pub data Split {
   breakaways: List<Breakaway>,
 }
 
-// Splits a bill of `bill` cents among diners who are numbered from 0.
+// Splits a bill of `bill` cents, including any tip, among diners who are numbered from 0.
 //
 // `price` is given an item for each diner, which is true if they're in the subgroup, and returns
-// the cents that those diners would pay if they ordered by themselves. If it can't say, it returns
-// a negative number, and the split fails without asking again. It's never asked about the empty
-// group, which costs nothing, or the whole group, which costs `bill`. The items are only
-// valid until `price` returns.
+// the cents that those diners would pay if they ordered by themselves, with no tip. If it can't
+// say, it returns a negative number, and the split fails without asking again. It's never asked
+// about the empty group, which costs nothing, or the whole group, which costs `bill`. The items are
+// only valid until `price` returns.
 //
 // A split can't read the clock or anything else outside, so the same arguments and prices always
 // give the same result.
@@ -139,8 +145,10 @@ export fn split(diners: Int, bill: Int, options: Options, price: fn([Bool]) -> I
   if bill < 0 { fail :negative_bill }
   if not 0 <= options.exact_up_to <= exact.max_diners { fail :bad_exact_limit }
   if options.orders < 1 { fail :no_orders }
+  rate = TipRate { tip: options.tip, bill }
+  if not rate.is_valid() { fail :bad_tip }
 
-  var answers = Book.new()
+  var answers = Book.new(rate)
   method: Method = if diners <= options.exact_up_to { :exact } else { :sampled }
   shares = match method {
     :exact => exact.fair_shares(exact.price_every_group(diners, bill, edit answers, price), diners)

@@ -1,10 +1,15 @@
-// Delivery costs 600, and is free from 3000 of food.
-fn with_delivery(meals: [Int], group: [Bool]) -> Int {
+fn food_of(meals: [Int], group: [Bool]) -> Int {
   var food = 0
   for diner, is_in in group {
     if is_in { food += meals[diner] }
   }
 
+  food
+}
+
+// Delivery costs 600, and is free from 3000 of food.
+fn with_delivery(meals: [Int], group: [Bool]) -> Int {
+  food = food_of(meals, group)
   if food < 3000 { food + 600 } else { food }
 }
 
@@ -27,7 +32,7 @@ test "a diner who saves the others more than they cost gets a negative share" {
     == [3250, -250]
 }
 
-test "in exact mode, a tip falls evenly on everyone" {
+test "in exact mode, a tip that's only in the bill falls evenly on everyone" {
   expect split(3, 2700 + 301, Options {}, group => with_delivery([500, 700, 900], group)).shares
     == [801, 1000, 1200]
 }
@@ -86,7 +91,7 @@ test "bad arguments are refused before anything is priced" {
 }
 
 test "the defaults are those that the README gives" {
-  expect default_options() == Options { exact_up_to: 16, orders: 2000, seed: 0 }
+  expect default_options() == Options { exact_up_to: 16, orders: 2000, seed: 0, tip: 0 }
 }
 
 test "sampling begins just above the exact limit" {
@@ -161,8 +166,73 @@ test "a saving that's too large to report fails the split" {
   }) fails :too_large
 }
 
+test "a tip is shared by what people ate, and is no reason to leave" {
+  tipped = split(3, 3600, Options { tip: 600 }, group => food_of([2000, 1000, 0], group))
+  expect tipped.shares == [2400, 1200, 0] and tipped.breakaways.is_empty()
+
+  only_in_bill = split(3, 3600, Options {}, group => food_of([2000, 1000, 0], group))
+  expect only_in_bill.shares == [2200, 1200, 200] and only_in_bill.breakaways.size == 6
+}
+
+test "a subgroup would tip on its delivery fee too" {
+  result = split(3, 5400, Options { tip: 900 }, group => with_delivery([3000, 1000, 500], group))
+  expect result.shares == [3120, 1440, 840] and result.breakaways.is_empty()
+}
+
+test "a large group with equal meals shares a tip equally" {
+  meals = List.filled(40, 1200)
+  result = split(40, 56000, Options { tip: 8000 }, group => food_of(meals, group))
+  expect result.method == :sampled
+  expect result.shares == List.filled(40, 1400) and result.breakaways.is_empty()
+}
+
+test "a breakaway reports its tipped price" {
+  result = split(2, 330, Options { tip: 30 }, group => food_of([105, 104], group))
+  expect result.shares == [166, 164]
+  expect result.breakaways == [
+    Breakaway { members: [true, false], price: 116, saving: 50 },
+    Breakaway { members: [false, true], price: 114, saving: 50 },
+  ]
+}
+
+test "a tip has to be 0, or above 0 and below the bill" {
+  expect split(2, 1000, Options { tip: each(-1, 1000, 1001) }, _ => panic("priced")) fails :bad_tip
+  expect split(1, 0, Options { tip: each(Int.min_value(), 1) }, _ => 0) fails :bad_tip
+  expect split(2, 1000, Options { tip: each(1, 999) }, _ => 1).shares == [500, 500]
+  expect split(2, 0, Options { tip: 0 }, _ => 0).shares == [0, 0]
+}
+
+test "the tip is checked after the diners, the bill and how to split it" {
+  expect split(0, 100, Options { tip: -1 }, _ => 0) fails :no_diners
+  expect split(2, -1, Options { tip: -1 }, _ => 0) fails :negative_bill
+  expect split(2, 100, Options { exact_up_to: 21, tip: -1 }, _ => 0) fails :bad_exact_limit
+  expect split(2, 100, Options { orders: 0, tip: -1 }, _ => 0) fails :no_orders
+}
+
+test "a negative answer is a refusal, even if it would be too large with a tip" {
+  options = Options { exact_up_to: each(0, 2), tip: 100 }
+  answer = each(-1, Int.min_value())
+  expect split(2, 200, options, _ => answer) fails :unpriced
+}
+
+test "a tipped price that's too large ends the split at once" {
+  var asked = 0
+  expect split(2, 200, Options { exact_up_to: each(0, 16), tip: 100 }, _ => {
+    asked += 1
+    1 << 62
+  }) fails :too_large
+
+  expect asked == 1
+}
+
+test "the largest tipped price isn't refused" {
+  result = split(2, Int.max_value(), Options { tip: 1 }, _ => Int.max_value() - 1)
+  expect result.shares == [1 << 62, (1 << 62) - 1] and result.breakaways.is_empty()
+}
+
 type FewDiners = Int where 1 <= it <= 5
 type FewOrders = Int where 1 <= it <= 12
+type Subtotal = Int where 1 <= it <= 65_535
 
 fn listed_price(prices: [u16], group: [Bool]) -> Int {
   var at = 0
@@ -201,6 +271,26 @@ test "any menu's split keeps the rules" (
   }
 
   expect result.breakaways == expected.sorted_by(breakaway => -breakaway.saving)
+}
+
+test "a split with a tip is that of a tool that adds the tip itself" (
+  diners: FewDiners,
+  untipped: Subtotal,
+  tip: u16,
+  prices: [u16; 32],
+  is_exact: Bool,
+  orders: FewOrders,
+  seed: u64,
+) {
+  bill = untipped + tip
+  options = Options { exact_up_to: if is_exact { 20 } else { 0 }, orders, seed }
+  by_hand = split(diners, bill, options, group => {
+    scaled = listed_price(prices, group) * bill
+    scaled / untipped + if 2 * (scaled % untipped) >= untipped { 1 } else { 0 }
+  })
+
+  expect split(diners, bill, Options { ..options, tip }, group => listed_price(prices, group))
+    == by_hand
 }
 
 test "twins pay within a cent of each other" (bill: u16, prices: [u16; 32]) {

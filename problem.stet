@@ -1,5 +1,12 @@
-// Why a bill couldn't be split.
-pub type Problem = no_diners | negative_bill | bad_exact_limit | no_orders | unpriced | too_large
+// Why a bill couldn't be split. New problems go at the end, so that the others keep their numbers.
+pub type Problem =
+  | no_diners
+  | negative_bill
+  | bad_exact_limit
+  | no_orders
+  | unpriced
+  | too_large
+  | bad_tip
 
 // Returns a message for the problem. It isn't to be freed, and has no zero byte at its end.
 export fn Problem.message(self) -> Str {
@@ -9,6 +16,7 @@ export fn Problem.message(self) -> Str {
     :bad_exact_limit => "exact_up_to has to be from 0 to 20"
     :no_orders => "orders has to be at least 1"
     :unpriced => "a subgroup couldn't be priced"
-    :too_large => "a subgroup's saving doesn't fit in 64 bits"
+    :too_large => "a subgroup's tipped price or saving doesn't fit in a signed 64-bit number"
+    :bad_tip => "tip has to be 0, or above 0 and below the bill"
   }
 }

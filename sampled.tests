@@ -1,3 +1,5 @@
+import ./tipping { TipRate }
+
 type FewDiners = Int where 1 <= it <= 5
 type FewOrders = Int where 1 <= it <= 12
 
@@ -20,7 +22,7 @@ test "the estimates average what each diner adds in the seed's orders" (
     for place, diner in order { totals[diner] += costs[place + 1] - costs[place] }
   }
 
-  var answers = Book.new()
+  var answers = Book.new(TipRate { tip: 0, bill })
   estimates = shapley_values(diners, bill, orders, seed, edit answers, group => {
     Int(prices[List.filled_by(diners, diner => if group[diner] { 1 << diner } else { 0 }).sum()])
   })

@@ -67,6 +67,20 @@ static void test_too_large_a_saving(lunch_Options options) {
   EXPECT(blocks_held == 0);
 }
 
+// Gives as many small answers as are left, and then one that leaves no room for a tip.
+static int64_t price_until_too_large(void *answers_left, lunch_BoolSlice group) {
+  (void)group;
+  return (*(int64_t *)answers_left)-- > 0 ? 100 : INT64_MAX;
+}
+
+static void test_too_large_a_tipped_price(lunch_Options options) {
+  int64_t left = 20;
+  options.tip = 100;
+  lunch_SplitOrProblem result = lunch_split(9, 1000, &options, price_until_too_large, &left);
+  EXPECT(result.kind == lunch_SplitOrProblem_failed && result.failed == lunch_Problem_too_large);
+  EXPECT(left == -1 && blocks_held == 0);
+}
+
 static bool fits_in(size_t limit, const lunch_Options *options) {
   int64_t left = INT64_MAX;
   lunch_Heap heap = {.limit = limit};
@@ -97,6 +111,7 @@ int main(void) {
     test_dropping_and_refusing(1, modes[mode]);
     test_dropping_and_refusing(9, modes[mode]);
     test_too_large_a_saving(modes[mode]);
+    test_too_large_a_tipped_price(modes[mode]);
     test_running_out(modes[mode]);
   }
   return 0;

@@ -38,6 +38,12 @@ static lunch_Options exact_up_to(int diners) {
   return options;
 }
 
+static lunch_Options with_tip(int64_t tip) {
+  lunch_Options options = lunch_default_options();
+  options.tip = tip;
+  return options;
+}
+
 // Prices a subgroup from the menu, and marks it in `was_asked`, which has a bool for each one.
 static int64_t price_once(void *was_asked, lunch_BoolSlice group) {
   size_t at = 0;
@@ -101,6 +107,21 @@ static void test_the_largest_prices(void) {
   lunch_drop_Split(&result);
 }
 
+static void test_the_largest_tipped_prices(void) {
+  int64_t answer = INT64_MAX - 1;
+  lunch_Options options = with_tip(1);
+  options.exact_up_to = 20;
+  lunch_Split result = split(20, INT64_MAX, options, fixed_price, &answer);
+  for (int diner = 0; diner < 20; diner++) {
+    EXPECT(result.shares.data[diner] == INT64_MAX / 20 + (diner < INT64_MAX % 20));
+  }
+  lunch_drop_Split(&result);
+
+  answer++;
+  lunch_SplitOrProblem over = lunch_split(20, INT64_MAX, &options, fixed_price, &answer);
+  EXPECT(over.kind == lunch_SplitOrProblem_failed && over.failed == lunch_Problem_too_large);
+}
+
 static void test_sampling_against_the_exact_shares(void) {
   static bool was_asked[1 << 14];
   int64_t bill = menu_bill(orders, 14);
@@ -138,14 +159,27 @@ static void test_that_problems_do_not_abort(void) {
   EXPECT(fails(lunch_Problem_no_orders, 3, 100, (lunch_Options){0}));
   EXPECT(fails(lunch_Problem_unpriced, 3, 100, exact_up_to(16)));
   EXPECT(fails(lunch_Problem_unpriced, 3, 100, exact_up_to(0)));
+  EXPECT(fails(lunch_Problem_bad_tip, 3, 100, with_tip(100)));
+}
+
+static void test_that_problems_keep_their_numbers(void) {
+  EXPECT(lunch_Problem_no_diners == 0);
+  EXPECT(lunch_Problem_negative_bill == 1);
+  EXPECT(lunch_Problem_bad_exact_limit == 2);
+  EXPECT(lunch_Problem_no_orders == 3);
+  EXPECT(lunch_Problem_unpriced == 4);
+  EXPECT(lunch_Problem_too_large == 5);
+  EXPECT(lunch_Problem_bad_tip == 6);
 }
 
 int main(void) {
   take_orders();
   test_the_largest_exact_split();
   test_the_largest_prices();
+  test_the_largest_tipped_prices();
   test_sampling_against_the_exact_shares();
   test_a_whole_office();
   test_that_problems_do_not_abort();
+  test_that_problems_keep_their_numbers();
   return 0;
 }
