@@ -13,8 +13,9 @@ pub data Breakaway {
   saving: Int,
 }
 
-// Returns the largest saving first, and equal ones in the order in which they were priced.
-pub fn find(book: Book, shares: [Int]) -> List<Breakaway> fails Problem {
+// Returns the subgroups that would save something, and at least `least_saving`. The largest saving
+// is first, and equal ones are in the order in which they were priced.
+pub fn find(book: Book, shares: [Int], least_saving: Int) -> List<Breakaway> fails Problem {
   proved require book.is_for(shares.size)
 
   claim never panics
@@ -44,7 +45,7 @@ pub fn find(book: Book, shares: [Int]) -> List<Breakaway> fails Problem {
     invariant every breakaway in found { not _rest.has(breakaway.members) }
 
     excess = paid_by(members, shares) - price
-    if excess > 0 {
+    if excess > 0 and excess >= least_saving {
       found.push(Breakaway { members, price, saving: Int.of(excess) else fail :too_large })
     }
   }

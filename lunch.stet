@@ -23,10 +23,13 @@ pub data Options {
   // subgroup is taken to tip at the same rate, so its price is multiplied by bill / (bill - tip),
   // to the nearest cent, with a half going up.
   tip: Int = 0,
+  // A subgroup is only listed as a breakaway if it would save at least this many cents. It can't be
+  // negative, and it changes nobody's share.
+  least_saving: Int = 0,
 }
 
 // Returns options that split up to 16 diners exactly, and otherwise sample 2,000 orders. They have
-// no tip.
+// no tip, and list every saving.
 export fn default_options() -> Options { Options {} }
 
 pub type Method = exact | sampled
@@ -38,8 +41,8 @@ pub data Split {
   method: Method,
   // How many subgroups were priced.
   examined: Size,
-  // Those of them that would pay less by ordering separately, with the largest saving first. After
-  // sampling, there may be others that weren't examined.
+  // Those of them that would pay less by ordering separately, by at least `least_saving`, with the
+  // largest saving first. After sampling, there may be others that weren't examined.
   breakaways: List<Breakaway>,
 }
 
@@ -147,6 +150,7 @@ export fn split(diners: Int, bill: Int, options: Options, price: fn([Bool]) -> I
   if options.orders < 1 { fail :no_orders }
   rate = TipRate { tip: options.tip, bill }
   if not rate.is_valid() { fail :bad_tip }
+  if options.least_saving < 0 { fail :bad_least_saving }
 
   var answers = Book.new(rate)
   method: Method = if diners <= options.exact_up_to { :exact } else { :sampled }
@@ -166,6 +170,6 @@ export fn split(diners: Int, bill: Int, options: Options, price: fn([Bool]) -> I
     shares,
     method,
     examined: answers.prices.size,
-    breakaways: breakaways.find(answers, shares),
+    breakaways: breakaways.find(answers, shares, options.least_saving),
   }
 }

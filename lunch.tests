@@ -91,7 +91,8 @@ test "bad arguments are refused before anything is priced" {
 }
 
 test "the defaults are those that the README gives" {
-  expect default_options() == Options { exact_up_to: 16, orders: 2000, seed: 0, tip: 0 }
+  expect default_options()
+    == Options { exact_up_to: 16, orders: 2000, seed: 0, tip: 0, least_saving: 0 }
 }
 
 test "sampling begins just above the exact limit" {
@@ -159,7 +160,7 @@ test "a subgroup that would pay the same isn't pointed out, but a cent is enough
 test "a saving that's too large to report fails the split" {
   // Diners 0 and 1 each pay over half of the largest Int, since they drive up the price of any
   // group that lacks diner 4. Yet the two of them by themselves would pay nothing.
-  expect split(5, Int.max_value(), Options {}, group => {
+  expect split(5, Int.max_value(), Options { least_saving: each(0, Int.max_value()) }, group => {
     is_dear =
       group[0] != group[1] and not group[4] or group[0] and group[1] and group[2..].has(true)
     if is_dear { Int.max_value() } else { 0 }
@@ -230,6 +231,30 @@ test "the largest tipped price isn't refused" {
   expect result.shares == [1 << 62, (1 << 62) - 1] and result.breakaways.is_empty()
 }
 
+test "a saving of just the least saving is listed, and a smaller one isn't" {
+  (least_saving, listed) = each((50, 2), (51, 0))
+  result = split(2, 330, Options { tip: 30, least_saving }, group => food_of([105, 104], group))
+  expect result.shares == [166, 164] and result.breakaways.size == listed
+}
+
+test "a least saving leaves out what sampling error would list, and changes nothing else" {
+  meals = List.filled(17, 1200)
+  in_full = split(17, 20400, Options {}, group => with_delivery(meals, group))
+  expect in_full.breakaways.size == 9041 and in_full.examined == 19_037
+
+  for (least_saving, listed) in [(1, 9041), (25, 394), (42, 1), (43, 0)] {
+    result = split(17, 20400, Options { least_saving }, group => with_delivery(meals, group))
+    expect result == Split { ..in_full, breakaways: in_full.breakaways[..listed] }
+  }
+}
+
+test "a negative least saving is refused, once the tip has been checked" {
+  expect split(2, 1000, Options { least_saving: -1 }, _ => panic("priced")) fails :bad_least_saving
+
+  both_bad = Options { tip: each(-1, 1000, 1001), least_saving: -1 }
+  expect split(2, 1000, both_bad, _ => panic("priced")) fails :bad_tip
+}
+
 type FewDiners = Int where 1 <= it <= 5
 type FewOrders = Int where 1 <= it <= 12
 type Subtotal = Int where 1 <= it <= 65_535
@@ -291,6 +316,25 @@ test "a split with a tip is that of a tool that adds the tip itself" (
 
   expect split(diners, bill, Options { ..options, tip }, group => listed_price(prices, group))
     == by_hand
+}
+
+test "a least saving only drops the breakaways that would save less" (
+  diners: FewDiners,
+  untipped: Subtotal,
+  tip: u16,
+  least_saving: u16,
+  prices: [u16; 32],
+  is_exact: Bool,
+  orders: FewOrders,
+  seed: u64,
+) {
+  bill = untipped + tip
+  var options = Options { exact_up_to: if is_exact { 20 } else { 0 }, orders, seed, tip }
+  var expected = split(diners, bill, options, group => listed_price(prices, group))
+  expected.breakaways.retain(breakaway => breakaway.saving >= least_saving)
+
+  options.least_saving = least_saving
+  expect split(diners, bill, options, group => listed_price(prices, group)) == expected
 }
 
 test "twins pay within a cent of each other" (bill: u16, prices: [u16; 32]) {

@@ -7,6 +7,7 @@ pub type Problem =
   | unpriced
   | too_large
   | bad_tip
+  | bad_least_saving
 
 // Returns a message for the problem. It isn't to be freed, and has no zero byte at its end.
 export fn Problem.message(self) -> Str {
@@ -18,5 +19,6 @@ export fn Problem.message(self) -> Str {
     :unpriced => "a subgroup couldn't be priced"
     :too_large => "a subgroup's tipped price or saving doesn't fit in a signed 64-bit number"
     :bad_tip => "tip has to be 0, or above 0 and below the bill"
+    :bad_least_saving => "least_saving can't be negative"
   }
 }

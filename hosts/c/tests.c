@@ -145,6 +145,19 @@ static void test_a_whole_office(void) {
   lunch_drop_Split(&again);
 }
 
+// Each of two diners pays 165, and would pay 116 alone, with the tip.
+static void test_a_least_saving(int64_t least_saving, size_t listed) {
+  int64_t alone = 105;
+  lunch_Options options = with_tip(30);
+  options.least_saving = least_saving;
+  lunch_Split result = split(2, 330, options, fixed_price, &alone);
+  EXPECT(result.breakaways.size == listed);
+  for (size_t i = 0; i < listed; i++) {
+    EXPECT(result.breakaways.data[i].price == 116 && result.breakaways.data[i].saving == 49);
+  }
+  lunch_drop_Split(&result);
+}
+
 static bool fails(lunch_Problem problem, int diners, int64_t bill, lunch_Options options) {
   int64_t refusal = -1;
   lunch_SplitOrProblem result = lunch_split(diners, bill, &options, fixed_price, &refusal);
@@ -160,6 +173,8 @@ static void test_that_problems_do_not_abort(void) {
   EXPECT(fails(lunch_Problem_unpriced, 3, 100, exact_up_to(16)));
   EXPECT(fails(lunch_Problem_unpriced, 3, 100, exact_up_to(0)));
   EXPECT(fails(lunch_Problem_bad_tip, 3, 100, with_tip(100)));
+  EXPECT(fails(lunch_Problem_bad_least_saving, 3, 100,
+               (lunch_Options){.orders = 1, .least_saving = -1}));
 }
 
 static void test_that_problems_keep_their_numbers(void) {
@@ -170,6 +185,7 @@ static void test_that_problems_keep_their_numbers(void) {
   EXPECT(lunch_Problem_unpriced == 4);
   EXPECT(lunch_Problem_too_large == 5);
   EXPECT(lunch_Problem_bad_tip == 6);
+  EXPECT(lunch_Problem_bad_least_saving == 7);
 }
 
 int main(void) {
@@ -179,6 +195,8 @@ int main(void) {
   test_the_largest_tipped_prices();
   test_sampling_against_the_exact_shares();
   test_a_whole_office();
+  test_a_least_saving(49, 2);
+  test_a_least_saving(50, 0);
   test_that_problems_do_not_abort();
   test_that_problems_keep_their_numbers();
   return 0;
