@@ -28,16 +28,25 @@ pub fn Book.look_up(edit self, group: [Bool], price: fn([Bool]) -> Int) -> Cents
   cents
 }
 
-// True if the menu agrees with the ordering tool about every subgroup that it has been asked about.
-pub spec fn has_every_answer(menu: Menu) -> Bool {
-  every ask(group, _) returned cents { menu.get(group) == cents }
+// True if the menu has the tipped price of every subgroup that the ordering tool was asked about.
+pub spec fn has_every_answer(menu: Menu, rate: TipRate) -> Bool {
+  every ask(group, _) returned answer {
+    menu.get(group) is some(cents) and cents == rate.tipped(answer)
+  }
 }
 
-// True if the book has every answer that the ordering tool has given, and nothing else, with an
-// entry for each question.
+// True if the ordering tool was asked about the subgroup, and its answer comes to `cents` with a
+// tip.
+pub spec fn was_priced_at(group: [Bool], cents: Int, rate: TipRate) -> Bool {
+  any ask(asked, _) returned answer { asked == group and cents == rate.tipped(answer) }
+}
+
+// True if the book has every answer that the ordering tool has given, with its tip, and nothing
+// else, with an entry for each question. So none has been refused.
 pub spec fn Book.is_up_to_date(self) -> Bool {
-  has_every_answer(@prices)
-    and (every group, cents in @prices { ask(group) returned cents })
+  has_every_answer(@prices, @rate)
+    and not was_refused()
+    and (every group, cents in @prices { was_priced_at(group, cents, @rate) })
     and @prices.size == ask.calls.size
 }
 
@@ -53,6 +62,11 @@ pub spec fn is_subgroup(group: [Bool], diners: Int) -> Bool {
 
 pub spec fn was_refused() -> Bool {
   any ask returned cents { cents < 0 }
+}
+
+// True if one of the ordering tool's answers doesn't fit in an Int once it has its tip.
+pub spec fn was_too_large(rate: TipRate) -> Bool {
+  any ask returned answer { rate.tipped(answer) > Int.max_value() }
 }
 
 // A claim can't name a callback's calls, so every call of `price` has to go through here.

@@ -21,13 +21,15 @@ pub fn find(book: Book, shares: [Int], least_saving: Int) -> List<Breakaway> fai
   claim never panics
   claim if succeeds {
     every breakaway in result {
-      book.prices.get(breakaway.members) == breakaway.price and is_true_of(breakaway, shares)
+      book.prices.get(breakaway.members) == breakaway.price
+        and is_true_of(breakaway, shares)
+        and breakaway.saving >= least_saving
     }
   }
 
   claim if succeeds {
     every members, price in book.prices {
-      if price < total_of(members, shares) {
+      if total_of(members, shares) - price >= max(least_saving, 1) {
         any breakaway in result { breakaway.members == members }
       }
     }

@@ -11,6 +11,7 @@ import ./book { Book, Cents, Menu }
 import ./bounds
 import ./problem { Problem }
 import ./rounding { Fractions }
+import ./tipping { TipRate }
 
 // 20! is the largest factorial that fits in an Int, and 20 diners already need a million prices.
 pub const max_diners = 20
@@ -51,11 +52,17 @@ pub fn price_every_group(
 
   claim before book.ask(group, _) { book.ask(group) never called }
   claim before book.ask(group, _) { book.is_subgroup(group, diners) and not book.was_refused() }
+  claim before book.ask(_, _) { not book.was_too_large(old answers.rate) }
   claim if succeeds { answers.is_up_to_date() and answers.is_for(diners) }
   claim if succeeds { answers.prices.size == (1 << diners) - 2 }
-  claim if succeeds { is_price_table(result, diners, bill) and are_cents(result) }
-  claim succeeds or fails :unpriced
-  claim if fails { book.was_refused() }
+  claim if succeeds {
+    is_price_table(result, diners, bill, answers.rate) and are_cents(result)
+  }
+
+  claim answers.rate == old answers.rate
+  claim succeeds or fails :unpriced or fails :too_large
+  claim (fails :unpriced) == book.was_refused()
+  claim (fails :too_large) == book.was_too_large(answers.rate)
 
   var prices: List<Int> = [0]
   for group in 1..everyone(diners) {

@@ -89,14 +89,13 @@ spec fn members_of(group: Mask, diners: Headcount) -> List<Bool> {
 }
 
 // True if the table has the bill for everyone, and the ordering tool's answer for each smaller
-// group.
-pub spec fn is_price_table(prices: [Int], diners: Headcount, bill: Int) -> Bool {
+// group, with its tip.
+pub spec fn is_price_table(prices: [Int], diners: Headcount, bill: Int, rate: TipRate) -> Bool {
   prices.size == everyone(diners) + 1
     and prices[0] == 0
     and prices[everyone(diners)] == bill
     and every group in 1..everyone(diners) {
-      cents = prices[group]
-      book.ask(members_of(group, diners)) returned cents
+      book.was_priced_at(members_of(group, diners), prices[group], rate)
     }
 }
 

@@ -63,11 +63,14 @@ export fn split(diners: Int, bill: Int, options: Options, price: fn([Bool]) -> I
   // A panic would abort a C program.
   claim never panics
 
+  // In every claim about shares and breakaways, the tool's answers are tipped at this rate.
+  spec tip_rate = TipRate { tip: options.tip, bill }
+
   claim if succeeds { result.shares.size == diners and result.shares.sum() == bill }
   claim if succeeds { (result.method is :exact) == (diners <= options.exact_up_to) }
   claim if succeeds and result.method is :exact {
     any exact.price_every_group returned prices {
-      exact.is_price_table(prices, diners, bill) and exact.are_fair(result.shares, prices)
+      exact.is_price_table(prices, diners, bill, tip_rate) and exact.are_fair(result.shares, prices)
     }
   }
 
@@ -75,7 +78,7 @@ export fn split(diners: Int, bill: Int, options: Options, price: fn([Bool]) -> I
   // answers.
   claim if succeeds and result.method is :sampled {
     every menu: Menu {
-      if book.has_every_answer(menu) {
+      if book.has_every_answer(menu, tip_rate) {
         sampled.are_averages(result.shares, menu, bill, options.orders, options.seed)
       }
     }
@@ -83,13 +86,13 @@ export fn split(diners: Int, bill: Int, options: Options, price: fn([Bool]) -> I
 
   // There is such a menu, so a claim about all of them says something.
   claim if succeeds {
-    any menu: Menu { book.has_every_answer(menu) }
+    any menu: Menu { book.has_every_answer(menu, tip_rate) }
   }
 
   // In either mode, nobody pays more than the most that they add, or less than the least.
   claim if succeeds {
     every menu: Menu {
-      if book.has_every_answer(menu) { bounds.are_kept(result.shares, menu, bill) }
+      if book.has_every_answer(menu, tip_rate) { bounds.are_kept(result.shares, menu, bill) }
     }
   }
 
@@ -103,6 +106,10 @@ export fn split(diners: Int, bill: Int, options: Options, price: fn([Bool]) -> I
   claim before book.ask(_, _) { not book.was_refused() }
   claim (fails :unpriced) == book.was_refused()
 
+  // A tipped price that doesn't fit is the last thing that's asked too, and fails as `too_large`.
+  claim before book.ask(_, _) { not book.was_too_large(tip_rate) }
+  claim if book.was_too_large(tip_rate) { fails :too_large }
+
   // `examined` counts the questions. An exact split asks them all, and a sample no more than it
   // needs.
   claim if succeeds { result.examined == book.ask.calls.size }
@@ -111,17 +118,20 @@ export fn split(diners: Int, bill: Int, options: Options, price: fn([Bool]) -> I
     result.examined <= options.orders * (diners - 1)
   }
 
-  // The breakaways are just those subgroups that were priced below their shares.
+  // The breakaways are just those subgroups that were priced below their shares, by at least the
+  // least saving.
   claim if succeeds {
     every breakaway in result.breakaways {
-      book.ask(breakaway.members) returned breakaway.price
+      book.was_priced_at(breakaway.members, breakaway.price, tip_rate)
         and breakaways.is_true_of(breakaway, result.shares)
+        and breakaway.saving >= options.least_saving
     }
   }
 
   claim if succeeds {
-    every book.ask(group, _) returned cents {
-      if cents < breakaways.total_of(group, result.shares) {
+    every book.ask(group, _) returned answer {
+      saving = breakaways.total_of(group, result.shares) - tip_rate.tipped(answer)
+      if saving > 0 and saving >= options.least_saving {
         any breakaway in result.breakaways { breakaway.members == group }
       }
     }
@@ -129,10 +139,12 @@ export fn split(diners: Int, bill: Int, options: Options, price: fn([Bool]) -> I
 
   claim if succeeds { breakaways.are_ranked(result.breakaways) }
 
-  // Good arguments are only refused for want of a price, or for a saving that's too large to
-  // report.
-  spec are_good =
+  // Good arguments are only refused for want of a price, or for a tipped price or a saving that's
+  // too large to report.
+  spec basics_are_good =
     diners >= 1 and bill >= 0 and 0 <= options.exact_up_to <= 20 and options.orders >= 1
+  spec tip_is_good = options.tip == 0 or 0 < options.tip < bill
+  spec are_good = basics_are_good and tip_is_good and options.least_saving >= 0
   claim are_good == (succeeds or fails :unpriced or fails :too_large)
   claim if not are_good { book.ask never called }
 
@@ -141,7 +153,9 @@ export fn split(diners: Int, bill: Int, options: Options, price: fn([Bool]) -> I
   claim if fails :negative_bill { bill < 0 }
   claim if fails :bad_exact_limit { not 0 <= options.exact_up_to <= 20 }
   claim if fails :no_orders { options.orders < 1 }
-  claim if fails :too_large { breakaways.find failed _ }
+  claim (fails :bad_tip) == (basics_are_good and not tip_is_good)
+  claim (fails :bad_least_saving) == (basics_are_good and tip_is_good and options.least_saving < 0)
+  claim if fails :too_large { book.was_too_large(tip_rate) or breakaways.find failed _ }
 
   // These are failures and not rules on the types, because a broken rule would abort a C program.
   if diners < 1 { fail :no_diners }

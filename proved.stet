@@ -3,6 +3,7 @@
 
 import ./book
 import ./lunch { Options, Split }
+import ./tipping { TipRate }
 
 // Stands for any ordering tool, even one that would answer differently each time.
 pub port Tool {
@@ -24,6 +25,12 @@ pub fn split_with_tool(diners: Int, bill: Int, options: Options) -> Split {
   claim before Tool.price(group) { book.is_subgroup(group, diners) }
   claim before Tool.price(_) {
     every Tool.price(_) returned cents { cents >= 0 }
+  }
+
+  // Nor is it asked anything after an answer whose tipped price doesn't fit.
+  spec rate = TipRate { tip: options.tip, bill }
+  claim before Tool.price(_) {
+    every Tool.price(_) returned cents { rate.tipped(cents) <= Int.max_value() }
   }
 
   lunch.split(diners, bill, options, group => Tool.price(group))

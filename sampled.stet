@@ -23,6 +23,7 @@ pub fn shapley_values(
   claim never panics
   claim before book.ask(group, _) { book.ask(group) never called }
   claim before book.ask(group, _) { book.is_subgroup(group, diners) and not book.was_refused() }
+  claim before book.ask(_, _) { not book.was_too_large(old answers.rate) }
   claim if succeeds { answers.is_up_to_date() and answers.is_for(diners) }
   claim if succeeds {
     result.numerators.size == diners and result.denominator == orders
@@ -34,7 +35,7 @@ pub fn shapley_values(
 
   claim if succeeds {
     every menu: Menu {
-      if book.has_every_answer(menu) {
+      if book.has_every_answer(menu, answers.rate) {
         are_priced(menu, seed, result.numerators.size, orders)
           and every diner, total in result.numerators {
             total == total_added(menu, bill, seed, result.numerators.size, orders, diner)
@@ -44,8 +45,10 @@ pub fn shapley_values(
   }
 
   claim if succeeds { answers.prices.size <= orders * (diners - 1) }
-  claim succeeds or fails :unpriced
-  claim if fails { book.was_refused() }
+  claim answers.rate == old answers.rate
+  claim succeeds or fails :unpriced or fails :too_large
+  claim (fails :unpriced) == book.was_refused()
+  claim (fails :too_large) == book.was_too_large(answers.rate)
 
   var rng = random.new(seed)
   var order = List.filled_by(diners, diner => diner)
@@ -59,7 +62,7 @@ pub fn shapley_values(
     // The totals are what each diner has added in the orders that are done.
     invariant rng == draw(seed, diners, done).rng and order == draw(seed, diners, done).order
     invariant every menu: Menu {
-      if book.has_every_answer(menu) {
+      if book.has_every_answer(menu, answers.rate) {
         are_priced(menu, seed, diners, done) and every diner in 0..diners {
           totals[diner] == total_added(menu, bill, seed, diners, done, diner)
         }
@@ -87,7 +90,7 @@ pub fn shapley_values(
       // `group` is those who have joined, and `so_far` is their price.
       invariant group == first_to_join(order, place)
       invariant every menu: Menu {
-        if book.has_every_answer(menu) {
+        if book.has_every_answer(menu, answers.rate) {
           so_far == cost(menu, bill, order, place)
             and are_priced(menu, seed, diners, done)
             and every count in 1..min(place + 1, diners) { menu.has(first_to_join(order, count)) }
@@ -96,7 +99,7 @@ pub fn shapley_values(
 
       // Only their totals count this order yet.
       invariant every menu: Menu {
-        if book.has_every_answer(menu) {
+        if book.has_every_answer(menu, answers.rate) {
           every other in 0..diners {
             totals[other]
               == total_added(menu, bill, seed, diners, done, other)

@@ -10,7 +10,34 @@ pub fn TipRate.is_valid(self) -> Bool { @tip == 0 or 0 < @tip < @bill }
 pub fn TipRate.add_to(self, untipped: Int) -> Int? {
   proved require @is_valid(), untipped >= 0
 
+  claim never panics
+  claim (result is none) == (@tipped(untipped) > Int.max_value())
+  claim if result is some(cents) { cents == @tipped(untipped) and cents >= untipped }
+
   // The bill may be 0 here, which leaves nothing to divide by.
   if @tip == 0 { return untipped }
-  untipped.mul_div(@bill, @bill - @tip, :half_up)
+
+  // This is `mul_div` with `:half_up`, written out so that it can be proved just when it fits.
+  subtotal = @bill - @tip
+  Int.of((i128(untipped) * @bill + subtotal / 2) / subtotal)
+}
+
+// What the claims mean by a tipped price, which has no limit on its size. It's half a cent more
+// than untipped × bill ÷ (bill − tip), rounded down.
+pub spec fn TipRate.tipped(self, untipped: Int) -> Int {
+  if not 0 < @tip < @bill { return untipped }
+  subtotal = @bill - @tip
+  (2 * untipped * @bill + subtotal).floor_div(2 * subtotal)
+}
+
+// Says what a tip should never do to a subgroup, without looking at how it's worked out.
+pub proof fn tips_are_in_proportion(rate: TipRate, cheaper: Int, dearer: Int) {
+  require rate.is_valid(), 0 <= cheaper <= dearer
+
+  // An order that's free has no tip, and a dearer one never has a smaller tip.
+  claim rate.tipped(0) == 0
+  claim rate.tipped(cheaper) - cheaper <= rate.tipped(dearer) - dearer
+
+  // One that costs the same as the whole group's has the same tip.
+  claim rate.tipped(rate.bill - rate.tip) == rate.bill
 }
