@@ -23,6 +23,8 @@ No bug was found in the code. One claim said too little, and the notes were wron
 
 ### For the owner to decide
 SPEC.md allows each of these, so the code is unchanged and README.md warns of them.
+The owner has since settled them: 1 and 2 by the `tip` option, 3 by `least_saving`, and the rest with
+no change.
 1. **A tip that's only in the bill is shared unevenly above 16 diners.** With $12 meals and a tip of
    $2 a head, 40 diners paid from $1.32 to $2.48 of it, and 200 paid from $0.60 to $3.80. NOTES.md
    had said that it falls evenly. Adding the tip to each price as a percentage gave all 40 the same

@@ -52,6 +52,12 @@ test "a voucher that's only in the bill pays a diner who ordered nothing" {
     == [1750, -250]
 }
 
+test "a voucher that's in the prices goes to the diner who could use it" {
+  tip = each(0, 300)
+  result = split(2, 1500 + tip, Options { tip }, group => max(food_of([2000, 0], group) - 500, 0))
+  expect result.shares == [1500 + tip, 0]
+}
+
 test "one diner pays the bill, and nothing is priced" {
   alone = split(1, 950, Options { exact_up_to: each(0, 1) }, _ => panic("nothing should be priced"))
   expect alone.shares == [950] and alone.examined == 0
