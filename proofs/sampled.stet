@@ -34,6 +34,8 @@ proof fn added_is_bounded(menu: Menu, bill: Int, order: [Int], diner: Int, least
 
   // The group that the diner's joining makes has a known price too.
   cost_is_known(menu, bill, order, place + 1)
+
+  // It is the earlier group with the diner added, so `always_adds` applies to the two.
   prove first_to_join(order, place).with_item_at(diner, true) == first_to_join(order, place + 1)
 }
 
