@@ -1,0 +1,46 @@
+// What the claims on labels mean. None of this is built into the library.
+
+part of alike
+
+// Each diner's kind, which is the number of the first diner who has their label.
+pub spec fn kinds_for(diners: Int, labels: [Int]) -> List<Int> {
+  range_list(0, diners).map(diner => kind_for(labels, diner))
+}
+
+spec fn kind_for(labels: [Int], diner: Int) -> Int {
+  label = labels.get(diner) else return diner
+  labels.find(label) else diner
+}
+
+// How many of the group's members are of this kind, and have a number below `end`.
+pub spec fn count_below(kinds: [Int], group: [Bool], kind: Int, end: Int) -> Int {
+  range_list(0, end).count(diner => kinds.get(diner) == kind and group.get(diner) == true)
+}
+
+// How many diners are of this kind, and have a number below `end`.
+pub spec fn size_below(kinds: [Int], kind: Int, end: Int) -> Int {
+  range_list(0, end).count(diner => kinds.get(diner) == kind)
+}
+
+pub spec fn size_of(kinds: [Int], kind: Int) -> Int { size_below(kinds, kind, kinds.size) }
+
+// How many diners of each kind the group has.
+pub spec fn mix_of(kinds: [Int], group: [Bool]) -> List<Int> {
+  range_list(0, kinds.size).map(kind => count_below(kinds, group, kind, kinds.size))
+}
+
+// The subgroup with the lowest-numbered diners of each kind, and as many of them as the mix says.
+pub spec fn first_with(kinds: [Int], mix: [Int]) -> List<Bool> {
+  range_list(0, kinds.size).map(diner => is_in_first(kinds, mix, diner))
+}
+
+spec fn is_in_first(kinds: [Int], mix: [Int], diner: Int) -> Bool {
+  kinds.get(diner) is some(kind)
+    and mix.get(kind) is some(count)
+    and size_below(kinds, kind, diner) < count
+}
+
+// The first subgroup that has the same mix as this one.
+pub spec fn first_like(kinds: [Int], group: [Bool]) -> List<Bool> {
+  first_with(kinds, mix_of(kinds, group))
+}
