@@ -79,6 +79,7 @@ pub spec fn are_averages(shares: [Int], menu: Menu, bill: Int, orders: Int, seed
             total_added(menu, bill, seed, shares.size, orders, diner),
             total_added(menu, bill, seed, shares.size, orders, other),
             orders,
+            orders,
           )
         }
     }

@@ -7,6 +7,7 @@
 
 part fairness, proofs/exact, proofs/sizes
 
+import ./alike { Kinds }
 import ./book { Book, Cents, Menu }
 import ./bounds
 import ./problem { Problem }
@@ -106,7 +107,7 @@ pub fn fair_shares(prices: [Int], diners: Headcount) -> List<Int> {
     fair_shares_keep_the_bounds(result, prices, menu, prices[everyone(diners)])
   }
 
-  rounding.to_cents(shapley_values(prices, diners), prices[everyone(diners)])
+  rounding.to_cents(shapley_values(prices, diners), Kinds.new(diners, []), prices[everyone(diners)])
 }
 
 fn shapley_values(prices: [Int], diners: Headcount) -> Fractions {

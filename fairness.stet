@@ -71,6 +71,7 @@ pub spec fn are_fair(shares: [Int], prices: [Int]) -> Bool {
           added(prices, diners, everyone(diners), a),
           added(prices, diners, everyone(diners), b),
           order_count(diners),
+          order_count(diners),
         ) and if are_twins(prices, diners, a, b) { shares[a] - shares[b] <= 1 }
       }
   }

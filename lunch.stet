@@ -1,6 +1,7 @@
 // Splits a group order's bill by Shapley value: each diner pays what they add to the bill, averaged
 // over the orders in which the diners could have joined.
 
+import ./alike { Kinds }
 import ./book { Book, Menu }
 import ./bounds
 import ./breakaways { Breakaway }
@@ -174,7 +175,7 @@ export fn split(diners: Int, bill: Int, options: Options, price: fn([Bool]) -> I
       values =
         sampled.shapley_values(diners, bill, options.orders, options.seed, edit answers, price)
 
-      averages = rounding.to_cents(values, bill)
+      averages = rounding.to_cents(values, Kinds.new(diners, []), bill)
       proof sampled.averages_keep_the_bounds(averages, bill, options.orders, options.seed)
       averages
     }

@@ -44,3 +44,18 @@ spec fn is_in_first(kinds: [Int], mix: [Int], diner: Int) -> Bool {
 pub spec fn first_like(kinds: [Int], group: [Bool]) -> List<Bool> {
   first_with(kinds, mix_of(kinds, group))
 }
+
+// The total of the values that belong to diners who are of this kind, and have a number below
+// `end`.
+pub spec fn total_below(kinds: [Int], values: [Int], kind: Int, end: Int) -> Int {
+  range_list(0, end)
+    .sum(diner => if kinds.get(diner) == kind { values.get(diner) else 0 } else { 0 })
+}
+
+// The total of the values that belong to `diner` and to those who are alike.
+pub spec fn pooled(kinds: [Int], values: [Int], diner: Int) -> Int {
+  total_below(kinds, values, kinds.get(diner) else 0, kinds.size)
+}
+
+// How many diners that is.
+pub spec fn pool_size(kinds: [Int], diner: Int) -> Int { size_of(kinds, kinds.get(diner) else 0) }

@@ -1,5 +1,8 @@
 // Turns exact shares, which are fractions of a cent, into whole cents that add up to the bill.
 
+import ./alike { Kinds }
+import ./pooling { Mean }
+
 // Each diner's share in cents is their numerator over the denominator.
 pub data Fractions { numerators: List<i128>, denominator: Int }
 
@@ -9,63 +12,64 @@ pub spec fn Fractions.fit_in_ints(self) -> Bool {
   every numerator in @numerators { -most <= numerator <= most }
 }
 
-// Every share is rounded down, and then each cent that's missing goes to whoever is furthest below
-// their exact share. This is the largest remainder method.
-pub fn to_cents(exact: Fractions, bill: Int) -> List<Int> {
+// Alike diners first get the mean of their shares. Every share is rounded down, and then each cent
+// that's missing goes to whoever is furthest below their exact share. This is the largest remainder
+// method.
+pub fn to_cents(exact: Fractions, kinds: Kinds, bill: Int) -> List<Int> {
   proved require exact.denominator > 0, exact.numerators.sum() == bill * exact.denominator
-  proved require exact.fit_in_ints()
+  proved require exact.fit_in_ints(), exact.numerators.size == kinds.of.size
 
   claim never panics
   claim result.size == exact.numerators.size
   claim result.sum() == bill
-  claim every diner, share in result {
-    is_within_a_cent(share, exact.numerators[diner], exact.denominator)
-  }
-
-  claim every a in 0..result.size {
-    every b in 0..result.size {
-      is_in_turn(result, a, b, exact.numerators[a], exact.numerators[b], exact.denominator)
-    }
-  }
+  claim are_rounded_means(result, kinds.of, exact.numerators.map(n => Int(n)), exact.denominator)
 
   one_cent = i128(exact.denominator)
-  var shares = List<Int>(), shortfalls = List<i128>(), missing = i128(bill)
-  for done, numerator in exact.numerators {
-    invariant shares.sum() + missing == bill
-    invariant -Int.max_value() * done <= bill - missing <= Int.max_value() * done
-    invariant shortfalls.sum() + shares.sum() * one_cent == exact.numerators[..done].sum()
-    invariant every shortfall in shortfalls { 0 <= shortfall < one_cent }
-
-    share = Int(numerator.floor_div(one_cent))
+  var shares = List<Int>(), shortfalls = pooling.pool(exact.numerators, kinds), missing = i128(bill)
+  for edit shortfall in shortfalls {
+    share = Int(shortfall.whole.floor_div(one_cent))
     shares.push(share)
-    shortfalls.push(numerator - share * one_cent)
+    shortfall.whole -= share * one_cent
     missing -= share
   }
 
   while missing > 0 {
-    invariant missing >= 0 and shares.sum() + missing == bill
-    invariant shortfalls.sum() == missing * one_cent
-    invariant every i, share in shares { shortfalls[i] == exact.numerators[i] - share * one_cent }
-
-    // While a cent is missing, the largest shortfall is positive, so nobody is rounded up too far.
-    invariant every shortfall in shortfalls { -one_cent < shortfall < one_cent }
-
-    // Whoever has been given a cent was further below their share than anyone who's still waiting.
-    invariant every up, over in shortfalls {
-      every down, under in shortfalls {
-        if over < 0 <= under {
-          over + one_cent > under or (over + one_cent == under and up < down)
-        }
-      }
-    }
-
-    diner = shortfalls.find_max_by(shortfall => shortfall) else panic("a bill needs a diner")
+    diner = find_largest(shortfalls)
     shares[diner] += 1
-    shortfalls[diner] -= one_cent
+    shortfalls[diner].whole -= one_cent
     missing -= 1
   }
 
   shares
+}
+
+// In a tie, this is the first.
+fn find_largest(means: [Mean]) -> Int {
+  var largest = 0
+  for at, mean in means {
+    if mean.exceeds(means[largest]) { largest = at }
+  }
+
+  largest
+}
+
+// True if each share is less than a cent from the mean of that kind's fractions, and the spare
+// cents went to the largest remainders.
+pub spec fn are_rounded_means(
+  shares: [Int],
+  kinds: [Int],
+  numerators: [Int],
+  denominator: Int,
+) -> Bool {
+  every a in 0..shares.size {
+    spec a_numerator = alike.pooled(kinds, numerators, a)
+    spec a_denominator = alike.pool_size(kinds, a) * denominator
+    is_within_a_cent(shares[a], a_numerator, a_denominator) and every b in 0..shares.size {
+      spec b_numerator = alike.pooled(kinds, numerators, b)
+      spec b_denominator = alike.pool_size(kinds, b) * denominator
+      is_in_turn(shares, a, b, a_numerator, b_numerator, a_denominator, b_denominator)
+    }
+  }
 }
 
 // True if `share` is less than a cent from the fraction, on either side.
@@ -81,13 +85,15 @@ pub spec fn is_in_turn(
   b: Int,
   a_numerator: Int,
   b_numerator: Int,
-  denominator: Int,
+  a_denominator: Int,
+  b_denominator: Int,
 ) -> Bool {
   require 0 <= a < shares.size, 0 <= b < shares.size
 
-  spec over = shares[a] * denominator - a_numerator
-  spec under = b_numerator - shares[b] * denominator
+  spec over = shares[a] * a_denominator - a_numerator
+  spec under = b_numerator - shares[b] * b_denominator
   if over > 0 and under >= 0 {
-    denominator - over > under or (denominator - over == under and a < b)
+    spec lead = (a_denominator - over) * b_denominator - under * a_denominator
+    lead > 0 or (lead == 0 and a < b)
   }
 }
