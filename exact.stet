@@ -1,63 +1,66 @@
-// Works out Shapley values exactly, from the price of every subgroup.
+// Works out Shapley values exactly, from the price of every mix.
 //
 // There are n! joining orders, which is too many to walk through. So this uses Hart and
-// Mas-Colell's potential, which takes n steps for each of the 2^n subgroups. A subgroup's potential
-// is its price plus the potentials it would have without each member in turn, all over its size. A
-// diner's Shapley value is how far the whole group's potential falls when that diner leaves.
+// Mas-Colell's potential. A subgroup's potential is its price plus the potentials it would have
+// without each member in turn, all over its size. A diner's Shapley value is how far the whole
+// group's potential falls when that diner leaves. Subgroups with the same mix have the same
+// potential, so that takes n steps for each mix.
 
-part fairness, proofs/exact, proofs/sizes
+part fairness
 
-import ./alike { Kinds }
+import ./alike { Kinds, Mix }
 import ./book { Book, Cents, Menu }
 import ./bounds
 import ./problem { Problem }
 import ./rounding { Fractions }
 import ./tipping { TipRate }
 
-// 20! is the largest factorial that fits in an Int, and 20 diners already need a million prices.
-pub const max_diners = 20
+pub const max_diners = 40
 
-pub type Headcount = Int where 1 <= it <= max_diners
-type Diner = Int where 0 <= it < max_diners
+// The largest `exact_up_to`, which already needs a million prices.
+pub const max_limit = 20
 
-// A subgroup, with bit `d` set if diner `d` is in it.
-type Mask = u32
+// The least number that everything from 1 to `max_diners` goes into. Every potential is a whole
+// number of these parts of a cent, as proofs/exact.stet shows.
+const parts_per_cent = 5_342_931_457_063_200
 
-fn everyone(diners: Headcount) -> Mask {
-  claim result + 1 == 1 << diners
+pub fn can_split(kinds: Kinds, exact_up_to: Int) -> Bool {
+  proved require 0 <= exact_up_to <= max_limit
 
-  (u32(1) << diners) - 1
+  diners = kinds.of.size
+  diners <= max_diners and count_mixes(kinds, diners) <= 1 << exact_up_to
 }
 
-fn has(group: Mask, diner: Diner) -> Bool {
-  claim result == (group / (1 << diner) % 2 == 1)
+// Counts the mixes of the kinds below `end`. That's also how far apart two mixes are in the table,
+// if one has one more diner of the kind `end`.
+fn count_mixes(kinds: Kinds, end: Int) -> Int {
+  proved require 0 <= end <= kinds.of.size <= max_diners
 
-  (group >> diner) & 1 == 1
-}
+  claim never panics
+  claim result == alike.mixes_below(kinds.of, end)
 
-fn without(group: Mask, diner: Diner) -> Mask {
-  claim result == if has(group, diner) { group - (1 << diner) } else { group }
-  claim result <= group and (result < group) == has(group, diner)
-
-  group & ~(u32(1) << diner)
+  var count = 1
+  for kind in 0..end { count *= kinds.members[kind].size + 1 }
+  count
 }
 
 // Returns the table that `fair_shares` needs.
-pub fn price_every_group(
-  diners: Headcount,
+pub fn price_every_mix(
+  kinds: Kinds,
   bill: Cents,
   edit answers: Book,
   price: fn([Bool]) -> Int,
 ) -> List<Int> fails Problem {
-  proved require answers.prices.is_empty()
+  spec diners = kinds.of.size
+  proved require answers.prices.is_empty(), diners <= max_diners
 
   claim before book.ask(group, _) { book.ask(group) never called }
   claim before book.ask(group, _) { book.is_subgroup(group, diners) and not book.was_refused() }
   claim before book.ask(_, _) { not book.was_too_large(old answers.rate) }
   claim if succeeds { answers.is_up_to_date() and answers.is_for(diners) }
-  claim if succeeds { answers.prices.size == (1 << diners) - 2 }
+  claim if succeeds { answers.prices.size == alike.mix_count(kinds.of) - 2 }
   claim if succeeds {
-    is_price_table(result, diners, bill, answers.rate) and are_cents(result)
+    is_price_table(result, kinds.of, bill, answers.rate) and are_cents(result)
   }
 
   claim answers.rate == old answers.rate
@@ -65,150 +68,72 @@ pub fn price_every_group(
   claim (fails :unpriced) == book.was_refused()
   claim (fails :too_large) == book.was_too_large(answers.rate)
 
-  var prices: List<Int> = [0]
-  for group in 1..everyone(diners) {
-    invariant prices.size == group and prices[0] == 0 and are_cents(prices)
-    invariant answers.is_up_to_date()
-      and answers.is_for(diners)
-      and answers.prices.size == group - 1
-    invariant every done in 1..group {
-      answers.prices.get(members_of(done, diners)) == prices[done]
-    }
-
-    invariant every later in group..everyone(diners) {
-      not answers.prices.has(members_of(later, diners))
-    }
-
-    members = List.filled_by(diners, diner => has(group, diner))
-    prove members == members_of(group, diners)
-    proof is_a_subgroup(diners, group)
-    prove every later in group + 1..everyone(diners) { members_of(later, diners) != members } by {
-      masks_differ(diners, group, later)
-    }
-
-    prices.push(answers.look_up(members, price))
+  var prices: List<Int> = [0], mix = Mix.empty(kinds)
+  for _ in 1..count_mixes(kinds, kinds.of.size) - 1 {
+    mix.advance(kinds)
+    prices.push(answers.look_up(mix.first, price))
   }
 
   prices.push(bill)
   prices
 }
 
-// `prices` has the price of each subgroup, at the index that's its mask.
-pub fn fair_shares(prices: [Int], diners: Headcount) -> List<Int> {
-  require prices.size == everyone(diners) + 1 and prices[0] == 0
-  proved require are_cents(prices)
+// `prices` has the price of each mix, in the order that `Mix.advance` follows.
+pub fn fair_shares(prices: [Int], kinds: Kinds) -> List<Int> {
+  proved require is_table(prices, kinds.of)
 
+  spec bill = prices[prices.size - 1]
   claim never panics
-  claim result.size == diners and result.sum() == prices[everyone(diners)]
-  claim are_fair(result, prices)
+  claim result.size == kinds.of.size and result.sum() == bill
+  claim are_fair(result, prices, kinds.of)
   claim every menu: Menu {
-    if is_table_of(prices, diners, menu) { bounds.are_kept(result, menu, prices[everyone(diners)]) }
-  } by {
-    fair_shares_keep_the_bounds(result, prices, menu, prices[everyone(diners)])
+    if is_table_of(prices, kinds.of, menu) { bounds.are_kept(result, menu, bill) }
   }
 
-  rounding.to_cents(shapley_values(prices, diners), Kinds.new(diners, []), prices[everyone(diners)])
+  rounding.to_cents(shapley_values(prices, kinds), kinds, prices[prices.size - 1])
 }
 
-fn shapley_values(prices: [Int], diners: Headcount) -> Fractions {
-  require prices.size == everyone(diners) + 1 and prices[0] == 0
-  proved require are_cents(prices)
+fn shapley_values(prices: [Int], kinds: Kinds) -> Fractions {
+  proved require is_table(prices, kinds.of)
 
   claim never panics
   claim result.fit_in_ints()
-  claim result.numerators.size == diners and result.denominator == order_count(diners)
-  claim every diner in 0..diners {
-    result.numerators[diner] == added(prices, diners, everyone(diners), diner)
+  claim result.numerators.size == kinds.of.size and result.denominator == parts_per_cent
+  claim every diner, numerator in result.numerators {
+    numerator * order_count(kinds.of.size)
+      == added(prices, kinds.of, everyone(kinds.of), diner) * parts_per_cent
   }
 
-  claim every a in 0..diners {
-    every b in 0..diners {
-      if are_twins(prices, diners, a, b) { result.numerators[a] == result.numerators[b] }
-    }
-  }
+  claim result.numerators.sum() == prices[prices.size - 1] * result.denominator
 
-  claim result.numerators.sum() == prices[everyone(diners)] * result.denominator
-
-  potentials = scaled_potentials(prices, diners)
-  all = everyone(diners)
-  proof everyone_is_in(diners)
-  proof potentials_fit(prices, diners, all)
-
-  numerators =
-    List.filled_by(diners, diner => potentials[all] - diners * potentials[without(all, diner)])
-
-  proof falls_add_up(prices, diners, numerators)
-  prove every diner in 0..diners { numerators[diner] == added(prices, diners, all, diner) } by {
-    fall_is_added(prices, diners, all, diner)
-  }
-
-  prove every a in 0..diners {
-    every b in 0..diners {
-      if are_twins(prices, diners, a, b) { numerators[a] == numerators[b] }
-    }
-  } by {
-    twins_have_equal_potentials(prices, diners, all, a, b)
-  }
-
-  prove every diner in 0..diners {
-    -Int.max_value() * order_count(diners)
-      <= numerators[diner]
-      <= Int.max_value() * order_count(diners)
-  } by {
-    // One price less another always fits in an Int, so an average of those does too.
-    added_is_bounded(prices, diners, all, diner, -Int.max_value(), Int.max_value())
-  }
-
-  Fractions { numerators, denominator: factorial(diners) }
+  strides = List.filled_by(kinds.of.size, kind => count_mixes(kinds, kind))
+  potentials = scaled_potentials(prices, kinds, strides)
+  all = prices.size - 1
+  numerators = kinds.of.map(kind => potentials[all] - potentials[all - strides[kind]])
+  Fractions { numerators, denominator: parts_per_cent }
 }
 
-// Returns each subgroup's potential times the factorial of its size, which is a whole number. Even
-// if every price is the largest Int, that's under 2^126.
-fn scaled_potentials(prices: [Int], diners: Headcount) -> List<i128> {
-  require prices.size == everyone(diners) + 1
-  proved require are_cents(prices)
+// Returns each mix's potential, in parts of a cent. Even if every price is the largest Int, no sum
+// here reaches 2^126.
+fn scaled_potentials(prices: [Int], kinds: Kinds, strides: [Int]) -> List<i128> {
+  proved require is_table(prices, kinds.of)
 
   claim never panics
   claim result.size == prices.size
-  claim every group in 0..everyone(diners) + 1 { result[group] == potential(prices, diners, group) }
 
-  var potentials: List<i128> = [0]
-  for group in 1..everyone(diners) + 1 {
-    invariant potentials.size == group
-    invariant every done in 0..group { potentials[done] == potential(prices, diners, done) }
-
-    proof potentials_fit(prices, diners, group)
-    var size = 0, smaller = i128(0)
-    for diner in 0..diners {
-      invariant size == range_list(0, diner).count(member => has(group, member))
-      invariant smaller == one_short(prices, diners, group, diner)
-
-      if has(group, diner) {
-        prove 0 <= one_short(prices, diners, group, diner + 1) < 1 << 126
-        size += 1
-        smaller += potentials[without(group, diner)]
+  var potentials: List<i128> = [0], mix = Mix.empty(kinds)
+  for place in 1..prices.size {
+    mix.advance(kinds)
+    var size = 0, total = i128(parts_per_cent) * prices[place]
+    for kind, count in mix.counts {
+      if count > 0 {
+        size += count
+        total += count * potentials[place - strides[kind]]
       }
     }
 
-    potentials.push(i128(factorial(size - 1)) * prices[group] + smaller)
+    potentials.push(total / size)
   }
 
   potentials
-}
-
-fn factorial(n: Int) -> Int {
-  proved require n <= max_diners
-
-  claim never panics
-  claim result == order_count(n)
-
-  var product = 1
-  for factor in 1..n + 1 {
-    invariant product == order_count(factor - 1)
-
-    proof weights_fit(factor)
-    product *= factor
-  }
-
-  product
 }

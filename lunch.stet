@@ -66,12 +66,14 @@ export fn split(diners: Int, bill: Int, options: Options, price: fn([Bool]) -> I
 
   // In every claim about shares and breakaways, the tool's answers are tipped at this rate.
   spec tip_rate = TipRate { tip: options.tip, bill }
+  spec kind_of = alike.kinds_for(diners, [])
 
   claim if succeeds { result.shares.size == diners and result.shares.sum() == bill }
   claim if succeeds { (result.method is :exact) == (diners <= options.exact_up_to) }
   claim if succeeds and result.method is :exact {
-    any exact.price_every_group returned prices {
-      exact.is_price_table(prices, diners, bill, tip_rate) and exact.are_fair(result.shares, prices)
+    any exact.price_every_mix returned prices {
+      exact.is_price_table(prices, kind_of, bill, tip_rate)
+        and exact.are_fair(result.shares, prices, kind_of)
     }
   }
 
@@ -161,21 +163,22 @@ export fn split(diners: Int, bill: Int, options: Options, price: fn([Bool]) -> I
   // These are failures and not rules on the types, because a broken rule would abort a C program.
   if diners < 1 { fail :no_diners }
   if bill < 0 { fail :negative_bill }
-  if not 0 <= options.exact_up_to <= exact.max_diners { fail :bad_exact_limit }
+  if not 0 <= options.exact_up_to <= exact.max_limit { fail :bad_exact_limit }
   if options.orders < 1 { fail :no_orders }
   rate = TipRate { tip: options.tip, bill }
   if not rate.is_valid() { fail :bad_tip }
   if options.least_saving < 0 { fail :bad_least_saving }
 
   var answers = Book.new(rate)
-  method: Method = if diners <= options.exact_up_to { :exact } else { :sampled }
+  kinds = Kinds.new(diners, [])
+  method: Method = if exact.can_split(kinds, options.exact_up_to) { :exact } else { :sampled }
   shares = match method {
-    :exact => exact.fair_shares(exact.price_every_group(diners, bill, edit answers, price), diners)
+    :exact => exact.fair_shares(exact.price_every_mix(kinds, bill, edit answers, price), kinds)
     :sampled => {
       values =
         sampled.shapley_values(diners, bill, options.orders, options.seed, edit answers, price)
 
-      averages = rounding.to_cents(values, Kinds.new(diners, []), bill)
+      averages = rounding.to_cents(values, kinds, bill)
       proof sampled.averages_keep_the_bounds(averages, bill, options.orders, options.seed)
       averages
     }

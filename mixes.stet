@@ -59,3 +59,20 @@ pub spec fn pooled(kinds: [Int], values: [Int], diner: Int) -> Int {
 
 // How many diners that is.
 pub spec fn pool_size(kinds: [Int], diner: Int) -> Int { size_of(kinds, kinds.get(diner) else 0) }
+
+// How many mixes the kinds below `end` can form, with the empty one and the whole one.
+pub spec fn mixes_below(kinds: [Int], end: Int) -> Int {
+  claim result >= 1
+
+  if end <= 0 { 1 } else { mixes_below(kinds, end - 1) * (size_of(kinds, end - 1) + 1) }
+}
+
+pub spec fn mix_count(kinds: [Int]) -> Int { mixes_below(kinds, kinds.size) }
+
+// Where a mix comes in the order that `Mix.advance` follows.
+pub spec fn place_of(kinds: [Int], mix: [Int]) -> Int { place_below(kinds, mix, kinds.size) }
+
+pub spec fn place_below(kinds: [Int], mix: [Int], end: Int) -> Int {
+  if end <= 0 { return 0 }
+  place_below(kinds, mix, end - 1) + (mix.get(end - 1) else 0) * mixes_below(kinds, end - 1)
+}
