@@ -87,7 +87,7 @@ pub fn fair_shares(prices: [Int], kinds: Kinds) -> List<Int> {
   claim result.size == kinds.of.size and result.sum() == bill
   claim are_fair(result, prices, kinds.of)
   claim every menu: Menu {
-    if is_table_of(prices, kinds.of, menu) { bounds.are_kept(result, menu, bill) }
+    if is_table_of(prices, kinds.of, menu) { bounds.are_kept(result, menu, kinds.of, bill) }
   }
 
   rounding.to_cents(shapley_values(prices, kinds), kinds, prices[prices.size - 1])

@@ -82,7 +82,7 @@ export fn split(diners: Int, bill: Int, options: Options, price: fn([Bool]) -> I
   claim if succeeds and result.method is :sampled {
     every menu: Menu {
       if book.has_every_answer(menu, tip_rate) {
-        sampled.are_averages(result.shares, menu, bill, options.orders, options.seed)
+        sampled.are_averages(result.shares, menu, kind_of, bill, options.orders, options.seed)
       }
     }
   }
@@ -95,7 +95,9 @@ export fn split(diners: Int, bill: Int, options: Options, price: fn([Bool]) -> I
   // In either mode, nobody pays more than the most that they add, or less than the least.
   claim if succeeds {
     every menu: Menu {
-      if book.has_every_answer(menu, tip_rate) { bounds.are_kept(result.shares, menu, bill) }
+      if book.has_every_answer(menu, tip_rate) {
+        bounds.are_kept(result.shares, menu, kind_of, bill)
+      }
     }
   }
 
@@ -176,10 +178,10 @@ export fn split(diners: Int, bill: Int, options: Options, price: fn([Bool]) -> I
     :exact => exact.fair_shares(exact.price_every_mix(kinds, bill, edit answers, price), kinds)
     :sampled => {
       values =
-        sampled.shapley_values(diners, bill, options.orders, options.seed, edit answers, price)
+        sampled.shapley_values(kinds, bill, options.orders, options.seed, edit answers, price)
 
       averages = rounding.to_cents(values, kinds, bill)
-      proof sampled.averages_keep_the_bounds(averages, bill, options.orders, options.seed)
+      proof sampled.averages_keep_the_bounds(averages, kinds.of, bill, options.orders, options.seed)
       averages
     }
   }

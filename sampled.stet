@@ -3,6 +3,7 @@
 part averages, proofs/sampled
 
 import random
+import ./alike { Kinds, Mix }
 import ./book { Book, Cents, Menu }
 import ./bounds
 import ./problem { Problem }
@@ -10,23 +11,26 @@ import ./rounding { Fractions }
 
 // In any one order, what the diners add comes to the bill. So the estimates do too.
 pub fn shapley_values(
-  diners: Int,
+  kinds: Kinds,
   bill: Cents,
   orders: Int,
   seed: u64,
   edit answers: Book,
   price: fn([Bool]) -> Int,
 ) -> Fractions fails Problem {
-  require diners >= 1, orders >= 1
+  require orders >= 1
   proved require answers.prices.is_empty()
 
   claim never panics
   claim before book.ask(group, _) { book.ask(group) never called }
-  claim before book.ask(group, _) { book.is_subgroup(group, diners) and not book.was_refused() }
+  claim before book.ask(group, _) {
+    book.is_subgroup(group, kinds.of.size) and not book.was_refused()
+  }
+
   claim before book.ask(_, _) { not book.was_too_large(old answers.rate) }
-  claim if succeeds { answers.is_up_to_date() and answers.is_for(diners) }
+  claim if succeeds { answers.is_up_to_date() and answers.is_for(kinds.of.size) }
   claim if succeeds {
-    result.numerators.size == diners and result.denominator == orders
+    result.numerators.size == kinds.of.size and result.denominator == orders
   }
 
   claim if succeeds {
@@ -36,20 +40,21 @@ pub fn shapley_values(
   claim if succeeds {
     every menu: Menu {
       if book.has_every_answer(menu, answers.rate) {
-        are_priced(menu, seed, result.numerators.size, orders)
+        are_priced(menu, kinds.of, seed, result.numerators.size, orders)
           and every diner, total in result.numerators {
-            total == total_added(menu, bill, seed, result.numerators.size, orders, diner)
+            total == total_added(menu, kinds.of, bill, seed, result.numerators.size, orders, diner)
           }
       }
     }
   }
 
-  claim if succeeds { answers.prices.size <= orders * (diners - 1) }
+  claim if succeeds { answers.prices.size <= orders * (kinds.of.size - 1) }
   claim answers.rate == old answers.rate
   claim succeeds or fails :unpriced or fails :too_large
   claim (fails :unpriced) == book.was_refused()
   claim (fails :too_large) == book.was_too_large(answers.rate)
 
+  diners = kinds.of.size
   var rng = random.new(seed)
   var order = List.filled_by(diners, diner => diner)
   var totals = List.filled(diners, i128(0))
@@ -63,8 +68,8 @@ pub fn shapley_values(
     invariant rng == draw(seed, diners, done).rng and order == draw(seed, diners, done).order
     invariant every menu: Menu {
       if book.has_every_answer(menu, answers.rate) {
-        are_priced(menu, seed, diners, done) and every diner in 0..diners {
-          totals[diner] == total_added(menu, bill, seed, diners, done, diner)
+        are_priced(menu, kinds.of, seed, diners, done) and every diner in 0..diners {
+          totals[diner] == total_added(menu, kinds.of, bill, seed, diners, done, diner)
         }
       }
     }
@@ -73,7 +78,8 @@ pub fn shapley_values(
     prove order == draw(seed, diners, done + 1).order
     proof has_each_diner_once(order)
 
-    var group = List.filled(diners, false), so_far = 0
+    var mix = Mix.empty(kinds), so_far = 0
+    spec var group = List.filled(diners, false)
     for place, diner in order {
       invariant totals.size == diners and totals.sum() == bill * done + so_far
       invariant if place == diners { so_far == bill }
@@ -91,9 +97,11 @@ pub fn shapley_values(
       invariant group == first_to_join(order, place)
       invariant every menu: Menu {
         if book.has_every_answer(menu, answers.rate) {
-          so_far == cost(menu, bill, order, place)
-            and are_priced(menu, seed, diners, done)
-            and every count in 1..min(place + 1, diners) { menu.has(first_to_join(order, count)) }
+          so_far == cost(menu, kinds.of, bill, order, place)
+            and are_priced(menu, kinds.of, seed, diners, done)
+            and every count in 1..min(place + 1, diners) {
+              menu.has(alike.first_like(kinds.of, first_to_join(order, count)))
+            }
         }
       }
 
@@ -102,16 +110,17 @@ pub fn shapley_values(
         if book.has_every_answer(menu, answers.rate) {
           every other in 0..diners {
             totals[other]
-              == total_added(menu, bill, seed, diners, done, other)
-                + if group[other] { added(menu, bill, order, other) } else { 0 }
+              == total_added(menu, kinds.of, bill, seed, diners, done, other)
+                + if group[other] { added(menu, kinds.of, bill, order, other) } else { 0 }
           }
         }
       }
 
       prove order.find(diner) == place and not group[diner]
-      group[diner] = true
+      mix.add(kinds, kinds.of[diner])
+      spec group = group.with_item_at(diner, true)
       prove group == first_to_join(order, place + 1)
-      cents = if place == diners - 1 { bill } else { answers.look_up(group, price) }
+      cents = if place == diners - 1 { bill } else { answers.look_up(mix.first, price) }
       totals[diner] += cents - so_far
       so_far = cents
     }

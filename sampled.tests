@@ -23,9 +23,31 @@ test "the estimates average what each diner adds in the seed's orders" (
   }
 
   var answers = Book.new(TipRate { tip: 0, bill })
-  estimates = shapley_values(diners, bill, orders, seed, edit answers, group => {
+  estimates = shapley_values(Kinds.new(diners, []), bill, orders, seed, edit answers, group => {
     Int(prices[List.filled_by(diners, diner => if group[diner] { 1 << diner } else { 0 }).sum()])
   })
 
   expect estimates == Fractions { numerators: totals, denominator: orders }
+}
+
+test "with labels, the estimates are the same, from one question for each mix" (
+  orders: FewOrders,
+  seed: u64,
+  bill: u16,
+  prices: [[u16; 3]; 4],
+) {
+  estimates = [[], [7, 9, 7, 7, 9]].map(labels => {
+    var answers = Book.new(TipRate { tip: 0, bill })
+    values = shapley_values(Kinds.new(5, labels), bill, orders, seed, edit answers, group => {
+      if not labels.is_empty() {
+        expect group[0] >= group[2] and group[2] >= group[3] and group[1] >= group[4]
+      }
+
+      Int(prices[[0, 2, 3].count(diner => group[diner])][[1, 4].count(diner => group[diner])])
+    })
+
+    values
+  })
+
+  expect estimates[0] == estimates[1]
 }

@@ -9,31 +9,39 @@ proof fn has_each_diner_once(order: [Int]) {
   claim every diner in 0..order.size { order.find(diner) is not none }
 }
 
-proof fn cost_is_known(menu: Menu, bill: Int, order: [Int], count: Int) {
-  require is_permutation(order, range_list(0, order.size)), is_priced(menu, order)
+proof fn cost_is_known(menu: Menu, kinds: [Int], bill: Int, order: [Int], count: Int) {
+  require is_permutation(order, range_list(0, order.size)), is_priced(menu, kinds, order)
   require 0 <= count <= order.size, order.size >= 1
 
-  claim bounds.known_price(menu, bill, first_to_join(order, count))
-    == cost(menu, bill, order, count)
+  claim bounds.known_price(menu, kinds, bill, first_to_join(order, count))
+    == cost(menu, kinds, bill, order, count)
 
   group = first_to_join(order, count)
   prove group[order[0]] == (count > 0)
   prove group[order[order.size - 1]] == (count == order.size)
 }
 
-proof fn added_is_bounded(menu: Menu, bill: Int, order: [Int], diner: Int, least: Int, most: Int) {
+proof fn added_is_bounded(
+  menu: Menu,
+  kinds: [Int],
+  bill: Int,
+  order: [Int],
+  diner: Int,
+  least: Int,
+  most: Int,
+) {
   require order.size <= Size.max_items(), 0 <= diner < order.size
-  require is_permutation(order, range_list(0, order.size)), is_priced(menu, order)
-  require bounds.always_adds(menu, bill, order.size, diner, least, most)
+  require is_permutation(order, range_list(0, order.size)), is_priced(menu, kinds, order)
+  require bounds.always_adds(menu, kinds, bill, diner, least, most)
 
-  claim least <= added(menu, bill, order, diner) <= most
+  claim least <= added(menu, kinds, bill, order, diner) <= most
 
   has_each_diner_once(order)
   place = order.find(diner) else 0
-  cost_is_known(menu, bill, order, place)
+  cost_is_known(menu, kinds, bill, order, place)
 
   // The group that the diner's joining makes has a known price too.
-  cost_is_known(menu, bill, order, place + 1)
+  cost_is_known(menu, kinds, bill, order, place + 1)
 
   // It is the earlier group with the diner added, so `always_adds` applies to the two.
   prove first_to_join(order, place).with_item_at(diner, true) == first_to_join(order, place + 1)
@@ -41,6 +49,7 @@ proof fn added_is_bounded(menu: Menu, bill: Int, order: [Int], diner: Int, least
 
 proof fn total_is_bounded(
   menu: Menu,
+  kinds: [Int],
   bill: Int,
   seed: u64,
   diners: Int,
@@ -50,42 +59,57 @@ proof fn total_is_bounded(
   most: Int,
 ) {
   require 0 <= diner < diners <= Size.max_items(), orders >= 0
-  require are_priced(menu, seed, diners, orders)
-  require bounds.always_adds(menu, bill, diners, diner, least, most)
+  require are_priced(menu, kinds, seed, diners, orders)
+  require bounds.always_adds(menu, kinds, bill, diner, least, most)
   decreases orders
 
-  claim least * orders <= total_added(menu, bill, seed, diners, orders, diner) <= most * orders
+  claim least * orders
+    <= total_added(menu, kinds, bill, seed, diners, orders, diner)
+    <= most * orders
 
   if orders > 0 {
-    total_is_bounded(menu, bill, seed, diners, orders - 1, diner, least, most)
-    added_is_bounded(menu, bill, draw(seed, diners, orders).order, diner, least, most)
+    total_is_bounded(menu, kinds, bill, seed, diners, orders - 1, diner, least, most)
+    added_is_bounded(menu, kinds, bill, draw(seed, diners, orders).order, diner, least, most)
   }
 }
 
-pub proof fn averages_keep_the_bounds(shares: [Int], bill: Int, orders: Int, seed: u64) {
+pub proof fn averages_keep_the_bounds(
+  shares: [Int],
+  kinds: [Int],
+  bill: Int,
+  orders: Int,
+  seed: u64,
+) {
   require orders >= 1
 
   claim every menu: Menu {
-    if are_averages(shares, menu, bill, orders, seed) { bounds.are_kept(shares, menu, bill) }
+    if are_averages(shares, menu, kinds, bill, orders, seed) {
+      bounds.are_kept(shares, menu, kinds, bill)
+    }
   } by {
-    averages_on_one_menu(shares, menu, bill, orders, seed)
+    averages_on_one_menu(shares, menu, kinds, bill, orders, seed)
   }
 }
 
-proof fn averages_on_one_menu(shares: [Int], menu: Menu, bill: Int, orders: Int, seed: u64) {
-  require orders >= 1, are_averages(shares, menu, bill, orders, seed)
+proof fn averages_on_one_menu(
+  shares: [Int],
+  menu: Menu,
+  kinds: [Int],
+  bill: Int,
+  orders: Int,
+  seed: u64,
+) {
+  require orders >= 1, are_averages(shares, menu, kinds, bill, orders, seed)
 
-  claim bounds.are_kept(shares, menu, bill)
+  claim bounds.are_kept(shares, menu, kinds, bill)
 
   prove every diner, share in shares {
     every least: Int {
       every most: Int {
-        if bounds.always_adds(menu, bill, shares.size, diner, least, most) {
-          least <= share <= most
-        }
+        if bounds.always_adds(menu, kinds, bill, diner, least, most) { least <= share <= most }
       }
     }
   } by {
-    total_is_bounded(menu, bill, seed, shares.size, orders, diner, least, most)
+    total_is_bounded(menu, kinds, bill, seed, shares.size, orders, diner, least, most)
   }
 }
