@@ -13,7 +13,8 @@ import ./tipping { TipRate }
 
 pub data Options {
   // A group of up to this many diners is split exactly, which takes 2^diners - 2 prices. It can be
-  // from 0, to always sample, to 20.
+  // from 0, to always sample, to 20. With labels, a group of up to 40 diners is split exactly if it
+  // has at most 2^exact_up_to mixes, counting the empty one and the whole one.
   exact_up_to: Int = 16,
   // How many joining orders to sample for a larger group, which has to be at least 1. Each takes up
   // to diners - 1 prices. Four times as many orders make the estimates twice as accurate.
@@ -27,10 +28,14 @@ pub data Options {
   // A subgroup is only listed as a breakaway if it would save at least this many cents. It can't be
   // negative, and it changes nobody's share.
   least_saving: Int = 0,
+  // A label for each diner, or else empty. Equal labels promise that swapping those diners never
+  // changes a price. That isn't checked, and a wrong label gives wrong shares. A subgroup's *mix*
+  // is how many diners of each label it has. The labels are only borrowed until the split returns.
+  labels: [Int] = [],
 }
 
 // Returns options that split up to 16 diners exactly, and otherwise sample 2,000 orders. They have
-// no tip, and list every saving.
+// no tip or labels, and list every saving.
 export fn default_options() -> Options { Options {} }
 
 pub type Method = exact | sampled
@@ -43,7 +48,8 @@ pub data Split {
   // How many subgroups were priced.
   examined: Size,
   // Those of them that would pay less by ordering separately, by at least `least_saving`, with the
-  // largest saving first. After sampling, there may be others that weren't examined.
+  // largest saving first. After sampling, there may be others that weren't examined. With labels,
+  // each stands for all the subgroups with its mix, none of which would save more.
   breakaways: List<Breakaway>,
 }
 
@@ -53,7 +59,8 @@ pub data Split {
 // the cents that those diners would pay if they ordered by themselves, with no tip. If it can't
 // say, it returns a negative number, and the split fails without asking again. It's never asked
 // about the empty group, which costs nothing, or the whole group, which costs `bill`. The items are
-// only valid until `price` returns.
+// only valid until `price` returns. With labels, it's asked about each mix at most once, and is
+// shown the subgroup with the lowest-numbered diners of each label.
 //
 // A split can't read the clock or anything else outside, so the same arguments and prices always
 // give the same result.
@@ -66,10 +73,14 @@ export fn split(diners: Int, bill: Int, options: Options, price: fn([Bool]) -> I
 
   // In every claim about shares and breakaways, the tool's answers are tipped at this rate.
   spec tip_rate = TipRate { tip: options.tip, bill }
-  spec kind_of = alike.kinds_for(diners, [])
+  spec kind_of = alike.kinds_for(diners, options.labels)
 
   claim if succeeds { result.shares.size == diners and result.shares.sum() == bill }
-  claim if succeeds { (result.method is :exact) == (diners <= options.exact_up_to) }
+  claim if succeeds {
+    (result.method is :exact)
+      == (diners <= 40 and alike.mix_count(kind_of) <= 1 << options.exact_up_to)
+  }
+
   claim if succeeds and result.method is :exact {
     any exact.price_every_mix returned prices {
       exact.is_price_table(prices, kind_of, bill, tip_rate)
@@ -118,7 +129,7 @@ export fn split(diners: Int, bill: Int, options: Options, price: fn([Bool]) -> I
   // `examined` counts the questions. An exact split asks them all, and a sample no more than it
   // needs.
   claim if succeeds { result.examined == book.ask.calls.size }
-  claim if succeeds and result.method is :exact { result.examined == (1 << diners) - 2 }
+  claim if succeeds and result.method is :exact { result.examined == alike.mix_count(kind_of) - 2 }
   claim if succeeds and result.method is :sampled {
     result.examined <= options.orders * (diners - 1)
   }
@@ -149,7 +160,8 @@ export fn split(diners: Int, bill: Int, options: Options, price: fn([Bool]) -> I
   spec basics_are_good =
     diners >= 1 and bill >= 0 and 0 <= options.exact_up_to <= 20 and options.orders >= 1
   spec tip_is_good = options.tip == 0 or 0 < options.tip < bill
-  spec are_good = basics_are_good and tip_is_good and options.least_saving >= 0
+  spec numbers_are_good = basics_are_good and tip_is_good and options.least_saving >= 0
+  spec are_good = numbers_are_good and (options.labels.size == 0 or options.labels.size == diners)
   claim are_good == (succeeds or fails :unpriced or fails :too_large)
   claim if not are_good { book.ask never called }
 
@@ -160,6 +172,7 @@ export fn split(diners: Int, bill: Int, options: Options, price: fn([Bool]) -> I
   claim if fails :no_orders { options.orders < 1 }
   claim (fails :bad_tip) == (basics_are_good and not tip_is_good)
   claim (fails :bad_least_saving) == (basics_are_good and tip_is_good and options.least_saving < 0)
+  claim (fails :bad_labels) == (numbers_are_good and not are_good)
   claim if fails :too_large { book.was_too_large(tip_rate) or breakaways.find failed _ }
 
   // These are failures and not rules on the types, because a broken rule would abort a C program.
@@ -170,9 +183,10 @@ export fn split(diners: Int, bill: Int, options: Options, price: fn([Bool]) -> I
   rate = TipRate { tip: options.tip, bill }
   if not rate.is_valid() { fail :bad_tip }
   if options.least_saving < 0 { fail :bad_least_saving }
+  if not options.labels.is_empty() and options.labels.size != diners { fail :bad_labels }
 
   var answers = Book.new(rate)
-  kinds = Kinds.new(diners, [])
+  kinds = Kinds.new(diners, options.labels)
   method: Method = if exact.can_split(kinds, options.exact_up_to) { :exact } else { :sampled }
   shares = match method {
     :exact => exact.fair_shares(exact.price_every_mix(kinds, bill, edit answers, price), kinds)

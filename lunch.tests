@@ -98,7 +98,7 @@ test "bad arguments are refused before anything is priced" {
 
 test "the defaults are those that the README gives" {
   expect default_options()
-    == Options { exact_up_to: 16, orders: 2000, seed: 0, tip: 0, least_saving: 0 }
+    == Options { exact_up_to: 16, orders: 2000, seed: 0, tip: 0, least_saving: 0, labels: [] }
 }
 
 test "sampling begins just above the exact limit" {
@@ -373,4 +373,220 @@ test "a diner who always adds the same pays just that, however few orders are sa
   }).shares
 
   expect shares[0] == meal
+}
+
+fn subgroup(diners: Int, members: [Int]) -> List<Bool> {
+  List.filled_by(diners, diner => members.has(diner))
+}
+
+test "alike diners needn't be numbered together, and only which labels are equal matters" {
+  (a, b) = each((7, -2), (Int.max_value(), Int.min_value()))
+  var asked = List<List<Bool>>()
+  result = split(3, 3300, Options { labels: [a, b, a] }, group => {
+    asked.push(group)
+    with_delivery([1500, 300, 1500], group)
+  })
+
+  expect result == Split { shares: [1400, 500, 1400], method: :exact, examined: 4, breakaways: [] }
+  expect asked == [subgroup(3, [0]), subgroup(3, [0, 2]), subgroup(3, [1]), subgroup(3, [0, 1])]
+}
+
+test "a mix is listed once, as its first subgroup" {
+  meals = [1600, 400, 1600, 400, 1600]
+  result = split(5, 5600, Options { labels: meals }, group => with_delivery(meals, group))
+  expect result.shares == [1520, 520, 1520, 520, 1520] and result.examined == 10
+  expect result.breakaways
+    == [Breakaway { members: subgroup(5, [0, 1, 2, 3]), price: 4000, saving: 80 }]
+
+  apart = split(5, 5600, Options { labels: [4, 3, 2, 1, 0] }, group => with_delivery(meals, group))
+  expect apart.shares == result.shares and apart.examined == 30 and apart.breakaways.size == 3
+  expect apart == split_meals(meals)
+}
+
+fn split_three_dishes(exact_up_to: Int) -> Split {
+  meals = List.filled_by(30, diner => [1200, 900, 500][diner % 3])
+  options = Options { exact_up_to, tip: 5200, labels: meals }
+  split(30, 31200, options, group => with_delivery(meals, group))
+}
+
+test "thirty diners with three dishes are split exactly" {
+  result = split_three_dishes(each(16, 11))
+  expect result.method == :exact and result.examined == 1329 and result.breakaways.size == 636
+  expect result.shares == List.filled_by(30, diner => [1431, 1077, 612][diner % 3])
+
+  cheapest = List.filled_by(30, diner => diner % 3 == 2)
+  expect result.breakaways[0] == Breakaway { members: cheapest, price: 6000, saving: 120 }
+}
+
+test "with too many mixes they're sampled, and alike diners pool their averages" {
+  result = split_three_dishes(10)
+  expect result.method == :sampled and result.examined == 961 and result.breakaways.size == 463
+  expect result.shares == List.filled_by(30, diner => [1432, 1077, 611][diner % 3])
+}
+
+test "up to 40 diners are split exactly" {
+  (diners, method) = each((17, Method.exact), (40, Method.exact), (41, Method.sampled))
+  meals = List.filled(diners, 1200)
+  expect split(
+    diners,
+    1200 * diners,
+    Options { labels: meals },
+    group => with_delivery(meals, group),
+  ) == Split { shares: meals, method, examined: diners - 1, breakaways: [] }
+}
+
+test "sampling begins just above 2^exact_up_to mixes" {
+  options = Options { exact_up_to: 3, orders: 10 }
+  expect split(7, 900, Options { ..options, labels: [5; 7] }, _ => 300).method == :exact
+  expect split(8, 900, Options { ..options, labels: [5; 8] }, _ => 300).method == :sampled
+}
+
+test "a group is sampled even if its mixes are too many to count" {
+  labels = List.filled_by(each(40, 64, 130), diner => diner)
+  result = split(labels.size, 900, Options { exact_up_to: 20, orders: 2, labels }, _ => 300)
+  expect result.method == :sampled
+}
+
+test "a spare cent goes to the first of those who are alike, so a first subgroup saves most" {
+  (least_saving, listed) = each((0, 2), (2, 0))
+  options = Options { least_saving, labels: [5, 5, 5] }
+  result = split(3, 2851, options, group => food_of([950, 950, 950], group))
+  expect result.shares == [951, 950, 950]
+  expect result.breakaways
+    == [
+      Breakaway { members: subgroup(3, [0]), price: 950, saving: 1 },
+      Breakaway { members: subgroup(3, [0, 1]), price: 1900, saving: 1 },
+    ][..listed]
+}
+
+test "forty diners' shares are exact at the largest prices" {
+  labels = List.filled_by(40, diner => min(diner, 1))
+  result = split(40, Int.max_value(), Options { labels }, group => {
+    if group[0] and group[1..].has(true) { Int.max_value() } else { 0 }
+  })
+
+  expect result.method == :exact and result.examined == 78
+  expect result.shares == [8992787735933406412] + List.filled(39, 5912417972342805)
+}
+
+test "there has to be a label for each diner, which is checked last" {
+  labels = List.filled(each(2, 4), 5)
+  expect split(3, 1000, Options { labels }, _ => panic("priced")) fails :bad_labels
+
+  both_bad = Options { least_saving: -1, labels }
+  expect split(3, 1000, both_bad, _ => panic("priced")) fails :bad_least_saving
+}
+
+test "with labels, a refusal or a tipped price that's too large still ends the split at once" {
+  (answer, problem) = each((-1, Problem.unpriced), (Int.max_value(), Problem.too_large))
+  options = Options { exact_up_to: each(16, 0), tip: each(1, 500), labels: [5, 5, 5] }
+  var asked = 0
+  _ = split(3, 1000, options, _ => {
+    asked += 1
+    answer
+  }) catch failure {
+    expect failure == problem and asked == 1
+    return
+  }
+
+  panic("the split should have failed")
+}
+
+type FewLabels = Int where 0 <= it <= 3
+
+// The subgroup that has the same mix, with the lowest-numbered diners of each label.
+fn first_like(labels: [Int], group: [Bool]) -> List<Bool> {
+  var first = List.filled(group.size, false)
+  for diner, is_in in group {
+    if not is_in { continue }
+    var stand_in = 0
+    while first[stand_in] or labels[stand_in] != labels[diner] { stand_in += 1 }
+    first[stand_in] = true
+  }
+
+  first
+}
+
+test "any labelled split keeps the rules" (
+  diners: FewDiners,
+  drawn_labels: [FewLabels; 5],
+  untipped: Subtotal,
+  tip: u8,
+  least_saving: u8,
+  prices: [u16; 32],
+  is_exact: Bool,
+  orders: FewOrders,
+  seed: u64,
+) {
+  labels = List.filled_by(diners, diner => Int(drawn_labels[diner]))
+  bill = untipped + tip
+  options = Options { exact_up_to: if is_exact { 20 } else { 0 }, orders, seed, tip, least_saving }
+  var asked = List<List<Bool>>()
+  result = split(diners, bill, Options { ..options, labels }, group => {
+    asked.push(group)
+    listed_price(prices, group)
+  })
+
+  expect result.shares.sum() == bill and result.examined == asked.size
+  for a in 0..diners {
+    for b in a..diners {
+      if labels[a] == labels[b] { expect 0 <= result.shares[a] - result.shares[b] <= 1 }
+    }
+  }
+
+  // Without the labels, a tool that keeps their promise is asked about the same mixes.
+  var mixes = List<List<Bool>>()
+  unlabelled = split(diners, bill, options, group => {
+    mixes.push_unique(first_like(labels, group))
+    listed_price(prices, first_like(labels, group))
+  })
+
+  expect asked.sorted() == mixes.sorted()
+  if is_exact { expect result.shares == unlabelled.shares }
+
+  // A mix is listed with the most that any of its subgroups would save.
+  groups = List.filled_by(1 << diners, mask => List.filled_by(diners, i => (mask >> i) & 1 == 1))
+  var expected = List<Breakaway>()
+  for members in asked {
+    price = listed_price(prices, members).mul_div(bill, untipped, :half_up) else panic("it fits")
+    same_mix = groups.filter(group => first_like(labels, group) == members)
+    paid = same_mix.map(group => food_of(result.shares, group)).max() else panic("it has one")
+    if paid - price >= max(Int(least_saving), 1) {
+      expected.push(Breakaway { members, price, saving: paid - price })
+    }
+  }
+
+  expect result.breakaways == expected.sorted_by(breakaway => -breakaway.saving)
+}
+
+test "labels that are all different change no result and no question" (
+  diners: FewDiners,
+  first_label: i32,
+  bill: u16,
+  prices: [u16; 32],
+  exact_up_to: FewDiners,
+  orders: FewOrders,
+  seed: u64,
+) {
+  outcomes = [[], List.filled_by(diners, diner => Int(first_label) ^ diner)].map(labels => {
+    var asked = List<List<Bool>>()
+    result = split(diners, bill, Options { exact_up_to, orders, seed, labels }, group => {
+      asked.push(group)
+      listed_price(prices, group)
+    })
+
+    (result, asked)
+  })
+
+  expect outcomes[0] == outcomes[1]
+}
+
+test "with no labels, exact mode asks in the order of counting in binary" {
+  var asked = List<List<Bool>>()
+  _ = split(5, 1000, Options {}, group => {
+    asked.push(group)
+    500
+  })
+
+  expect asked == List.filled_by(30, at => List.filled_by(5, diner => ((at + 1) >> diner) & 1 == 1))
 }

@@ -8,6 +8,7 @@ pub type Problem =
   | too_large
   | bad_tip
   | bad_least_saving
+  | bad_labels
 
 // Returns a message for the problem. It isn't to be freed, and has no zero byte at its end.
 export fn Problem.message(self) -> Str {
@@ -20,5 +21,6 @@ export fn Problem.message(self) -> Str {
     :too_large => "a subgroup's tipped price or saving doesn't fit in a signed 64-bit number"
     :bad_tip => "tip has to be 0, or above 0 and below the bill"
     :bad_least_saving => "least_saving can't be negative"
+    :bad_labels => "labels has to be empty, or have one for each diner"
   }
 }
