@@ -32,6 +32,11 @@ pub fn Mix.empty(kinds: Kinds) -> Mix {
   Mix { counts: List.filled(kinds.of.size, 0), first: List.filled(kinds.of.size, false) }
 }
 
+pub fn Mix.clear(edit self) {
+  @counts.fill(0)
+  @first.fill(false)
+}
+
 // Adds a diner of this kind.
 pub fn Mix.add(edit self, kinds: Kinds, kind: Int) {
   @first[kinds.members[kind][@counts[kind]]] = true

@@ -106,10 +106,11 @@ fn shapley_values(prices: [Int], kinds: Kinds) -> Fractions {
 
   claim result.numerators.sum() == prices[prices.size - 1] * result.denominator
 
-  strides = List.filled_by(kinds.of.size, kind => count_mixes(kinds, kind))
+  // How far back in the table a mix is without each diner.
+  strides = kinds.of.map(kind => count_mixes(kinds, kind))
   potentials = scaled_potentials(prices, kinds, strides)
   all = prices.size - 1
-  numerators = kinds.of.map(kind => potentials[all] - potentials[all - strides[kind]])
+  numerators = strides.map(stride => potentials[all] - potentials[all - stride])
   Fractions { numerators, denominator: parts_per_cent }
 }
 
@@ -125,10 +126,10 @@ fn scaled_potentials(prices: [Int], kinds: Kinds, strides: [Int]) -> List<i128> 
   for place in 1..prices.size {
     mix.advance(kinds)
     var size = 0, total = i128(parts_per_cent) * prices[place]
-    for kind, count in mix.counts {
-      if count > 0 {
-        size += count
-        total += count * potentials[place - strides[kind]]
+    for diner, is_in in mix.first {
+      if is_in {
+        size += 1
+        total += potentials[place - strides[diner]]
       }
     }
 

@@ -21,9 +21,12 @@ pub fn pool(values: [i128], kinds: Kinds) -> List<Mean> {
   means
 }
 
-// Each value is divided first, since their total might not fit.
+// Each value is divided first, since their total might not fit. That's slow, so a diner who is
+// alone skips it.
 fn mean_of(values: [i128], members: [Int]) -> Mean {
   parts = members.size
+  if parts == 1 { return Mean { whole: values[members[0]], part: 0, parts } }
+
   var whole = i128(0), part = 0
   for diner in members {
     part += Int(values[diner].floor_mod(parts))

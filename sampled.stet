@@ -57,7 +57,7 @@ pub fn shapley_values(
   diners = kinds.of.size
   var rng = random.new(seed)
   var order = List.filled_by(diners, diner => diner)
-  var totals = List.filled(diners, i128(0))
+  var totals = List.filled(diners, i128(0)), mix = Mix.empty(kinds)
   for done in 0..orders {
     invariant order.size == diners and totals.size == diners and totals.sum() == bill * done
     invariant answers.is_up_to_date() and answers.is_for(diners)
@@ -78,7 +78,8 @@ pub fn shapley_values(
     prove order == draw(seed, diners, done + 1).order
     proof has_each_diner_once(order)
 
-    var mix = Mix.empty(kinds), so_far = 0
+    mix.clear()
+    var so_far = 0
     spec var group = List.filled(diners, false)
     for place, diner in order {
       invariant totals.size == diners and totals.sum() == bill * done + so_far
