@@ -1,6 +1,6 @@
 // Sorts the diners by label, and finds the subgroup that stands for all those with the same mix.
 
-part mixes
+part mixes, proofs/alike, proofs/totals
 
 // A diner's *kind* is the number of the first diner who has their label, so only which labels are
 // equal matters. With no labels, each diner is a kind of their own.
@@ -10,6 +10,8 @@ pub type Kinds {
   // Each kind's diners, in order. There are none for a number that isn't a kind.
   pub readonly members: List<List<Int>>,
 }
+  claim are_kinds(@of) and @members.size == @of.size
+  claim every kind, members in @members { lists(members, @of, kind, @of.size) }
 
 pub fn Kinds.new(diners: Int, labels: [Int]) -> Kinds {
   require diners >= 1, labels.is_empty() or labels.size == diners
@@ -17,28 +19,67 @@ pub fn Kinds.new(diners: Int, labels: [Int]) -> Kinds {
   claim never panics
   claim result.of == kinds_for(diners, labels)
 
-  var of = List.filled_by(diners, diner => diner), first_with = Map<Int, Int>()
-  for diner, label in labels { of[diner] = first_with.get_or_insert(label, diner) }
+  var of = List.filled_by(diners, diner => diner), first_seen = Map<Int, Int>()
+  for diner, label in labels {
+    invariant of.size == diners
+    invariant every other in 0..diners {
+      of[other] == if other < diner { kind_for(labels, other) } else { other }
+    }
+
+    invariant every seen, first in first_seen { labels.find(seen) == first }
+    invariant every earlier in 0..diner { first_seen.has(labels[earlier]) }
+
+    of[diner] = first_seen.get_or_insert(label, diner)
+  }
+
+  prove of == kinds_for(diners, labels)
+  proof labels_give_kinds(diners, labels)
 
   var members = List.filled(diners, List<Int>())
-  for diner, kind in of { members[kind].push(diner) }
+  for diner, kind in of {
+    invariant members.size == diners
+    invariant every other in 0..diners { lists(members[other], of, other, diner) }
+
+    members[kind].push(diner)
+  }
+
   Kinds { of, members }
 }
 
 // How many diners of each kind a subgroup has, and the first subgroup that has so many.
 pub type Mix { pub readonly counts: List<Int>, pub readonly first: List<Bool> }
 
+pub spec fn Mix.is_for(self, kinds: [Int]) -> Bool {
+  is_mix(kinds, @counts) and @first == first_with(kinds, @counts)
+}
+
 pub fn Mix.empty(kinds: Kinds) -> Mix {
+  claim never panics
+  claim result.is_for(kinds.of) and place_of(kinds.of, result.counts) == 0
+
+  proof place_is_in_range(kinds.of, List.filled(kinds.of.size, 0), kinds.of.size)
   Mix { counts: List.filled(kinds.of.size, 0), first: List.filled(kinds.of.size, false) }
 }
 
 pub fn Mix.clear(edit self) {
+  claim never panics
+  claim @counts.size == old @counts.size and every count in @counts { count == 0 }
+  claim @first.size == old @first.size and not @first.has(true)
+
   @counts.fill(0)
   @first.fill(false)
 }
 
 // Adds a diner of this kind.
 pub fn Mix.add(edit self, kinds: Kinds, kind: Int) {
+  proved require @is_for(kinds.of), 0 <= kind < kinds.of.size
+  proved require @counts[kind] < size_of(kinds.of, kind)
+
+  claim never panics
+  claim @is_for(kinds.of)
+  claim @counts == (old @counts).with_item_at(kind, (old @counts)[kind] + 1)
+
+  proof one_more_in_first(kinds.of, kinds.members[kind], @counts, kind)
   @first[kinds.members[kind][@counts[kind]]] = true
   @counts[kind] += 1
 }
@@ -46,12 +87,44 @@ pub fn Mix.add(edit self, kinds: Kinds, kind: Int) {
 // Goes on to the next mix as an odometer would, with the lowest kind turning fastest. With no
 // labels, that's counting in binary.
 pub fn Mix.advance(edit self, kinds: Kinds) {
+  spec place = place_of(kinds.of, old @counts)
+  proved require @is_for(kinds.of), place_of(kinds.of, @counts) < mix_count(kinds.of) - 1
+
+  claim never panics
+  claim @is_for(kinds.of) and place_of(kinds.of, @counts) == place + 1
+
+  proof place_is_in_range(kinds.of, @counts, kinds.of.size)
   var kind = 0
   while @counts[kind] == kinds.members[kind].size {
-    for diner in kinds.members[kind] { @first[diner] = false }
-    @counts[kind] = 0
+    invariant @is_for(kinds.of) and 0 <= kind < kinds.of.size
+    invariant any later in kind..kinds.of.size { @counts[later] < size_of(kinds.of, later) }
+    invariant place_of(kinds.of, @counts) + mixes_below(kinds.of, kind) == place + 1
+
+    proof place_moves(kinds.of, @counts, kind, 0, kinds.of.size)
+    @remove_all(kinds, kind)
     kind += 1
   }
 
+  proof place_moves(kinds.of, @counts, kind, @counts[kind] + 1, kinds.of.size)
   @add(kinds, kind)
+}
+
+fn Mix.remove_all(edit self, kinds: Kinds, kind: Int) {
+  proved require @is_for(kinds.of), 0 <= kind < kinds.of.size
+
+  claim never panics
+  claim @is_for(kinds.of) and @counts == (old @counts).with_item_at(kind, 0)
+
+  for done, diner in kinds.members[kind] {
+    invariant @first.size == kinds.of.size
+    invariant every other, is_in in @first {
+      is_in
+        == ((old @first)[other]
+          and not (kinds.of[other] == kind and size_below(kinds.of, kind, other) < done))
+    }
+
+    @first[diner] = false
+  }
+
+  @counts[kind] = 0
 }

@@ -12,6 +12,12 @@ spec fn kind_for(labels: [Int], diner: Int) -> Int {
   labels.find(label) else diner
 }
 
+// True of whatever `kinds_for` gives.
+pub spec fn are_kinds(kinds: [Int]) -> Bool {
+  1 <= kinds.size <= Size.max_items()
+    and every diner, kind in kinds { 0 <= kind <= diner and kinds[kind] == kind }
+}
+
 // How many of the group's members are of this kind, and have a number below `end`.
 pub spec fn count_below(kinds: [Int], group: [Bool], kind: Int, end: Int) -> Int {
   range_list(0, end).count(diner => kinds.get(diner) == kind and group.get(diner) == true)
@@ -27,6 +33,10 @@ pub spec fn size_of(kinds: [Int], kind: Int) -> Int { size_below(kinds, kind, ki
 // How many diners of each kind the group has.
 pub spec fn mix_of(kinds: [Int], group: [Bool]) -> List<Int> {
   range_list(0, kinds.size).map(kind => count_below(kinds, group, kind, kinds.size))
+}
+
+pub spec fn is_mix(kinds: [Int], mix: [Int]) -> Bool {
+  mix.size == kinds.size and every kind, count in mix { 0 <= count <= size_of(kinds, kind) }
 }
 
 // The subgroup with the lowest-numbered diners of each kind, and as many of them as the mix says.

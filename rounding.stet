@@ -1,7 +1,9 @@
 // Turns exact shares, which are fractions of a cent, into whole cents that add up to the bill.
 
+part proofs/rounding
+
 import ./alike { Kinds }
-import ./pooling { Mean }
+import ./pooling { Mean, ceilings, floors }
 
 // Each diner's share in cents is their numerator over the denominator.
 pub data Fractions { numerators: List<i128>, denominator: Int }
@@ -22,31 +24,89 @@ pub fn to_cents(exact: Fractions, kinds: Kinds, bill: Int) -> List<Int> {
   claim never panics
   claim result.size == exact.numerators.size
   claim result.sum() == bill
-  claim are_rounded_means(result, kinds.of, exact.numerators.map(n => Int(n)), exact.denominator)
+  claim are_rounded_means(result, kinds.of, pooling.unbounded(exact.numerators), exact.denominator)
 
   one_cent = i128(exact.denominator)
-  var shares = List<Int>(), shortfalls = pooling.pool(exact.numerators, kinds), missing = i128(bill)
-  for edit shortfall in shortfalls {
-    share = Int(shortfall.whole.floor_div(one_cent))
+  prove Int.max_value() * exact.denominator <= 1 << 126
+  means = pooling.pool(exact.numerators, kinds)
+  proof pooling.means_keep_the_total(means, exact.numerators, kinds.of)
+  proof pooling.means_keep_the_range(
+    means,
+    exact.numerators,
+    kinds.of,
+    Int.max_value() * exact.denominator,
+  )
+
+  var shares = List<Int>(), shortfalls = List<Mean>(), missing = i128(bill)
+  for done, mean in means {
+    invariant shares.size == done and shortfalls.size == done and shares.sum() + missing == bill
+    invariant -Int.max_value() * done <= bill - missing <= Int.max_value() * done
+    invariant floors(shortfalls) + shares.sum() * one_cent == floors(means[..done])
+    invariant ceilings(shortfalls) + shares.sum() * one_cent == ceilings(means[..done])
+    invariant every i, shortfall in shortfalls {
+      is_left_of(shortfall, means[i], shares[i], one_cent) and 0 <= shortfall.whole < one_cent
+    }
+
+    share = Int(mean.whole.floor_div(one_cent))
     shares.push(share)
-    shortfall.whole -= share * one_cent
+    shortfalls.push(Mean { ..mean, whole: mean.whole - share * one_cent })
     missing -= share
   }
 
+  prove 0 <= floors(shortfalls) <= missing * one_cent
   while missing > 0 {
+    invariant shares.size == means.size and shortfalls.size == means.size
+    invariant missing >= 0 and shares.sum() + missing == bill
+    invariant ceilings(shortfalls) >= missing * one_cent
+
+    // While a cent is missing, the largest shortfall is positive, so nobody is rounded up too far.
+    invariant every i, shortfall in shortfalls {
+      is_left_of(shortfall, means[i], shares[i], one_cent) and is_under_a_cent(shortfall, one_cent)
+    }
+
+    // Whoever has been given a cent was further below their share than anyone who's still waiting.
+    invariant every up, over in shortfalls {
+      every down, under in shortfalls { came_first(over, under, up < down, one_cent) }
+    }
+
     diner = find_largest(shortfalls)
+    proof largest_is_positive(shortfalls, diner)
+    prove shares[diner] < Int.max_value()
     shares[diner] += 1
     shortfalls[diner].whole -= one_cent
     missing -= 1
   }
 
+  proof shortfalls_show_the_rounding(
+    shares,
+    shortfalls,
+    means,
+    kinds.of,
+    pooling.unbounded(exact.numerators),
+    exact.denominator,
+  )
   shares
 }
 
 // In a tie, this is the first.
 fn find_largest(means: [Mean]) -> Int {
+  proved require means.size > 0
+
+  claim never panics
+  claim 0 <= result < means.size and is_largest(means, result, means.size)
+
   var largest = 0
   for at, mean in means {
+    invariant 0 <= largest < means.size and largest <= at and is_largest(means, largest, at)
+
+    prove every other in 0..at {
+      if mean.exceeds(means[largest]) {
+        mean.exceeds(means[other]) and not means[other].exceeds(mean)
+      }
+    } by {
+      pooling.exceeding_is_an_order(mean, means[largest], means[other])
+    }
+
     if mean.exceeds(means[largest]) { largest = at }
   }
 

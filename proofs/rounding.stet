@@ -1,0 +1,120 @@
+// Why handing out cents by their shortfalls rounds each mean as it should.
+
+part of rounding
+
+// True if the shortfall is what's left of the mean once the share is paid.
+spec fn is_left_of(shortfall: Mean, mean: Mean, share: Int, one_cent: Int) -> Bool {
+  shortfall.whole == mean.whole - share * one_cent
+    and shortfall.part == mean.part
+    and shortfall.parts == mean.parts
+}
+
+spec fn is_under_a_cent(shortfall: Mean, one_cent: Int) -> Bool {
+  -one_cent < shortfall.ceiling() and shortfall.whole < one_cent
+}
+
+// False if `over` has been given a cent and `under` hasn't, though `under` was further below.
+spec fn came_first(over: Mean, under: Mean, wins_a_tie: Bool, one_cent: Int) -> Bool {
+  if over.whole < 0 <= under.whole {
+    spec lead = over.whole + one_cent - under.whole
+    spec part_lead = over.part * under.parts - under.part * over.parts
+    lead > 0 or (lead == 0 and (part_lead > 0 or (part_lead == 0 and wins_a_tie)))
+  }
+}
+
+spec fn is_largest(means: [Mean], largest: Int, end: Int) -> Bool {
+  require 0 <= largest < means.size, end <= means.size
+
+  every at in 0..end {
+    not means[at].exceeds(means[largest]) and if at < largest { means[largest].exceeds(means[at]) }
+  }
+}
+
+proof fn largest_is_positive(means: [Mean], largest: Int) {
+  require 0 <= largest < means.size, is_largest(means, largest, means.size), ceilings(means) > 0
+
+  claim means[largest].ceiling() > 0
+
+  if means[largest].ceiling() <= 0 {
+    prove every at, mean in means { mean.ceiling() <= 0 } by {
+      prove not mean.exceeds(means[largest])
+    }
+  }
+}
+
+proof fn shortfall_shows_the_cent(share: Int, shortfall: Mean, mean: Mean, one_cent: Int) {
+  require one_cent > 0,
+    is_left_of(shortfall, mean, share, one_cent),
+    is_under_a_cent(shortfall, one_cent)
+
+  claim mean.numerator() - share * (mean.parts * one_cent) == shortfall.numerator()
+  claim (shortfall.numerator() < 0) == (shortfall.whole < 0)
+  claim is_within_a_cent(share, mean.numerator(), mean.parts * one_cent)
+
+  prove -one_cent * mean.parts <= shortfall.whole * mean.parts <= (one_cent - 1) * mean.parts
+
+  if shortfall.part == 0 { prove -one_cent * mean.parts < shortfall.whole * mean.parts }
+}
+
+proof fn coming_first_is_leading(over: Mean, under: Mean, wins_a_tie: Bool, one_cent: Int) {
+  require one_cent > 0, over.whole < 0 <= under.whole, came_first(over, under, wins_a_tie, one_cent)
+
+  spec lead = (over.parts * one_cent + over.numerator()) * (under.parts * one_cent)
+    - under.numerator() * (over.parts * one_cent)
+  claim lead > 0 or (lead == 0 and wins_a_tie)
+
+  whole_lead = over.whole + one_cent - under.whole
+  both = over.parts * under.parts
+  in_parts = whole_lead * both + over.part * under.parts - under.part * over.parts
+  prove lead == in_parts * one_cent
+  prove under.part * over.parts < both and over.part * under.parts >= 0
+  if whole_lead > 0 { prove whole_lead * both >= both }
+  prove in_parts > 0 or (in_parts == 0 and wins_a_tie)
+}
+
+proof fn shortfalls_show_the_rounding(
+  shares: [Int],
+  shortfalls: [Mean],
+  means: [Mean],
+  kinds: [Int],
+  numerators: [Int],
+  one_cent: Int,
+) {
+  require one_cent > 0, shares.size == means.size, shortfalls.size == means.size
+  require every i, mean in means { pooling.is_mean_for(mean, kinds, numerators, i) }
+  require every i, shortfall in shortfalls {
+    is_left_of(shortfall, means[i], shares[i], one_cent) and is_under_a_cent(shortfall, one_cent)
+  }
+
+  require every up, over in shortfalls {
+    every down, under in shortfalls { came_first(over, under, up < down, one_cent) }
+  }
+
+  claim are_rounded_means(shares, kinds, numerators, one_cent)
+
+  prove every a in 0..shares.size {
+    is_within_a_cent(shares[a], means[a].numerator(), means[a].parts * one_cent)
+  } by {
+    shortfall_shows_the_cent(shares[a], shortfalls[a], means[a], one_cent)
+  }
+
+  prove every a in 0..shares.size {
+    every b in 0..shares.size {
+      is_in_turn(
+        shares,
+        a,
+        b,
+        means[a].numerator(),
+        means[b].numerator(),
+        means[a].parts * one_cent,
+        means[b].parts * one_cent,
+      )
+    }
+  } by {
+    shortfall_shows_the_cent(shares[a], shortfalls[a], means[a], one_cent)
+    shortfall_shows_the_cent(shares[b], shortfalls[b], means[b], one_cent)
+    if shortfalls[a].whole < 0 <= shortfalls[b].whole {
+      coming_first_is_leading(shortfalls[a], shortfalls[b], a < b, one_cent)
+    }
+  }
+}
