@@ -6,11 +6,12 @@
 // group's potential falls when that diner leaves. Subgroups with the same mix have the same
 // potential, so that takes n steps for each mix.
 
-part fairness
+part fairness, proofs/exact, proofs/table, proofs/whole
 
 import ./alike { Kinds, Mix }
 import ./book { Book, Cents, Menu }
 import ./bounds
+import ./pooling
 import ./problem { Problem }
 import ./rounding { Fractions }
 import ./tipping { TipRate }
@@ -21,11 +22,14 @@ pub const max_diners = 40
 pub const max_limit = 20
 
 // The least number that everything from 1 to `max_diners` goes into. Every potential is a whole
-// number of these parts of a cent, as proofs/exact.stet shows.
+// number of these parts of a cent, as proofs/whole.stet shows.
 const parts_per_cent = 5_342_931_457_063_200
 
 pub fn can_split(kinds: Kinds, exact_up_to: Int) -> Bool {
   proved require 0 <= exact_up_to <= max_limit
+
+  claim never panics
+  claim result == (kinds.of.size <= max_diners and alike.mix_count(kinds.of) <= 1 << exact_up_to)
 
   diners = kinds.of.size
   diners <= max_diners and count_mixes(kinds, diners) <= 1 << exact_up_to
@@ -40,7 +44,14 @@ fn count_mixes(kinds: Kinds, end: Int) -> Int {
   claim result == alike.mixes_below(kinds.of, end)
 
   var count = 1
-  for kind in 0..end { count *= kinds.members[kind].size + 1 }
+  for kind in 0..end {
+    invariant count == alike.mixes_below(kinds.of, kind)
+
+    proof mixes_are_few(kinds.of, kind + 1)
+    prove count * (kinds.members[kind].size + 1) == alike.mixes_below(kinds.of, kind + 1)
+    count *= kinds.members[kind].size + 1
+  }
+
   count
 }
 
@@ -56,11 +67,16 @@ pub fn price_every_mix(
 
   claim before book.ask(group, _) { book.ask(group) never called }
   claim before book.ask(group, _) { book.is_subgroup(group, diners) and not book.was_refused() }
+  claim before book.ask(group, _) { group == alike.first_like(kinds.of, group) }
   claim before book.ask(_, _) { not book.was_too_large(old answers.rate) }
   claim if succeeds { answers.is_up_to_date() and answers.is_for(diners) }
   claim if succeeds { answers.prices.size == alike.mix_count(kinds.of) - 2 }
   claim if succeeds {
-    is_price_table(result, kinds.of, bill, answers.rate) and are_cents(result)
+    is_price_table(result, kinds.of, bill, answers.rate) and is_table(result, kinds.of)
+  }
+
+  claim if succeeds {
+    result.last() == bill and is_table_of(result, kinds.of, answers.prices)
   }
 
   claim answers.rate == old answers.rate
@@ -69,11 +85,27 @@ pub fn price_every_mix(
   claim (fails :too_large) == book.was_too_large(answers.rate)
 
   var prices: List<Int> = [0], mix = Mix.empty(kinds)
-  for _ in 1..count_mixes(kinds, kinds.of.size) - 1 {
+  proof alike.group_has_a_place(kinds.of, everyone(kinds.of))
+  prove everyone(kinds.of)[0] and alike.mix_count(kinds.of) >= 2
+  for place in 1..count_mixes(kinds, kinds.of.size) - 1 {
+    invariant prices.size == place and prices[0] == 0 and are_cents(prices)
+    invariant mix.is_for(kinds.of) and alike.place_of(kinds.of, mix.counts) == place - 1
+    invariant answers.is_up_to_date()
+      and answers.is_for(diners)
+      and answers.prices.size == place - 1
+    invariant every group, _ in answers.prices { alike.place_of_group(kinds.of, group) < place }
+    invariant are_from(prices, kinds.of, answers.prices)
+
     mix.advance(kinds)
-    prices.push(answers.look_up(mix.first, price))
+    proof first_has_the_place(kinds.of, mix.counts)
+    prove not answers.prices.has(mix.first)
+    spec earlier = answers.prices
+    cents = answers.look_up(mix.first, price)
+    proof prices_grow(prices, kinds.of, earlier, answers.prices, mix.counts, cents)
+    prices.push(cents)
   }
 
+  proof table_is_complete(prices, kinds.of, answers.prices, bill)
   prices.push(bill)
   prices
 }
@@ -88,9 +120,14 @@ pub fn fair_shares(prices: [Int], kinds: Kinds) -> List<Int> {
   claim are_fair(result, prices, kinds.of)
   claim every menu: Menu {
     if is_table_of(prices, kinds.of, menu) { bounds.are_kept(result, menu, kinds.of, bill) }
+  } by {
+    fair_shares_keep_the_bounds(result, prices, kinds.of, menu)
   }
 
-  rounding.to_cents(shapley_values(prices, kinds), kinds, prices[prices.size - 1])
+  values = shapley_values(prices, kinds)
+  shares = rounding.to_cents(values, kinds, prices[prices.size - 1])
+  proof rounded_averages_are_fair(shares, pooling.unbounded(values.numerators), prices, kinds.of)
+  shares
 }
 
 fn shapley_values(prices: [Int], kinds: Kinds) -> Fractions {
@@ -99,41 +136,68 @@ fn shapley_values(prices: [Int], kinds: Kinds) -> Fractions {
   claim never panics
   claim result.fit_in_ints()
   claim result.numerators.size == kinds.of.size and result.denominator == parts_per_cent
-  claim every diner, numerator in result.numerators {
-    numerator * order_count(kinds.of.size)
-      == added(prices, kinds.of, everyone(kinds.of), diner) * parts_per_cent
-  }
-
+  claim are_averages(pooling.unbounded(result.numerators), prices, kinds.of)
   claim result.numerators.sum() == prices[prices.size - 1] * result.denominator
 
   // How far back in the table a mix is without each diner.
   strides = kinds.of.map(kind => count_mixes(kinds, kind))
   potentials = scaled_potentials(prices, kinds, strides)
   all = prices.size - 1
+  spec group = everyone(kinds.of)
+  proof everyone_is_in(prices, kinds.of)
+  proof potential_fits(prices, kinds.of, group)
+  prove potentials[all] == potential(prices, kinds.of, group)
+  prove every diner, stride in strides {
+    0 <= all - stride < all
+      and potentials[all] - potentials[all - stride] == fall_of(prices, kinds.of, group, diner)
+      and -most_each() <= fall_of(prices, kinds.of, group, diner) <= most_each()
+  } by {
+    table_has_one_short(potentials, prices, kinds.of, strides, group, diner)
+    fall_fits(prices, kinds.of, diner)
+  }
+
   numerators = strides.map(stride => potentials[all] - potentials[all - stride])
+  proof falls_add_up(prices, kinds.of, numerators)
+  proof falls_are_averages(pooling.unbounded(numerators), prices, kinds.of)
   Fractions { numerators, denominator: parts_per_cent }
 }
 
 // Returns each mix's potential, in parts of a cent. Even if every price is the largest Int, no sum
 // here reaches 2^126.
 fn scaled_potentials(prices: [Int], kinds: Kinds, strides: [Int]) -> List<i128> {
-  proved require is_table(prices, kinds.of)
+  proved require is_table(prices, kinds.of), are_strides(strides, kinds.of)
 
   claim never panics
-  claim result.size == prices.size
+  claim result.size == prices.size and are_potentials(result, prices, kinds.of)
 
   var potentials: List<i128> = [0], mix = Mix.empty(kinds)
+  proof table_begins(prices, kinds.of)
   for place in 1..prices.size {
+    invariant potentials.size == place and are_potentials(potentials, prices, kinds.of)
+    invariant mix.is_for(kinds.of) and alike.place_of(kinds.of, mix.counts) == place - 1
+
     mix.advance(kinds)
+    proof first_has_the_place(kinds.of, mix.counts)
     var size = 0, total = i128(parts_per_cent) * prices[place]
     for diner, is_in in mix.first {
+      invariant size == members_below(mix.first, diner) and size <= diner
+      invariant total
+        == parts_per_cent * prices[place] + one_short(prices, kinds.of, mix.first, diner)
+      invariant 0 <= total <= (1 + diner * (max_diners - 1)) * most_each()
+
       if is_in {
+        proof table_has_one_short(potentials, prices, kinds.of, strides, mix.first, diner)
         size += 1
         total += potentials[place - strides[diner]]
       }
     }
 
-    potentials.push(total / size)
+    proof all_are_below(mix.first)
+    proof potential_divides(prices, kinds.of, mix.first)
+    prove size > 0 and total == size * potential(prices, kinds.of, mix.first)
+    next = total / size
+    proof table_grows(potentials, prices, kinds.of, strides, mix.counts, next)
+    potentials.push(next)
   }
 
   potentials

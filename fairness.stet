@@ -69,7 +69,7 @@ pub spec fn are_fair(shares: [Int], prices: [Int], kinds: [Int]) -> Bool {
 }
 
 spec fn price_of(prices: [Int], kinds: [Int], group: [Bool]) -> Int {
-  prices.get(alike.place_of(kinds, alike.mix_of(kinds, group))) else 0
+  prices.get(alike.place_of_group(kinds, group)) else 0
 }
 
 // True if every price is one that the ordering tool could give.
@@ -78,7 +78,8 @@ spec fn are_cents(prices: [Int]) -> Bool {
 }
 
 spec fn is_table(prices: [Int], kinds: [Int]) -> Bool {
-  kinds.size <= max_diners
+  alike.are_kinds(kinds)
+    and kinds.size <= max_diners
     and prices.size == alike.mix_count(kinds)
     and prices[0] == 0
     and are_cents(prices)

@@ -86,3 +86,8 @@ pub spec fn place_below(kinds: [Int], mix: [Int], end: Int) -> Int {
   if end <= 0 { return 0 }
   place_below(kinds, mix, end - 1) + (mix.get(end - 1) else 0) * mixes_below(kinds, end - 1)
 }
+
+// Where a group's mix comes in the order of mixes.
+pub spec fn place_of_group(kinds: [Int], group: [Bool]) -> Int {
+  place_of(kinds, mix_of(kinds, group))
+}

@@ -141,11 +141,6 @@ proof fn places_differ(kinds: [Int], a: [Int], b: [Int], end: Int) {
   }
 }
 
-// Where a group's mix comes in the order of mixes.
-pub spec fn place_of_group(kinds: [Int], group: [Bool]) -> Int {
-  place_of(kinds, mix_of(kinds, group))
-}
-
 // The empty group comes first, and the whole one last.
 pub proof fn group_has_a_place(kinds: [Int], group: [Bool]) {
   require are_kinds(kinds), group.size == kinds.size

@@ -118,3 +118,63 @@ proof fn shortfalls_show_the_rounding(
     }
   }
 }
+
+pub proof fn share_stays_between(
+  share: Int,
+  numerator: Int,
+  denominator: Int,
+  least: Int,
+  most: Int,
+) {
+  require is_within_a_cent(share, numerator, denominator)
+  require least * denominator <= numerator <= most * denominator
+
+  claim least <= share <= most
+}
+
+// Two shares that are rounded right are still so when their fractions are written another way.
+pub proof fn denominators_make_no_difference(
+  shares: [Int],
+  a: Int,
+  b: Int,
+  a_numerator: Int,
+  b_numerator: Int,
+  a_denominator: Int,
+  b_denominator: Int,
+  a_scaled: Int,
+  b_scaled: Int,
+  common: Int,
+) {
+  require 0 <= a < shares.size, 0 <= b < shares.size, common > 0
+  require a_numerator * common == a_scaled * a_denominator,
+    b_numerator * common == b_scaled * b_denominator
+  require is_within_a_cent(shares[a], a_numerator, a_denominator)
+  require is_within_a_cent(shares[b], b_numerator, b_denominator)
+  require is_in_turn(shares, a, b, a_numerator, b_numerator, a_denominator, b_denominator)
+
+  claim is_within_a_cent(shares[a], a_scaled, common)
+  claim is_in_turn(shares, a, b, a_scaled, b_scaled, common, common)
+  claim if a_scaled == b_scaled { shares[a] - shares[b] <= 1 }
+
+  over = shares[a] * a_denominator - a_numerator
+  under = b_numerator - shares[b] * b_denominator
+  scaled_over = shares[a] * common - a_scaled
+  scaled_under = b_scaled - shares[b] * common
+  proportions_agree(over, a_denominator, scaled_over, common)
+  proportions_agree(under, b_denominator, scaled_under, common)
+
+  lead = (a_denominator - over) * b_denominator - under * a_denominator
+  scaled_lead = common - scaled_over - scaled_under
+  prove over * common * b_denominator == scaled_over * a_denominator * b_denominator
+  prove under * common * a_denominator == scaled_under * b_denominator * a_denominator
+  proportions_agree(lead, a_denominator * b_denominator, scaled_lead, common)
+  prove (scaled_lead * common > 0) == (scaled_lead > 0)
+    and (scaled_lead * common == 0) == (scaled_lead == 0)
+}
+
+proof fn proportions_agree(a: Int, a_whole: Int, b: Int, b_whole: Int) {
+  require a_whole > 0, b_whole > 0, a * b_whole == b * a_whole
+
+  claim (a > 0) == (b > 0) and (a < 0) == (b < 0)
+  claim (a < a_whole) == (b < b_whole) and (a > -a_whole) == (b > -b_whole)
+}
