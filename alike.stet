@@ -63,8 +63,8 @@ pub fn Mix.empty(kinds: Kinds) -> Mix {
 
 pub fn Mix.clear(edit self) {
   claim never panics
-  claim @counts.size == old @counts.size and every count in @counts { count == 0 }
-  claim @first.size == old @first.size and not @first.has(true)
+  claim @counts == List.filled(old @counts.size, 0)
+    and @first == List.filled(old @first.size, false)
 
   @counts.fill(0)
   @first.fill(false)

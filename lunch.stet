@@ -195,6 +195,16 @@ export fn split(diners: Int, bill: Int, options: Options, price: fn([Bool]) -> I
         sampled.shapley_values(kinds, bill, options.orders, options.seed, edit answers, price)
 
       averages = rounding.to_cents(values, kinds, bill)
+      prove every menu: Menu {
+        if book.has_every_answer(menu, rate) {
+          sampled.are_averages(averages, menu, kinds.of, bill, options.orders, options.seed)
+        }
+      } by {
+        sampled.rounded_totals_are_averages(
+          averages, values.numerators, menu, kinds.of, bill, options.orders, options.seed,
+        )
+      }
+
       proof sampled.averages_keep_the_bounds(averages, kinds.of, bill, options.orders, options.seed)
       averages
     }

@@ -32,15 +32,21 @@ pub spec fn size_of(kinds: [Int], kind: Int) -> Int { size_below(kinds, kind, ki
 
 // How many diners of each kind the group has.
 pub spec fn mix_of(kinds: [Int], group: [Bool]) -> List<Int> {
+  opaque
+
   range_list(0, kinds.size).map(kind => count_below(kinds, group, kind, kinds.size))
 }
 
 pub spec fn is_mix(kinds: [Int], mix: [Int]) -> Bool {
+  opaque
+
   mix.size == kinds.size and every kind, count in mix { 0 <= count <= size_of(kinds, kind) }
 }
 
 // The subgroup with the lowest-numbered diners of each kind, and as many of them as the mix says.
 pub spec fn first_with(kinds: [Int], mix: [Int]) -> List<Bool> {
+  opaque
+
   range_list(0, kinds.size).map(diner => is_in_first(kinds, mix, diner))
 }
 

@@ -6,6 +6,7 @@ import random
 import ./alike { Kinds, Mix }
 import ./book { Book, Cents, Menu }
 import ./bounds
+import ./pooling
 import ./problem { Problem }
 import ./rounding { Fractions }
 
@@ -27,6 +28,7 @@ pub fn shapley_values(
     book.is_subgroup(group, kinds.of.size) and not book.was_refused()
   }
 
+  claim before book.ask(group, _) { group == alike.first_like(kinds.of, group) }
   claim before book.ask(_, _) { not book.was_too_large(old answers.rate) }
   claim if succeeds { answers.is_up_to_date() and answers.is_for(kinds.of.size) }
   claim if succeeds {
@@ -62,6 +64,7 @@ pub fn shapley_values(
     invariant order.size == diners and totals.size == diners and totals.sum() == bill * done
     invariant answers.is_up_to_date() and answers.is_for(diners)
     invariant answers.prices.size <= done * (diners - 1)
+    invariant mix.counts.size == diners and mix.first.size == diners
     invariant every total in totals { -Int.max_value() * done <= total <= Int.max_value() * done }
 
     // The totals are what each diner has added in the orders that are done.
@@ -81,12 +84,14 @@ pub fn shapley_values(
     mix.clear()
     var so_far = 0
     spec var group = List.filled(diners, false)
+    proof alike.nobody_comes_first(kinds.of, mix.counts, group)
     for place, diner in order {
       invariant totals.size == diners and totals.sum() == bill * done + so_far
       invariant if place == diners { so_far == bill }
       invariant answers.is_up_to_date() and answers.is_for(diners)
       invariant answers.prices.size <= done * (diners - 1) + min(place, diners - 1)
       invariant group.size == diners and group.count_of(false) >= diners - place
+      invariant mix.is_for(kinds.of) and mix.counts == alike.mix_of(kinds.of, group)
 
       // An order moves each total by at most the largest price, so none overflows.
       invariant so_far >= 0 and every other, total in totals {
@@ -118,9 +123,13 @@ pub fn shapley_values(
       }
 
       prove order.find(diner) == place and not group[diner]
+      proof alike.joining(kinds.of, group, diner)
       mix.add(kinds, kinds.of[diner])
       spec group = group.with_item_at(diner, true)
       prove group == first_to_join(order, place + 1)
+      prove mix.first == alike.first_like(kinds.of, group)
+      proof alike.first_is_like(kinds.of, group)
+      prove place == diners - 1 or book.is_subgroup(group, diners)
       cents = if place == diners - 1 { bill } else { answers.look_up(mix.first, price) }
       totals[diner] += cents - so_far
       so_far = cents

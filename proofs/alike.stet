@@ -197,10 +197,34 @@ pub proof fn first_is_like(kinds: [Int], group: [Bool]) {
 
   spec first = first_like(kinds, group)
   claim first.size == kinds.size and mix_of(kinds, first) == mix_of(kinds, group)
+  claim first_like(kinds, first) == first
   claim first.has(true) == group.has(true) and first.has(false) == group.has(false)
 
   every_group_has_a_mix(kinds, group)
   first_has_the_mix(kinds, mix_of(kinds, group))
   group_has_a_place(kinds, group)
   group_has_a_place(kinds, first)
+}
+
+pub proof fn nobody_comes_first(kinds: [Int], mix: [Int], group: [Bool]) {
+  require mix.size == kinds.size, every count in mix { count == 0 }
+  require group.size == kinds.size, not group.has(true)
+
+  claim is_mix(kinds, mix) and mix_of(kinds, group) == mix and first_with(kinds, mix) == group
+
+  prove first_with(kinds, mix) == group
+
+  first_has_the_mix(kinds, mix)
+}
+
+pub proof fn joining(kinds: [Int], group: [Bool], diner: Int) {
+  require are_kinds(kinds), group.size == kinds.size, 0 <= diner < kinds.size, not group[diner]
+
+  spec mix = mix_of(kinds, group)
+  spec kind = kinds[diner]
+  claim mix[kind] < size_of(kinds, kind)
+  claim mix_of(kinds, group.with_item_at(diner, true)) == mix.with_item_at(kind, mix[kind] + 1)
+
+  count_is_in_range(kinds, group, kind, kinds.size)
+  mix_moves(kinds, group, diner, true)
 }

@@ -30,7 +30,7 @@ proof fn added_is_bounded(
   least: Int,
   most: Int,
 ) {
-  require order.size <= Size.max_items(), 0 <= diner < order.size
+  require order.size == kinds.size <= Size.max_items(), 0 <= diner < order.size
   require is_permutation(order, range_list(0, order.size)), is_priced(menu, kinds, order)
   require bounds.always_adds(menu, kinds, bill, diner, least, most)
 
@@ -58,7 +58,7 @@ proof fn total_is_bounded(
   least: Int,
   most: Int,
 ) {
-  require 0 <= diner < diners <= Size.max_items(), orders >= 0
+  require 0 <= diner < diners <= Size.max_items(), kinds.size == diners, orders >= 0
   require are_priced(menu, kinds, seed, diners, orders)
   require bounds.always_adds(menu, kinds, bill, diner, least, most)
   decreases orders
@@ -80,7 +80,7 @@ pub proof fn averages_keep_the_bounds(
   orders: Int,
   seed: u64,
 ) {
-  require orders >= 1
+  require orders >= 1, alike.are_kinds(kinds)
 
   claim every menu: Menu {
     if are_averages(shares, menu, kinds, bill, orders, seed) {
@@ -99,7 +99,7 @@ proof fn averages_on_one_menu(
   orders: Int,
   seed: u64,
 ) {
-  require orders >= 1, are_averages(shares, menu, kinds, bill, orders, seed)
+  require orders >= 1, alike.are_kinds(kinds), are_averages(shares, menu, kinds, bill, orders, seed)
 
   claim bounds.are_kept(shares, menu, kinds, bill)
 
@@ -110,6 +110,92 @@ proof fn averages_on_one_menu(
       }
     }
   } by {
-    total_is_bounded(menu, kinds, bill, seed, shares.size, orders, diner, least, most)
+    totals = totals_added(menu, kinds, bill, orders, seed)
+    prove every other in 0..kinds.size {
+      if kinds[other] == kinds[diner] { least * orders <= totals[other] <= most * orders }
+    } by {
+      alike_add_alike(menu, kinds, bill, diner, other, least, most)
+      total_is_bounded(menu, kinds, bill, seed, shares.size, orders, other, least, most)
+    }
+
+    alike.total_is_between(kinds, totals, kinds[diner], kinds.size, least * orders, most * orders)
+    rounding.share_stays_between(
+      share,
+      alike.pooled(kinds, totals, diner),
+      alike.pool_size(kinds, diner) * orders,
+      least,
+      most,
+    )
   }
+}
+
+proof fn same_mix_same_price(menu: Menu, kinds: [Int], bill: Int, a: [Bool], b: [Bool]) {
+  require alike.are_kinds(kinds), a.size == kinds.size, b.size == kinds.size
+  require alike.mix_of(kinds, a) == alike.mix_of(kinds, b)
+
+  claim bounds.known_price(menu, kinds, bill, a) == bounds.known_price(menu, kinds, bill, b)
+
+  alike.first_is_like(kinds, a)
+  alike.first_is_like(kinds, b)
+}
+
+// Whatever `b` adds to a group, `a` adds to one with the same mix.
+proof fn alike_add_alike(
+  menu: Menu,
+  kinds: [Int],
+  bill: Int,
+  a: Int,
+  b: Int,
+  least: Int,
+  most: Int,
+) {
+  require alike.are_kinds(kinds), 0 <= a < kinds.size, 0 <= b < kinds.size, kinds[a] == kinds[b]
+  require bounds.always_adds(menu, kinds, bill, a, least, most)
+
+  claim bounds.always_adds(menu, kinds, bill, b, least, most)
+
+  prove every group: List<Bool> {
+    if group.size == kinds.size
+        and group.get(b) == false
+        and bounds.known_price(menu, kinds, bill, group) is some(earlier)
+        and bounds.known_price(menu, kinds, bill, group.with_item_at(b, true)) is some(later) {
+      least <= later - earlier <= most
+    }
+  } by {
+    swapped = group.with_item_at(b, group[a]).with_item_at(a, false)
+    alike.mix_moves(kinds, group, b, group[a])
+    alike.mix_moves(kinds, group.with_item_at(b, group[a]), a, false)
+    same_mix_same_price(menu, kinds, bill, group, swapped)
+    alike.mix_moves(kinds, group, b, true)
+    alike.mix_moves(kinds, swapped, a, true)
+    same_mix_same_price(
+      menu,
+      kinds,
+      bill,
+      group.with_item_at(b, true),
+      swapped.with_item_at(a, true),
+    )
+    prove swapped.size == kinds.size and swapped.get(a) == false
+  }
+}
+
+pub proof fn rounded_totals_are_averages(
+  shares: [Int],
+  totals: [i128],
+  menu: Menu,
+  kinds: [Int],
+  bill: Int,
+  orders: Int,
+  seed: u64,
+) {
+  require shares.size == totals.size, totals.size == kinds.size <= Size.max_items()
+  require rounding.are_rounded_means(shares, kinds, pooling.unbounded(totals), orders)
+  require are_priced(menu, kinds, seed, totals.size, orders)
+  require every diner, total in totals {
+    total == total_added(menu, kinds, bill, seed, totals.size, orders, diner)
+  }
+
+  claim are_averages(shares, menu, kinds, bill, orders, seed)
+
+  prove pooling.unbounded(totals) == totals_added(menu, kinds, bill, orders, seed)
 }

@@ -123,6 +123,13 @@ proof fn first_leads(kinds: [Int], group: [Bool], values: [Int], kind: Int, end:
   }
 }
 
+spec fn least_of(values: [Int]) -> Int {
+  claim every value in values { value >= result }
+
+  last = values.last() else return 0
+  min(least_of(values[..values.size - 1]), last)
+}
+
 pub proof fn first_has_the_most(kinds: [Int], group: [Bool], values: [Int]) {
   require are_kinds(kinds), fall_within_kinds(kinds, values), group.size == kinds.size
 
@@ -130,7 +137,7 @@ pub proof fn first_has_the_most(kinds: [Int], group: [Bool], values: [Int]) {
   claim kept(group, values).sum() <= kept(first, values).sum()
 
   first_is_like(kinds, group)
-  least = values.min() else 0
+  least = least_of(values)
   prove every diner in 0..kinds.size {
     pooled(kinds, kept(group, values), diner) <= pooled(kinds, kept(first, values), diner)
   } by {
