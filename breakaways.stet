@@ -1,5 +1,6 @@
 // Finds the subgroups that would do better by ordering separately.
 
+import ./alike
 import ./book { Book }
 import ./problem { Problem }
 
@@ -71,6 +72,18 @@ pub spec fn is_true_of(breakaway: Breakaway, shares: [Int]) -> Bool {
 
 pub spec fn total_of(members: [Bool], shares: [Int]) -> Int {
   range_list(0, shares.size).sum(i => if members.get(i) == true { shares.get(i) else 0 } else { 0 })
+}
+
+pub proof fn first_subgroups_pay_most(kinds: [Int], shares: [Int]) {
+  require alike.are_kinds(kinds), alike.are_even(kinds, shares)
+
+  claim every group: List<Bool> {
+    if group.size == kinds.size {
+      total_of(group, shares) <= total_of(alike.first_like(kinds, group), shares)
+    }
+  } by {
+    alike.first_has_the_most(kinds, group, shares)
+  }
 }
 
 fn paid_by(members: [Bool], shares: [Int]) -> i128 {

@@ -117,7 +117,7 @@ pub fn fair_shares(prices: [Int], kinds: Kinds) -> List<Int> {
   spec bill = prices[prices.size - 1]
   claim never panics
   claim result.size == kinds.of.size and result.sum() == bill
-  claim are_fair(result, prices, kinds.of)
+  claim are_fair(result, prices, kinds.of) and alike.are_even(kinds.of, result)
   claim every menu: Menu {
     if is_table_of(prices, kinds.of, menu) { bounds.are_kept(result, menu, kinds.of, bill) }
   } by {

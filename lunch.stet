@@ -73,6 +73,8 @@ export fn split(diners: Int, bill: Int, options: Options, price: fn([Bool]) -> I
 
   // In every claim about shares and breakaways, the tool's answers are tipped at this rate.
   spec tip_rate = TipRate { tip: options.tip, bill }
+
+  // They know the labels by this, which is equal for two diners just when they're alike.
   spec kind_of = alike.kinds_for(diners, options.labels)
 
   claim if succeeds { result.shares.size == diners and result.shares.sum() == bill }
@@ -112,8 +114,18 @@ export fn split(diners: Int, bill: Int, options: Options, price: fn([Bool]) -> I
     }
   }
 
-  // No subgroup is priced twice.
+  // In either mode, two with the same label pay within a cent of each other.
+  claim if succeeds {
+    every a, label in options.labels {
+      every b, other in options.labels {
+        if label == other { result.shares[a] - result.shares[b] <= 1 }
+      }
+    }
+  }
+
+  // No subgroup is priced twice. Each is the first with its mix, so no mix is priced twice either.
   claim before book.ask(group, _) { book.ask(group) never called }
+  claim before book.ask(group, _) { group == alike.first_like(kind_of, group) }
 
   // Nor is the whole group or the empty one ever priced.
   claim before book.ask(group, _) { book.is_subgroup(group, diners) }
@@ -149,6 +161,17 @@ export fn split(diners: Int, bill: Int, options: Options, price: fn([Bool]) -> I
       saving = breakaways.total_of(group, result.shares) - tip_rate.tipped(answer)
       if saving > 0 and saving >= options.least_saving {
         any breakaway in result.breakaways { breakaway.members == group }
+      }
+    }
+  }
+
+  // No subgroup pays more than the first with its mix, so none would save more. If any of them
+  // would save enough, then, an examined mix is listed.
+  claim if succeeds {
+    every group: List<Bool> {
+      if group.size == diners {
+        breakaways.total_of(group, result.shares)
+          <= breakaways.total_of(alike.first_like(kind_of, group), result.shares)
       }
     }
   }
@@ -210,6 +233,8 @@ export fn split(diners: Int, bill: Int, options: Options, price: fn([Bool]) -> I
     }
   }
 
+  proof alike.labels_give_kinds(diners, options.labels)
+  proof breakaways.first_subgroups_pay_most(kinds.of, shares)
   Split {
     shares,
     method,

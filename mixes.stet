@@ -97,3 +97,35 @@ pub spec fn place_below(kinds: [Int], mix: [Int], end: Int) -> Int {
 pub spec fn place_of_group(kinds: [Int], group: [Bool]) -> Int {
   place_of(kinds, mix_of(kinds, group))
 }
+
+// True if everyone pays what an earlier diner of their kind does, or a cent less.
+pub spec fn are_even(kinds: [Int], shares: [Int]) -> Bool {
+  shares.size == kinds.size and every b in 0..kinds.size {
+    every a in 0..b {
+      if kinds[a] == kinds[b] { 0 <= shares[a] - shares[b] <= 1 }
+    }
+  }
+}
+
+// With no labels, or all different ones, the words above say what they would without labels: every
+// subgroup is its own mix, and nobody pools anything.
+pub proof fn different_labels_change_nothing(
+  diners: Int,
+  labels: [Int],
+  group: [Bool],
+  values: [Int],
+) {
+  require 1 <= diners <= Size.max_items(), group.size == diners, values.size == diners
+  require labels.size == 0 or (labels.size == diners and labels.all_distinct(label => label))
+
+  spec kinds = kinds_for(diners, labels)
+  claim kinds == kinds_for(diners, [])
+  claim mix_count(kinds) == 1 << diners
+  claim first_like(kinds, group) == group
+  claim every diner in 0..diners {
+    pool_size(kinds, diner) == 1 and pooled(kinds, values, diner) == values[diner]
+  }
+
+  prove every diner in 0..diners { kinds[diner] == diner }
+  everyone_is_alone(kinds, group, values)
+}

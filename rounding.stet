@@ -25,6 +25,9 @@ pub fn to_cents(exact: Fractions, kinds: Kinds, bill: Int) -> List<Int> {
   claim result.size == exact.numerators.size
   claim result.sum() == bill
   claim are_rounded_means(result, kinds.of, pooling.unbounded(exact.numerators), exact.denominator)
+  claim alike.are_even(kinds.of, result) by {
+    rounded_means_are_even(result, kinds.of, pooling.unbounded(exact.numerators), exact.denominator)
+  }
 
   one_cent = i128(exact.denominator)
   prove Int.max_value() * exact.denominator <= 1 << 126

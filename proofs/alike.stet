@@ -228,3 +228,40 @@ pub proof fn joining(kinds: [Int], group: [Bool], diner: Int) {
   count_is_in_range(kinds, group, kind, kinds.size)
   mix_moves(kinds, group, diner, true)
 }
+
+proof fn kind_is_alone(kinds: [Int], group: [Bool], values: [Int], kind: Int, end: Int) {
+  require every diner, own in kinds { own == diner }
+  require group.size == kinds.size,
+    values.size == kinds.size,
+    0 <= kind < kinds.size,
+    0 <= end <= kinds.size
+  decreases end
+
+  claim size_below(kinds, kind, end) == Int(kind < end)
+  claim count_below(kinds, group, kind, end) == Int(kind < end and group[kind])
+  claim total_below(kinds, values, kind, end) == if kind < end { values[kind] } else { 0 }
+
+  if end > 0 { kind_is_alone(kinds, group, values, kind, end - 1) }
+}
+
+proof fn everyone_is_alone(kinds: [Int], group: [Bool], values: [Int]) {
+  require every diner, own in kinds { own == diner }
+  require group.size == kinds.size, values.size == kinds.size
+
+  claim mix_count(kinds) == 1 << kinds.size
+  claim first_like(kinds, group) == group
+  claim every diner in 0..kinds.size {
+    pool_size(kinds, diner) == 1 and pooled(kinds, values, diner) == values[diner]
+  }
+
+  prove every kind in 0..kinds.size {
+    size_of(kinds, kind) == 1
+      and total_below(kinds, values, kind, kinds.size) == values[kind]
+      and is_in_first(kinds, mix_of(kinds, group), kind) == group[kind]
+  } by {
+    kind_is_alone(kinds, group, values, kind, kind)
+    kind_is_alone(kinds, group, values, kind, kinds.size)
+  }
+
+  prove every end in 0..=kinds.size { mixes_below(kinds, end) == 1 << end }
+}

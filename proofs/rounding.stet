@@ -178,3 +178,34 @@ proof fn proportions_agree(a: Int, a_whole: Int, b: Int, b_whole: Int) {
   claim (a > 0) == (b > 0) and (a < 0) == (b < 0)
   claim (a < a_whole) == (b < b_whole) and (a > -a_whole) == (b > -b_whole)
 }
+
+proof fn rounded_means_are_even(shares: [Int], kinds: [Int], numerators: [Int], denominator: Int) {
+  require shares.size == kinds.size, are_rounded_means(shares, kinds, numerators, denominator)
+
+  claim alike.are_even(kinds, shares)
+
+  prove every b in 0..kinds.size {
+    every a in 0..b {
+      if kinds[a] == kinds[b] { 0 <= shares[a] - shares[b] <= 1 }
+    }
+  } by {
+    equal_fractions_are_even(
+      shares,
+      a,
+      b,
+      alike.pooled(kinds, numerators, a),
+      alike.pool_size(kinds, a) * denominator,
+    )
+  }
+}
+
+proof fn equal_fractions_are_even(shares: [Int], a: Int, b: Int, numerator: Int, denominator: Int) {
+  require 0 <= a < b < shares.size
+  require is_within_a_cent(shares[a], numerator, denominator),
+    is_within_a_cent(shares[b], numerator, denominator)
+  require is_in_turn(shares, b, a, numerator, numerator, denominator, denominator)
+
+  claim 0 <= shares[a] - shares[b] <= 1
+
+  prove -1 <= shares[a] - shares[b] <= 1
+}

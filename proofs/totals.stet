@@ -82,19 +82,10 @@ pub spec fn kept(group: [Bool], values: [Int]) -> List<Int> {
   range_list(0, values.size).map(i => if group.get(i) == true { values.get(i) else 0 } else { 0 })
 }
 
-// True if nobody's value is above that of an earlier diner of their kind.
-pub spec fn fall_within_kinds(kinds: [Int], values: [Int]) -> Bool {
-  values.size == kinds.size and every b in 0..kinds.size {
-    every a in 0..b {
-      if kinds[a] == kinds[b] { values[a] >= values[b] }
-    }
-  }
-}
-
 // Below any diner, the first subgroup has at least as many of a kind, and each extra one is worth
 // at least `least`.
 proof fn first_leads(kinds: [Int], group: [Bool], values: [Int], kind: Int, end: Int, least: Int) {
-  require fall_within_kinds(kinds, values), group.size == kinds.size
+  require are_even(kinds, values), group.size == kinds.size
   require 0 <= kind < kinds.size, 0 <= end <= kinds.size
   require every diner in 0..end {
     if kinds[diner] == kind { values[diner] >= least }
@@ -131,7 +122,7 @@ spec fn least_of(values: [Int]) -> Int {
 }
 
 pub proof fn first_has_the_most(kinds: [Int], group: [Bool], values: [Int]) {
-  require are_kinds(kinds), fall_within_kinds(kinds, values), group.size == kinds.size
+  require are_kinds(kinds), are_even(kinds, values), group.size == kinds.size
 
   spec first = first_like(kinds, group)
   claim kept(group, values).sum() <= kept(first, values).sum()

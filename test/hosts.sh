@@ -19,12 +19,11 @@ Cy      8.30
 Dee     8.80
 Eli     3.30
 Total  42.00
-Ann, Cy, Dee, Eli would save $1.20 by ordering separately.
-Bo, Cy, Dee, Eli would save $1.20 by ordering separately.
+Ann or Bo, Cy, Dee, Eli would save $1.20 by ordering separately.
 Ann, Bo, Cy, Eli would save $0.70 by ordering separately.
 END
 
-for tests in tests swing_tests memory_tests; do
+for tests in tests swing_tests label_tests memory_tests; do
   build $tests
   dist/$tests
 done

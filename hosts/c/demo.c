@@ -16,11 +16,16 @@ enum { DINERS = sizeof orders / sizeof *orders };
 
 static double dollars(int64_t cents) { return (double)cents / 100; }
 
-static void print_breakaway(const lunch_Breakaway *breakaway) {
+// Others who ordered alike could take a member's place, so this names them too.
+static void print_breakaway(const lunch_Breakaway *breakaway, const int64_t *labels) {
+  const bool *is_member = breakaway->members.data;
   const char *separator = "";
   for (size_t diner = 0; diner < DINERS; diner++) {
-    if (!breakaway->members.data[diner]) continue;
+    if (!is_member[diner]) continue;
     printf("%s%s", separator, orders[diner].name);
+    for (size_t other = 0; other < DINERS; other++) {
+      if (!is_member[other] && labels[other] == labels[diner]) printf(" or %s", orders[other].name);
+    }
     separator = ", ";
   }
   printf(" would save $%.2f by ordering separately.\n", dollars(breakaway->saving));
@@ -28,7 +33,11 @@ static void print_breakaway(const lunch_Breakaway *breakaway) {
 
 int main(void) {
   int64_t bill = menu_bill(orders, DINERS);
+  int64_t labels[DINERS];
+  menu_label(orders, DINERS, labels);
+
   lunch_Options options = lunch_default_options();
+  options.labels = (lunch_IntSlice){labels, DINERS};
   lunch_SplitOrProblem result = lunch_split(DINERS, bill, &options, menu_price, orders);
   if (result.kind == lunch_SplitOrProblem_failed) {
     lunch_Str message = lunch_Problem_message(result.failed);
@@ -42,7 +51,7 @@ int main(void) {
   printf("%-5s %6.2f\n", "Total", dollars(bill));
 
   for (size_t i = 0; i < result.ok.breakaways.size; i++) {
-    print_breakaway(&result.ok.breakaways.data[i]);
+    print_breakaway(&result.ok.breakaways.data[i], labels);
   }
 
   lunch_drop_Split(&result.ok);

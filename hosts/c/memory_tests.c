@@ -113,6 +113,11 @@ int main(void) {
     test_too_large_a_saving(modes[mode]);
     test_too_large_a_tipped_price(modes[mode]);
     test_running_out(modes[mode]);
+
+    static const int64_t labels[] = {7, 9, 7, 5, 9, 7};
+    modes[mode].labels = (lunch_IntSlice){labels, 6};
+    test_dropping_and_refusing(6, modes[mode]);
+    test_running_out(modes[mode]);
   }
   return 0;
 }

@@ -46,3 +46,16 @@ int64_t menu_bill(const Order *orders, size_t diners) {
   for (size_t diner = 0; diner < diners; diner++) add(&basket, &orders[diner]);
   return check_out(basket);
 }
+
+static bool are_alike(const Order *a, const Order *b) {
+  return a->sandwiches == b->sandwiches && a->soups == b->soups && a->drinks == b->drinks;
+}
+
+// A label is the number of the first diner with that order. Its price wouldn't do, since different
+// orders can cost the same and still fill different bundles.
+void menu_label(const Order *orders, size_t diners, int64_t *labels) {
+  for (size_t diner = 0; diner < diners; diner++) {
+    labels[diner] = 0;
+    while (!are_alike(&orders[labels[diner]], &orders[diner])) labels[diner]++;
+  }
+}

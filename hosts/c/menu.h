@@ -14,6 +14,9 @@ typedef struct {
 // Order for each diner. This is the function to give lunch_split.
 int64_t menu_price(void *orders, lunch_BoolSlice group);
 
+// Gives each diner a label, which is the same for those who ordered the same things.
+void menu_label(const Order *orders, size_t diners, int64_t *labels);
+
 // Returns the bill for all the diners.
 int64_t menu_bill(const Order *orders, size_t diners);
 

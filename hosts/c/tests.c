@@ -175,6 +175,8 @@ static void test_that_problems_do_not_abort(void) {
   EXPECT(fails(lunch_Problem_bad_tip, 3, 100, with_tip(100)));
   EXPECT(fails(lunch_Problem_bad_least_saving, 3, 100,
                (lunch_Options){.orders = 1, .least_saving = -1}));
+  EXPECT(fails(lunch_Problem_bad_labels, 3, 100,
+               (lunch_Options){.orders = 1, .labels = {(int64_t[]){7, 7}, 2}}));
 }
 
 static void test_that_problems_keep_their_numbers(void) {
@@ -186,6 +188,7 @@ static void test_that_problems_keep_their_numbers(void) {
   EXPECT(lunch_Problem_too_large == 5);
   EXPECT(lunch_Problem_bad_tip == 6);
   EXPECT(lunch_Problem_bad_least_saving == 7);
+  EXPECT(lunch_Problem_bad_labels == 8);
 }
 
 int main(void) {
