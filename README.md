@@ -25,6 +25,8 @@ int main(void) {
   lunch_Options options = lunch_default_options();
   options.tip = 660;          // This much of the bill was tip.
   options.least_saving = 50;  // Only list subgroups that would save 50 cents or more.
+  int64_t dishes[] = {7, 7, 2};  // Diners 0 and 1 ordered the very same thing.
+  options.labels = (lunch_IntSlice){dishes, 3};
   lunch_SplitOrProblem result = lunch_split(3, bill, &options, price, meals);
   if (result.kind == lunch_SplitOrProblem_failed) {
     lunch_Str message = lunch_Problem_message(result.failed);
@@ -43,8 +45,8 @@ Save that as example.c, and build it. The header, out/lunch.h, describes every f
 stet release lunch.stet --lib c -o out
 cc -O2 -iquote out example.c out/lunch_rt.c out/liblunch.a -pthread -o out/example && out/example
 ```
-hosts/c/ has a small ordering tool with bundles and a discount, whose demo also prints
-`result.ok.breakaways`, the subgroups that would save by leaving:
+hosts/c/ has a small ordering tool with bundles and a discount, whose demo labels its diners by what
+they ordered, and also prints `result.ok.breakaways`, the subgroups that would save by leaving:
 ```sh
 cc -O2 -iquote out hosts/c/demo.c hosts/c/menu.c out/lunch_rt.c out/liblunch.a -pthread -o out/demo && out/demo
 ```
@@ -65,16 +67,18 @@ cc -O2 -iquote out hosts/c/demo.c hosts/c/menu.c out/lunch_rt.c out/liblunch.a -
 
 | Option | Default | What it sets |
 |-|-|-|
-| `exact_up_to` | 16 | The largest group that's split exactly, from 0 to 20. That prices all 2^diners - 2 subgroups. |
+| `exact_up_to` | 16 | The largest group that's split exactly, from 0 to 20. That prices all 2^diners - 2 subgroups. With labels, it limits the mixes instead (see below). |
 | `orders` | 2000 | How many joining orders are sampled for a larger group. Each prices up to diners - 1 subgroups. |
 | `seed` | 0 | Which orders those are. The same seed and prices give the same result. |
 | `tip` | 0 | How many cents of the bill are tip. Unless it's 0, or above 0 and below the bill, the split fails as `bad_tip`. |
 | `least_saving` | 0 | A subgroup is listed if it would save something, and at least this many cents. It changes nobody's share. A negative value fails as `bad_least_saving`. |
+| `labels` | none | Any int64_t for each diner, which is equal for those who ordered alike. Any count but 0 or `diners` fails as `bad_labels`. They're only read during the call. |
 
-Sampled shares are estimates, so two diners with the same order may pay different amounts. With the
-demo's menu, 18 diners and the default orders, a share was 5 cents from the exact one on average, and
-26 at worst over 50 seeds. Four times the orders halves the error. Savings are measured against those
-estimates, so a sample can list subgroups that would have no reason to leave under the exact shares.
+Sampled shares are estimates, so without labels two diners with the same order may pay different
+amounts. With the demo's menu, 18 diners and the default orders, a share was 5 cents from the exact
+one on average, and 26 at worst over 50 seeds. Four times the orders halves the error. Savings are
+measured against those estimates, so a sample can list subgroups that would have no reason to leave
+under the exact shares.
 Rounding can also list a subgroup for a few cents. Set `least_saving` to leave those out: 17 equal
 meals with the example's delivery fee list 9,041 subgroups by default, and none at 50 cents.
 
@@ -84,17 +88,42 @@ Sampling keeps about orders × diners² bytes, so at the default 200 diners take
 Running out of it aborts the program. To survive that, make the call inside `lunch_TRY`, with a heap
 that has a `limit` (see out/lunch_rt.h).
 
+## Labels
+Diners with equal labels are *alike*: you promise that swapping them never changes a price. They then
+pay within a cent of each other, in either mode. Only which labels are equal matters.
+
+**A wrong label gives wrong shares,** and nothing checks it. Someone with a voucher of their own needs
+a label of their own, even if they ordered the same dish. So do two dishes that cost the same, if only
+one of them is in a bundle.
+
+- A subgroup's *mix* is how many diners of each label it has. `price` is asked about a mix at most
+  once, and is shown its *first subgroup*, which has the lowest-numbered diners of each label. That
+  answer stands for every subgroup with the mix.
+- To count the mixes, multiply together one more than each label's number of diners. A split is exact
+  if there are at most 2^`exact_up_to` mixes, and at most 40 diners. So 30 diners who chose three
+  dishes equally have 11 × 11 × 11 mixes, and are split exactly with 1,329 questions. At the limit of
+  about a million mixes, 40 diners take under a second and 160 MB.
+- Any other split samples the same joining orders as it would without labels, and alike diners get
+  the mean of their averages.
+- A breakaway lists a mix once, as its first subgroup. Read it as "any so many of each label". With
+  labels 7, 2, 7, 2 and 7, the members {0, 1, 2, 3} mean any two of the three diners labelled 7, with
+  both of those labelled 2. Any such subgroup has the same price. Spare cents go to lower numbers, so
+  the others may save up to a cent a member less, or nothing, but never more.
+
 ## What's proved
 These are claims on `split` in lunch.stet, for any arguments and any answers from `price`. A
-subgroup's price here is its tipped price, as tipping.stet defines it.
+subgroup's price here is the tipped price (tipping.stet) of the first subgroup with its mix
+(mixes.stet). With no labels, or all different ones, each subgroup is proved to be its own mix.
 
 The shares:
-- They add up to the bill, to the cent, in both modes and with any tip.
+- They add up to the bill, to the cent, in both modes and with any tip and labels.
+- In both modes, two diners with the same label pay within a cent of each other.
+- A split is exact just when it has at most 40 diners and 2^`exact_up_to` mixes.
 - In exact mode, each is less than a cent from what that diner adds to the bill, averaged over all
   joining orders (as fairness.stet defines it). Two diners who have the same effect on every
   subgroup's price pay within a cent of each other.
 - In sampled mode, each is less than a cent from what that diner adds to the bill, averaged over the
-  seed's orders (as averages.stet defines it).
+  seed's orders and then over those with their label (as averages.stet defines it).
 - In both modes, nobody pays more than the most that they add, or less than the least, among the
   groups whose price is known both with and without them (as bounds.stet defines it). So a diner who
   always adds the same amount pays exactly that.
@@ -103,9 +132,10 @@ The shares:
 
 The questions, which the claims count at `ask` in book.stet. proved.stet shows that `price` gets just
 those questions, once each, and that `ask` returns what it said.
-- No subgroup is priced twice in one split, and the whole group and the empty one never are.
-- `examined` is the number of subgroups that were priced. That's all 2^diners - 2 in exact mode, and
-  otherwise at most orders × (diners - 1).
+- No subgroup is priced twice in one split, and the whole group and the empty one never are. Only a
+  mix's first subgroup is priced, so no mix is priced twice either.
+- `examined` is the number of subgroups that were priced. That's all the mixes but two in exact mode,
+  and otherwise at most orders × (diners - 1).
 - A split fails as `unpriced` just when `price` has refused, and nothing is asked after a refusal.
 - A tipped price that doesn't fit in 64 bits fails it as `too_large`, and nothing more is asked.
 
@@ -113,6 +143,8 @@ The breakaways and failures:
 - Every subgroup that was priced below its members' shares, by at least the least saving, is listed
   with its price and saving, and no other is. None is listed twice, and they go from the largest
   saving to the smallest.
+- No subgroup's shares come to more than those of the first with its mix. So an examined mix is listed
+  if any of its subgroups would save enough.
 - Bad arguments fail before anything is priced, with a problem that names one of them. Good ones only
   fail if `price` refuses, or a tipped price or a saving doesn't fit in 64 bits.
 - `split` never panics, so nothing overflows and every index is in range.
@@ -129,14 +161,19 @@ or the system's random numbers. The same arguments and prices therefore give the
   separately. The seed's orders are whichever ones `random` shuffles out.
 - A `too_large` failure is proved to come from a tipped price or a saving that doesn't fit. That
   such a saving was measured against the right shares is only tested.
+- They take the labels on trust. With a wrong one, they hold of the first subgroups' prices, and not
+  of what other subgroups would really pay.
 - They don't cover the generated C, or a C program that breaks the header's rules.
 
 ## What's only tested
 - That sampled shares come close to the exact ones, and that one recorded seed's haven't changed.
 - That the least saving changes nobody's share. The rules on shares above are proved for every least
   saving, but no claim compares two splits.
-- The order of equal savings, the default options, and the problems' numbers in C.
+- That labels which are all different change no result or question, and that true labels change no
+  exact share. Those compare two splits too.
+- The order of the questions and of equal savings, the default options, and the problems' numbers in C.
 - The C interface and the demo, by test/hosts.sh. It splits bills among 20 diners at the largest
-  64-bit prices, and at prices that swing between 0 and those.
+  64-bit prices, and at prices that swing between 0 and those. It does the same for 40 labelled
+  diners with a million mixes.
 - That a split leaves no memory behind once it's dropped, when it fails partway, or when it runs out
   inside `lunch_TRY` with a heap. test/hosts.sh counts the library's blocks from C.
