@@ -91,7 +91,10 @@ static void work_out_shares(int64_t shares[DINERS], int64_t bill) {
 }
 
 static int64_t the_largest(int mix) { return mix ? INT64_MAX : 0; }
-static int64_t swinging(int mix) { return (uint64_t)mix * mix * 0x9e3779b97f4a7c15 >> 63 ? INT64_MAX : 0; }
+
+static int64_t swinging(int mix) {
+  return (uint64_t)mix * mix * 0x9e3779b97f4a7c15 >> 63 ? INT64_MAX : 0;
+}
 
 static void test_exactly(const int *wanted, int64_t price_of(int mix), int64_t bill) {
   deal_labels(wanted);
@@ -110,7 +113,9 @@ static void test_exactly(const int *wanted, int64_t price_of(int mix), int64_t b
 
   int64_t shares[DINERS];
   work_out_shares(shares, bill);
-  for (int diner = 0; diner < DINERS; diner++) EXPECT(result.ok.shares.data[diner] == shares[diner]);
+  for (int diner = 0; diner < DINERS; diner++) {
+    EXPECT(result.ok.shares.data[diner] == shares[diner]);
+  }
   lunch_drop_Split(&result.ok);
 }
 
@@ -121,7 +126,8 @@ static void test_a_sampled_office(void) {
   static Order orders[OFFICE];
   for (int diner = 0, dish = 0; diner < OFFICE; dish++) {
     for (int i = 0; i < primes[dish]; i++) {
-      orders[diner++] = (Order){"", .sandwiches = dish % 3, .soups = dish / 3 % 3, .drinks = dish / 9};
+      orders[diner++] =
+          (Order){"", .sandwiches = dish % 3, .soups = dish / 3 % 3, .drinks = dish / 9};
     }
   }
 
