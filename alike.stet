@@ -21,7 +21,6 @@ pub fn Kinds.new(diners: Int, labels: [Int]) -> Kinds {
 
   var of = List.filled_by(diners, diner => diner), first_seen = Map<Int, Int>()
   for diner, label in labels {
-    invariant of.size == diners
     invariant every other in 0..diners {
       of[other] == if other < diner { kind_for(labels, other) } else { other }
     }
@@ -32,12 +31,8 @@ pub fn Kinds.new(diners: Int, labels: [Int]) -> Kinds {
     of[diner] = first_seen.get_or_insert(label, diner)
   }
 
-  prove of == kinds_for(diners, labels)
-  proof labels_give_kinds(diners, labels)
-
   var members = List.filled(diners, List<Int>())
   for diner, kind in of {
-    invariant members.size == diners
     invariant every other in 0..diners { lists(members[other], of, other, diner) }
 
     members[kind].push(diner)
@@ -57,7 +52,6 @@ pub fn Mix.empty(kinds: Kinds) -> Mix {
   claim never panics
   claim result.is_for(kinds.of) and place_of(kinds.of, result.counts) == 0
 
-  proof place_is_in_range(kinds.of, List.filled(kinds.of.size, 0), kinds.of.size)
   Mix { counts: List.filled(kinds.of.size, 0), first: List.filled(kinds.of.size, false) }
 }
 
@@ -96,7 +90,6 @@ pub fn Mix.advance(edit self, kinds: Kinds) {
   proof place_is_in_range(kinds.of, @counts, kinds.of.size)
   var kind = 0
   while @counts[kind] == kinds.members[kind].size {
-    invariant @is_for(kinds.of) and 0 <= kind < kinds.of.size
     invariant any later in kind..kinds.of.size { @counts[later] < size_of(kinds.of, later) }
     invariant place_of(kinds.of, @counts) + mixes_below(kinds.of, kind) == place + 1
 

@@ -48,7 +48,6 @@ fn count_mixes(kinds: Kinds, end: Int) -> Int {
     invariant count == alike.mixes_below(kinds.of, kind)
 
     proof mixes_are_few(kinds.of, kind + 1)
-    prove count * (kinds.members[kind].size + 1) == alike.mixes_below(kinds.of, kind + 1)
     count *= kinds.members[kind].size + 1
   }
 
@@ -145,8 +144,6 @@ fn shapley_values(prices: [Int], kinds: Kinds) -> Fractions {
   all = prices.size - 1
   spec group = everyone(kinds.of)
   proof everyone_is_in(prices, kinds.of)
-  proof potential_fits(prices, kinds.of, group)
-  prove potentials[all] == potential(prices, kinds.of, group)
   prove every diner, stride in strides {
     0 <= all - stride < all
       and potentials[all] - potentials[all - stride] == fall_of(prices, kinds.of, group, diner)

@@ -126,6 +126,5 @@ pub proof fn different_labels_change_nothing(
     pool_size(kinds, diner) == 1 and pooled(kinds, values, diner) == values[diner]
   }
 
-  prove every diner in 0..diners { kinds[diner] == diner }
   everyone_is_alone(kinds, group, values)
 }

@@ -43,9 +43,6 @@ pub fn pool(values: [i128], kinds: Kinds) -> List<Mean> {
 
   var means = List<Mean>()
   for diner, kind in kinds.of {
-    invariant means.size == diner
-    invariant every done, mean in means { is_mean_for(mean, kinds.of, unbounded(values), done) }
-
     proof members_have_the_total(values, kinds.of, kinds.members[kind], kind, kinds.of.size)
     means.push(if kind == diner { mean_of(values, kinds.members[kind]) } else { means[kind] })
   }
@@ -72,8 +69,6 @@ fn mean_of(values: [i128], members: [Int]) -> Mean {
     invariant -(1 << 126) * done <= whole * parts + part <= (1 << 126) * done
 
     prove -(1 << 126) <= whole <= 1 << 126
-    spec later = whole * parts + part + values[diner]
-    prove -(1 << 126) * parts <= later <= (1 << 126) * parts
     part += Int(values[diner].floor_mod(parts))
     whole += values[diner].floor_div(parts) + part / parts
     part %= parts

@@ -102,14 +102,6 @@ fn find_largest(means: [Mean]) -> Int {
   for at, mean in means {
     invariant 0 <= largest < means.size and largest <= at and is_largest(means, largest, at)
 
-    prove every other in 0..at {
-      if mean.exceeds(means[largest]) {
-        mean.exceeds(means[other]) and not means[other].exceeds(mean)
-      }
-    } by {
-      pooling.exceeding_is_an_order(mean, means[largest], means[other])
-    }
-
     if mean.exceeds(means[largest]) { largest = at }
   }
 

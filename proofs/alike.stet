@@ -106,11 +106,6 @@ proof fn place_is_in_range(kinds: [Int], mix: [Int], end: Int) {
   if end > 0 {
     last = end - 1
     place_is_in_range(kinds, mix, last)
-    stride = mixes_below(kinds, last)
-    prove 0 <= mix[last] * stride <= size_of(kinds, last) * stride
-    prove (mix[last] * stride == 0) == (mix[last] == 0)
-    prove (mix[last] * stride == size_of(kinds, last) * stride)
-      == (mix[last] == size_of(kinds, last))
   }
 }
 
@@ -136,7 +131,6 @@ proof fn places_differ(kinds: [Int], a: [Int], b: [Int], end: Int) {
     last = end - 1
     place_is_in_range(kinds, a, last)
     place_is_in_range(kinds, b, last)
-    prove a[last] == b[last]
     places_differ(kinds, a, b, last)
   }
 }
@@ -151,7 +145,6 @@ pub proof fn group_has_a_place(kinds: [Int], group: [Bool]) {
   claim (place < mix_count(kinds) - 1) == group.has(false)
 
   mix = mix_of(kinds, group)
-  every_group_has_a_mix(kinds, group)
   place_is_in_range(kinds, mix, kinds.size)
   prove every kind in 0..kinds.size {
     (group.has(true) or mix[kind] == 0) and (group.has(false) or mix[kind] == size_of(kinds, kind))
@@ -164,10 +157,7 @@ pub proof fn group_has_a_place(kinds: [Int], group: [Bool]) {
     prove mix[kinds[diner]] > 0
   }
 
-  if group.find(false) is some(diner) {
-    count_is_in_range(kinds, group, kinds[diner], kinds.size)
-    prove mix[kinds[diner]] < size_of(kinds, kinds[diner])
-  }
+  if group.find(false) is some(diner) { count_is_in_range(kinds, group, kinds[diner], kinds.size) }
 }
 
 pub proof fn same_place_same_mix(kinds: [Int], a: [Bool], b: [Bool]) {
@@ -175,8 +165,6 @@ pub proof fn same_place_same_mix(kinds: [Int], a: [Bool], b: [Bool]) {
 
   claim mix_of(kinds, a) == mix_of(kinds, b)
 
-  every_group_has_a_mix(kinds, a)
-  every_group_has_a_mix(kinds, b)
   places_differ(kinds, mix_of(kinds, a), mix_of(kinds, b), kinds.size)
 }
 
@@ -200,7 +188,6 @@ pub proof fn first_is_like(kinds: [Int], group: [Bool]) {
   claim first_like(kinds, first) == first
   claim first.has(true) == group.has(true) and first.has(false) == group.has(false)
 
-  every_group_has_a_mix(kinds, group)
   first_has_the_mix(kinds, mix_of(kinds, group))
   group_has_a_place(kinds, group)
   group_has_a_place(kinds, first)
@@ -211,10 +198,6 @@ pub proof fn nobody_comes_first(kinds: [Int], mix: [Int], group: [Bool]) {
   require group.size == kinds.size, not group.has(true)
 
   claim is_mix(kinds, mix) and mix_of(kinds, group) == mix and first_with(kinds, mix) == group
-
-  prove first_with(kinds, mix) == group
-
-  first_has_the_mix(kinds, mix)
 }
 
 pub proof fn joining(kinds: [Int], group: [Bool], diner: Int) {
@@ -225,23 +208,7 @@ pub proof fn joining(kinds: [Int], group: [Bool], diner: Int) {
   claim mix[kind] < size_of(kinds, kind)
   claim mix_of(kinds, group.with_item_at(diner, true)) == mix.with_item_at(kind, mix[kind] + 1)
 
-  count_is_in_range(kinds, group, kind, kinds.size)
   mix_moves(kinds, group, diner, true)
-}
-
-proof fn kind_is_alone(kinds: [Int], group: [Bool], values: [Int], kind: Int, end: Int) {
-  require every diner, own in kinds { own == diner }
-  require group.size == kinds.size,
-    values.size == kinds.size,
-    0 <= kind < kinds.size,
-    0 <= end <= kinds.size
-  decreases end
-
-  claim size_below(kinds, kind, end) == Int(kind < end)
-  claim count_below(kinds, group, kind, end) == Int(kind < end and group[kind])
-  claim total_below(kinds, values, kind, end) == if kind < end { values[kind] } else { 0 }
-
-  if end > 0 { kind_is_alone(kinds, group, values, kind, end - 1) }
 }
 
 proof fn everyone_is_alone(kinds: [Int], group: [Bool], values: [Int]) {
@@ -258,9 +225,6 @@ proof fn everyone_is_alone(kinds: [Int], group: [Bool], values: [Int]) {
     size_of(kinds, kind) == 1
       and total_below(kinds, values, kind, kinds.size) == values[kind]
       and is_in_first(kinds, mix_of(kinds, group), kind) == group[kind]
-  } by {
-    kind_is_alone(kinds, group, values, kind, kind)
-    kind_is_alone(kinds, group, values, kind, kinds.size)
   }
 
   prove every end in 0..=kinds.size { mixes_below(kinds, end) == 1 << end }

@@ -42,13 +42,11 @@ proof fn fall_is_added(prices: [Int], kinds: [Int], group: [Bool], diner: Int) {
     == fall_of(prices, kinds, group, diner) * order_count(size_of(group))
 
   others = without(group, diner)
-  leaving(group, diner)
   fall_is_added_by_last(prices, kinds, group, diner, group.size)
   potential_divides(prices, kinds, group)
   potential_divides(prices, kinds, others)
   prove falls_by_last(prices, kinds, group, diner, group.size)
     == size_of(group) * fall_of(prices, kinds, group, diner)
-  prove order_count(size_of(group)) == size_of(group) * order_count(size_of(group) - 1)
 }
 
 // For each member below `end`, what the diner adds on average when that member joins last.
@@ -78,14 +76,11 @@ proof fn fall_is_added_by_last(prices: [Int], kinds: [Int], group: [Bool], diner
     leaving(group, diner)
     step = falls_by_last(prices, kinds, group, diner, end)
       - falls_by_last(prices, kinds, group, diner, last)
-    if not has(group, last) {
-      prove step == 0
-    } else if last == diner {
+    if last == diner {
       prove step
         == parts_per_cent
           * (price_of(prices, kinds, group) - price_of(prices, kinds, without(group, diner)))
-    } else {
-      leaving(group, last)
+    } else if has(group, last) {
       leaving_in_either_order(group, last, diner)
       fall_is_added(prices, kinds, without(group, last), diner)
       prove step == fall_of(prices, kinds, without(group, last), diner)
@@ -102,11 +97,9 @@ proof fn twins_have_equal_potentials(prices: [Int], kinds: [Int], group: [Bool],
 
   if a != b {
     leaving(group, a)
-    leaving(group, b)
     twins_one_short(prices, kinds, group, a, b, group.size)
     potential_divides(prices, kinds, without(group, a))
     potential_divides(prices, kinds, without(group, b))
-    prove price_of(prices, kinds, without(group, a)) == price_of(prices, kinds, without(group, b))
   }
 }
 
@@ -124,11 +117,7 @@ proof fn twins_one_short(prices: [Int], kinds: [Int], group: [Bool], a: Int, b: 
   if end > 0 {
     last = end - 1
     twins_one_short(prices, kinds, group, a, b, last)
-    leaving_in_either_order(group, a, b)
     if has(group, last) and last != a and last != b {
-      leaving(group, last)
-      leaving_in_either_order(group, a, last)
-      leaving_in_either_order(group, b, last)
       twins_have_equal_potentials(prices, kinds, without(group, last), a, b)
     }
   }
@@ -161,7 +150,6 @@ proof fn added_is_bounded(
   spec orders = order_count(size_of(group))
   claim least * orders <= added(prices, kinds, group, diner) <= most * orders
 
-  leaving(group, diner)
   all_are_below(group)
   added_by_last_is_bounded(prices, kinds, group, diner, least, most, group.size)
 }
@@ -187,12 +175,10 @@ proof fn added_by_last_is_bounded(
     last = end - 1
     added_by_last_is_bounded(prices, kinds, group, diner, least, most, last)
     if has(group, last) {
-      leaving(group, last)
       if last != diner {
         added_is_bounded(prices, kinds, without(group, last), diner, least, most)
       } else {
         change = price_of(prices, kinds, group) - price_of(prices, kinds, without(group, diner))
-        prove least <= change <= most
         prove least * each <= each * change <= most * each
       }
     }
@@ -205,7 +191,6 @@ proof fn fall_fits(prices: [Int], kinds: [Int], diner: Int) {
 
   claim -most_each() <= fall_of(prices, kinds, everyone(kinds), diner) <= most_each()
 
-  everyone_is_in(prices, kinds)
   fall_is_added(prices, kinds, everyone(kinds), diner)
   added_is_bounded(prices, kinds, everyone(kinds), diner, -Int.max_value(), Int.max_value())
 }
@@ -231,7 +216,6 @@ proof fn falls_are_averages(falls: [Int], prices: [Int], kinds: [Int]) {
 
   claim are_averages(falls, prices, kinds)
 
-  everyone_is_in(prices, kinds)
   prove every diner, fall in falls {
     added(prices, kinds, all, diner) * parts_per_cent == fall * order_count(kinds.size)
   } by {
@@ -265,9 +249,6 @@ proof fn mean_is_the_average(numerators: [Int], prices: [Int], kinds: [Int], din
     numerators[diner],
     numerators[diner],
   )
-  prove alike.pooled(kinds, numerators, diner) == size * numerators[diner]
-  prove added(prices, kinds, everyone(kinds), diner) * parts_per_cent
-    == numerators[diner] * order_count(kinds.size)
 }
 
 proof fn rounded_averages_are_fair(shares: [Int], numerators: [Int], prices: [Int], kinds: [Int]) {
@@ -300,10 +281,6 @@ proof fn rounded_averages_are_fair(shares: [Int], numerators: [Int], prices: [In
       added(prices, kinds, everyone(kinds), b),
       orders,
     )
-    if are_twins(prices, kinds, a, b) {
-      prove numerators[a] == numerators[b]
-      prove added(prices, kinds, everyone(kinds), a) == added(prices, kinds, everyone(kinds), b)
-    }
   }
 }
 
@@ -337,9 +314,9 @@ proof fn table_keeps_the_bounds(
     }
   } by {
     price_is_known(prices, kinds, menu, group)
+
+    // The group without the diner has a known price too, so `always_adds` applies to the two.
     price_is_known(prices, kinds, menu, without(group, diner))
-    prove without(group, diner).get(diner) == false
-    prove without(group, diner).with_item_at(diner, true) == group
   }
 }
 
@@ -349,7 +326,6 @@ proof fn fair_shares_keep_the_bounds(shares: [Int], prices: [Int], kinds: [Int],
   spec bill = prices[prices.size - 1]
   claim bounds.are_kept(shares, menu, kinds, bill)
 
-  everyone_is_in(prices, kinds)
   prove every diner, share in shares {
     every least: Int {
       every most: Int {
@@ -359,12 +335,5 @@ proof fn fair_shares_keep_the_bounds(shares: [Int], prices: [Int], kinds: [Int],
   } by {
     table_keeps_the_bounds(prices, kinds, menu, diner, least, most)
     added_is_bounded(prices, kinds, everyone(kinds), diner, least, most)
-    rounding.share_stays_between(
-      share,
-      added(prices, kinds, everyone(kinds), diner),
-      order_count(kinds.size),
-      least,
-      most,
-    )
   }
 }

@@ -20,16 +20,6 @@ proof fn members_have_the_total(values: [i128], kinds: [Int], members: [Int], ki
   }
 }
 
-pub proof fn exceeding_is_an_order(a: Mean, b: Mean, c: Mean) {
-  claim if a.exceeds(b) and not c.exceeds(b) { a.exceeds(c) and not c.exceeds(a) }
-
-  if a.part * b.parts > b.part * a.parts and b.part * c.parts >= c.part * b.parts {
-    prove a.part * b.parts * c.parts > b.part * a.parts * c.parts
-    prove b.part * c.parts * a.parts >= c.part * b.parts * a.parts
-    prove a.part * c.parts > c.part * a.parts
-  }
-}
-
 pub spec fn floors(means: [Mean]) -> Int { means.sum(mean => mean.whole) }
 pub spec fn ceilings(means: [Mean]) -> Int { means.sum(mean => mean.ceiling()) }
 
@@ -68,13 +58,10 @@ pub proof fn means_keep_the_total(means: [Mean], values: [i128], kinds: [Int]) {
 
     alike.total_is_between(kinds, lows, kinds[diner], kinds.size, lows[diner], lows[diner])
     alike.total_is_between(kinds, highs, kinds[diner], kinds.size, highs[diner], highs[diner])
-    mean = means[diner]
-    prove mean.parts * lows[diner] <= mean.numerator() <= mean.parts * highs[diner]
   }
 
   alike.totals_compare(kinds, lows, unbounded(values))
   alike.totals_compare(kinds, unbounded(values), highs)
-  prove every n in 0..=values.size { unbounded(values)[..n].sum() == values[..n].sum() }
   prove lows.sum() == floors(means)
 }
 

@@ -34,12 +34,6 @@ proof fn largest_is_positive(means: [Mean], largest: Int) {
   require 0 <= largest < means.size, is_largest(means, largest, means.size), ceilings(means) > 0
 
   claim means[largest].ceiling() > 0
-
-  if means[largest].ceiling() <= 0 {
-    prove every at, mean in means { mean.ceiling() <= 0 } by {
-      prove not mean.exceeds(means[largest])
-    }
-  }
 }
 
 proof fn shortfall_shows_the_cent(share: Int, shortfall: Mean, mean: Mean, one_cent: Int) {
@@ -50,10 +44,6 @@ proof fn shortfall_shows_the_cent(share: Int, shortfall: Mean, mean: Mean, one_c
   claim mean.numerator() - share * (mean.parts * one_cent) == shortfall.numerator()
   claim (shortfall.numerator() < 0) == (shortfall.whole < 0)
   claim is_within_a_cent(share, mean.numerator(), mean.parts * one_cent)
-
-  prove -one_cent * mean.parts <= shortfall.whole * mean.parts <= (one_cent - 1) * mean.parts
-
-  if shortfall.part == 0 { prove -one_cent * mean.parts < shortfall.whole * mean.parts }
 }
 
 proof fn coming_first_is_leading(over: Mean, under: Mean, wins_a_tie: Bool, one_cent: Int) {
@@ -62,14 +52,6 @@ proof fn coming_first_is_leading(over: Mean, under: Mean, wins_a_tie: Bool, one_
   spec lead = (over.parts * one_cent + over.numerator()) * (under.parts * one_cent)
     - under.numerator() * (over.parts * one_cent)
   claim lead > 0 or (lead == 0 and wins_a_tie)
-
-  whole_lead = over.whole + one_cent - under.whole
-  both = over.parts * under.parts
-  in_parts = whole_lead * both + over.part * under.parts - under.part * over.parts
-  prove lead == in_parts * one_cent
-  prove under.part * over.parts < both and over.part * under.parts >= 0
-  if whole_lead > 0 { prove whole_lead * both >= both }
-  prove in_parts > 0 or (in_parts == 0 and wins_a_tie)
 }
 
 proof fn shortfalls_show_the_rounding(
@@ -160,16 +142,10 @@ pub proof fn denominators_make_no_difference(
   under = b_numerator - shares[b] * b_denominator
   scaled_over = shares[a] * common - a_scaled
   scaled_under = b_scaled - shares[b] * common
-  proportions_agree(over, a_denominator, scaled_over, common)
-  proportions_agree(under, b_denominator, scaled_under, common)
 
   lead = (a_denominator - over) * b_denominator - under * a_denominator
   scaled_lead = common - scaled_over - scaled_under
-  prove over * common * b_denominator == scaled_over * a_denominator * b_denominator
-  prove under * common * a_denominator == scaled_under * b_denominator * a_denominator
   proportions_agree(lead, a_denominator * b_denominator, scaled_lead, common)
-  prove (scaled_lead * common > 0) == (scaled_lead > 0)
-    and (scaled_lead * common == 0) == (scaled_lead == 0)
 }
 
 proof fn proportions_agree(a: Int, a_whole: Int, b: Int, b_whole: Int) {
@@ -206,6 +182,4 @@ proof fn equal_fractions_are_even(shares: [Int], a: Int, b: Int, numerator: Int,
   require is_in_turn(shares, b, a, numerator, numerator, denominator, denominator)
 
   claim 0 <= shares[a] - shares[b] <= 1
-
-  prove -1 <= shares[a] - shares[b] <= 1
 }

@@ -129,16 +129,6 @@ proof fn averages_on_one_menu(
   }
 }
 
-proof fn same_mix_same_price(menu: Menu, kinds: [Int], bill: Int, a: [Bool], b: [Bool]) {
-  require alike.are_kinds(kinds), a.size == kinds.size, b.size == kinds.size
-  require alike.mix_of(kinds, a) == alike.mix_of(kinds, b)
-
-  claim bounds.known_price(menu, kinds, bill, a) == bounds.known_price(menu, kinds, bill, b)
-
-  alike.first_is_like(kinds, a)
-  alike.first_is_like(kinds, b)
-}
-
 // Whatever `b` adds to a group, `a` adds to one with the same mix.
 proof fn alike_add_alike(
   menu: Menu,
@@ -162,20 +152,14 @@ proof fn alike_add_alike(
       least <= later - earlier <= most
     }
   } by {
+    // Swapping the two gives a group with the same mix, which lacks `a`.
     swapped = group.with_item_at(b, group[a]).with_item_at(a, false)
     alike.mix_moves(kinds, group, b, group[a])
     alike.mix_moves(kinds, group.with_item_at(b, group[a]), a, false)
-    same_mix_same_price(menu, kinds, bill, group, swapped)
+
+    // The mixes are still the same once each group has been joined.
     alike.mix_moves(kinds, group, b, true)
     alike.mix_moves(kinds, swapped, a, true)
-    same_mix_same_price(
-      menu,
-      kinds,
-      bill,
-      group.with_item_at(b, true),
-      swapped.with_item_at(a, true),
-    )
-    prove swapped.size == kinds.size and swapped.get(a) == false
   }
 }
 

@@ -9,8 +9,6 @@ proof fn mixes_are_few(kinds: [Int], end: Int) {
   claim alike.mixes_below(kinds, end) <= 1 << kinds.count(kind => 0 <= kind < end)
   claim alike.mixes_below(kinds, end) <= 1 << max_diners
 
-  prove 1 << kinds.count(kind => 0 <= kind < end) <= 1 << max_diners
-
   if end > 0 {
     last = end - 1
     mixes_are_few(kinds, last)
@@ -22,7 +20,6 @@ proof fn mixes_are_few(kinds: [Int], end: Int) {
     }
 
     shift_of_sum(earlier, size)
-    prove size + 1 <= 1 << size
     product_grows(alike.mixes_below(kinds, last), size + 1, 1 << earlier, 1 << size)
   }
 }
@@ -65,7 +62,6 @@ proof fn table_has_one_short(
   claim potentials[place - strides[diner]] == potential(prices, kinds, without(group, diner))
   claim 0 <= potentials[place - strides[diner]] <= (max_diners - 1) * most_each()
 
-  leaving(group, diner)
   alike.leaving_moves_back(kinds, group, diner)
   alike.group_has_a_place(kinds, without(group, diner))
   potential_fits(prices, kinds, without(group, diner))
@@ -180,7 +176,6 @@ proof fn table_begins(prices: [Int], kinds: [Int]) {
     }
   } by {
     alike.group_has_a_place(kinds, group)
-    all_are_below(group)
     potential_divides(prices, kinds, group)
   }
 }
@@ -210,7 +205,6 @@ proof fn first_has_the_place(kinds: [Int], mix: [Int]) {
     alike.same_place_same_mix(kinds, group, first)
   }
 
-  alike.first_has_the_mix(kinds, mix)
   alike.group_has_a_place(kinds, first)
 }
 

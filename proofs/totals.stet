@@ -40,9 +40,7 @@ proof fn kinds_have_the_total(kinds: [Int], values: [Int], end: Int) {
 
   claim total_of_kinds(kinds, values, kinds.size, end) == values[..end].sum()
 
-  if end == 0 {
-    prove every n in 0..=kinds.size { total_of_kinds(kinds, values, n, 0) == 0 }
-  } else {
+  if end > 0 {
     last = end - 1
     kinds_have_the_total(kinds, values, last)
     prove every n in 0..=kinds.size {
@@ -57,17 +55,6 @@ pub proof fn totals_compare(kinds: [Int], a: [Int], b: [Int]) {
   require every diner in 0..kinds.size { pooled(kinds, a, diner) <= pooled(kinds, b, diner) }
 
   claim a.sum() <= b.sum()
-
-  prove every kind in 0..kinds.size {
-    total_below(kinds, a, kind, kinds.size) <= total_below(kinds, b, kind, kinds.size)
-  } by {
-    if kinds[kind] == kind {
-      prove pooled(kinds, a, kind) <= pooled(kinds, b, kind)
-    } else {
-      total_is_between(kinds, a, kind, kinds.size, 0, 0)
-      total_is_between(kinds, b, kind, kinds.size, 0, 0)
-    }
-  }
 
   prove every n in 0..=kinds.size {
     total_of_kinds(kinds, a, n, kinds.size) <= total_of_kinds(kinds, b, n, kinds.size)
@@ -152,7 +139,6 @@ pub proof fn first_has_the_total(kinds: [Int], group: [Bool], values: [Int]) {
     pooled(kinds, kept(group, values), diner) == pooled(kinds, kept(first, values), diner)
   } by {
     total_follows_the_count(kinds, group, values, kinds[diner], kinds.size)
-    total_follows_the_count(kinds, first, values, kinds[diner], kinds.size)
     prove mix_of(kinds, first)[kinds[diner]] == mix_of(kinds, group)[kinds[diner]]
   }
 

@@ -67,8 +67,6 @@ spec fn members_below(group: [Bool], end: Int) -> Int {
 proof fn all_are_below(group: [Bool]) {
   claim members_below(group, group.size) == size_of(group)
   claim (size_of(group) > 0) == group.has(true)
-
-  prove every end in 0..=group.size { members_below(group, end) == group[..end].count_of(true) }
 }
 
 proof fn leaving(group: [Bool], member: Int) {
@@ -81,15 +79,6 @@ proof fn leaving(group: [Bool], member: Int) {
 
 proof fn leaving_in_either_order(group: [Bool], a: Int, b: Int) {
   claim without(without(group, a), b) == without(without(group, b), a)
-}
-
-proof fn nobody_pays_nothing(prices: [Int], kinds: [Int], group: [Bool]) {
-  require is_table(prices, kinds), group.size == kinds.size
-
-  claim if size_of(group) == 0 { price_of(prices, kinds, group) == 0 }
-
-  all_are_below(group)
-  alike.group_has_a_place(kinds, group)
 }
 
 proof fn one_short_splits(
@@ -115,9 +104,6 @@ proof fn one_short_splits(
 
   if below > 0 {
     one_short_splits(prices, kinds, group, below - 1, last, taken)
-    leaving_in_either_order(group, below - 1, last)
-    prove has(without(group, below - 1), last) == has(group, last)
-    prove has(others, below - 1) == has(group, below - 1)
   }
 }
 
@@ -130,23 +116,15 @@ proof fn spread_divides(prices: [Int], kinds: [Int], group: [Bool], end: Int, ta
     == parts_per_cent * price_of(prices, kinds, group)
       + spreads_one_short(prices, kinds, group, end, end, taken)
 
-  if end == 0 {
-    nobody_pays_nothing(prices, kinds, group)
-    prove taken == 0 or part_of_a_cent(taken) * taken == parts_per_cent
-  } else {
+  if end > 0 {
     last = end - 1
     one_short_splits(prices, kinds, group, last, last, taken)
     if has(group, last) {
       others = without(group, last)
       leaving(group, last)
-      prove members_below(others, last) == members_below(group, last)
       spread_divides(prices, kinds, others, last, taken)
       spread_divides(prices, kinds, group, last, taken + 1)
       spread_divides(prices, kinds, others, last, taken + 1)
-      prove spread(prices, kinds, others, end, taken) == spread(prices, kinds, others, last, taken)
-      prove spreads_one_short(prices, kinds, group, end, end, taken)
-        == spreads_one_short(prices, kinds, group, last, end, taken)
-          + spread(prices, kinds, others, last, taken)
     } else {
       spread_divides(prices, kinds, group, last, taken)
     }
@@ -182,8 +160,6 @@ proof fn potential_fits(prices: [Int], kinds: [Int], group: [Bool]) {
   if size > 0 {
     all_are_below(group)
     one_short_fits(prices, kinds, group, group.size)
-    prove 0 <= price_of(prices, kinds, group) <= Int.max_value()
-    prove 0 <= size * potential(prices, kinds, group) <= size * (size * most_each())
   }
 }
 
@@ -198,9 +174,6 @@ proof fn one_short_fits(prices: [Int], kinds: [Int], group: [Bool], end: Int) {
   if end > 0 {
     last = end - 1
     one_short_fits(prices, kinds, group, last)
-    if has(group, last) {
-      leaving(group, last)
-      potential_fits(prices, kinds, without(group, last))
-    }
+    if has(group, last) { potential_fits(prices, kinds, without(group, last)) }
   }
 }
