@@ -131,6 +131,15 @@ pub fn shapley_values(
       proof alike.first_is_like(kinds.of, group)
       prove place == diners - 1 or book.is_subgroup(group, diners)
       cents = if place == diners - 1 { bill } else { answers.look_up(mix.first, price) }
+
+      // The proof only just finds this by itself.
+      prove every menu: Menu {
+        if book.has_every_answer(menu, answers.rate) {
+          cents == cost(menu, kinds.of, bill, order, place + 1)
+            and cents - so_far == added(menu, kinds.of, bill, order, diner)
+        }
+      }
+
       totals[diner] += cents - so_far
       so_far = cents
     }
