@@ -4,6 +4,7 @@
 A subgroup's price here is its tipped price, which rule 9 gives. The whole group's is the real bill.
 Diners with equal labels are *alike*, and with no labels nobody is alike. A subgroup's *mix* is how
 many diners of each label it has, and the mix's *first subgroup* has the lowest-numbered of each.
+Diners with equal team numbers are one *team*, and with no team numbers there are no teams.
 
 1. With any tip and labels, our shares add up to the real bill, to the cent.
 2. In exact mode, I pay what I add to the bill, averaged over every order in which we could have
@@ -31,6 +32,10 @@ many diners of each label it has, and the mix's *first subgroup* has the lowest-
 13. With no labels, or with all different ones, every result and every question to the tool is as it
     was before labels were added.
 14. Where a split is exact both with true labels and without, the shares are the same.
+15. If my team would save something by ordering separately, and at least our least saving, we're told
+    of it. By rule 7, that's as the first subgroup with its mix.
+16. Teams change nobody's share.
+17. With no teams, every result and every question to the tool is as it was before teams were added.
 
 ## Other rules
 - Any difference between the bill and the menu that isn't given as `tip` falls evenly on all the
@@ -40,9 +45,12 @@ many diners of each label it has, and the mix's *first subgroup* has the lowest-
   to list it, unless the least saving is more than that.
 - Subgroups with equal savings are listed in the order in which they were priced.
 - Every option is checked on every call, even one that the group's size leaves unused. The problem
-  names the first that's bad of `diners`, `bill`, `exact_up_to`, `orders`, `tip`, `least_saving` and
-  `labels`.
+  names the first that's bad of `diners`, `bill`, `exact_up_to`, `orders`, `tip`, `least_saving`,
+  `labels` and `teams`.
 - An exact split counts through the mixes like an odometer. Diner 0's label turns fastest, and the
   others follow in the order in which they first appear, so the labels' values don't affect it.
+- Teams are examined after the split's usual questions, in the order of their lowest-numbered diners.
+  Rule 6 holds for them too, so a team takes no question if its mix has been priced. Nor does a team
+  of everyone, whose price is the bill.
 - A problem keeps its number in C when others are added, and its message is true of every way in
   which it can arise.
