@@ -32,10 +32,15 @@ pub data Options {
   // changes a price. That isn't checked, and a wrong label gives wrong shares. A subgroup's *mix*
   // is how many diners of each label it has. The labels are only borrowed until the split returns.
   labels: [Int] = [],
+  // A team number for each diner, or else empty. Diners with equal numbers are one team. Each team
+  // is examined after the split's usual questions, so it's a breakaway if it would save enough,
+  // even where a sample would miss it. Teams change nobody's share. The numbers are only borrowed
+  // until the split returns.
+  teams: [Int] = [],
 }
 
 // Returns options that split up to 16 diners exactly, and otherwise sample 2,000 orders. They have
-// no tip or labels, and list every saving.
+// no tip, labels or teams, and list every saving.
 export fn default_options() -> Options { Options {} }
 
 pub type Method = exact | sampled
@@ -184,7 +189,9 @@ export fn split(diners: Int, bill: Int, options: Options, price: fn([Bool]) -> I
     diners >= 1 and bill >= 0 and 0 <= options.exact_up_to <= 20 and options.orders >= 1
   spec tip_is_good = options.tip == 0 or 0 < options.tip < bill
   spec numbers_are_good = basics_are_good and tip_is_good and options.least_saving >= 0
-  spec are_good = numbers_are_good and (options.labels.size == 0 or options.labels.size == diners)
+  spec labels_are_good = options.labels.size == 0 or options.labels.size == diners
+  spec teams_are_good = options.teams.size == 0 or options.teams.size == diners
+  spec are_good = numbers_are_good and labels_are_good and teams_are_good
   claim are_good == (succeeds or fails :unpriced or fails :too_large)
   claim if not are_good { book.ask never called }
 
@@ -195,7 +202,8 @@ export fn split(diners: Int, bill: Int, options: Options, price: fn([Bool]) -> I
   claim if fails :no_orders { options.orders < 1 }
   claim (fails :bad_tip) == (basics_are_good and not tip_is_good)
   claim (fails :bad_least_saving) == (basics_are_good and tip_is_good and options.least_saving < 0)
-  claim (fails :bad_labels) == (numbers_are_good and not are_good)
+  claim (fails :bad_labels) == (numbers_are_good and not labels_are_good)
+  claim (fails :bad_teams) == (numbers_are_good and labels_are_good and not teams_are_good)
   claim if fails :too_large { book.was_too_large(tip_rate) or breakaways.find failed _ }
 
   // These are failures and not rules on the types, because a broken rule would abort a C program.
@@ -207,6 +215,7 @@ export fn split(diners: Int, bill: Int, options: Options, price: fn([Bool]) -> I
   if not rate.is_valid() { fail :bad_tip }
   if options.least_saving < 0 { fail :bad_least_saving }
   if not options.labels.is_empty() and options.labels.size != diners { fail :bad_labels }
+  if not options.teams.is_empty() and options.teams.size != diners { fail :bad_teams }
 
   var answers = Book.new(rate)
   kinds = Kinds.new(diners, options.labels)

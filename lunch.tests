@@ -97,8 +97,15 @@ test "bad arguments are refused before anything is priced" {
 }
 
 test "the defaults are those that the README gives" {
-  expect default_options()
-    == Options { exact_up_to: 16, orders: 2000, seed: 0, tip: 0, least_saving: 0, labels: [] }
+  expect default_options() == Options {
+    exact_up_to: 16,
+    orders: 2000,
+    seed: 0,
+    tip: 0,
+    least_saving: 0,
+    labels: [],
+    teams: [],
+  }
 }
 
 test "sampling begins just above the exact limit" {
@@ -469,7 +476,7 @@ test "forty diners' shares are exact at the largest prices" {
   expect result.shares == [8992787735933406412] + List.filled(39, 5912417972342805)
 }
 
-test "there has to be a label for each diner, which is checked last" {
+test "there has to be a label for each diner, which is checked after the least saving" {
   labels = List.filled(each(2, 4), 5)
   expect split(3, 1000, Options { labels }, _ => panic("priced")) fails :bad_labels
 
@@ -589,4 +596,12 @@ test "with no labels, exact mode asks in the order of counting in binary" {
   })
 
   expect asked == List.filled_by(30, at => List.filled_by(5, diner => ((at + 1) >> diner) & 1 == 1))
+}
+
+test "there has to be a team number for each diner, which is checked after the labels" {
+  options = Options { exact_up_to: each(16, 0), teams: List.filled(each(2, 4), 5) }
+  expect split(3, 1000, options, _ => panic("priced")) fails :bad_teams
+
+  both_bad = Options { ..options, labels: [7, 7] }
+  expect split(3, 1000, both_bad, _ => panic("priced")) fails :bad_labels
 }

@@ -9,6 +9,7 @@ pub type Problem =
   | bad_tip
   | bad_least_saving
   | bad_labels
+  | bad_teams
 
 // Returns a message for the problem. It isn't to be freed, and has no zero byte at its end.
 export fn Problem.message(self) -> Str {
@@ -22,5 +23,6 @@ export fn Problem.message(self) -> Str {
     :bad_tip => "tip has to be 0, or above 0 and below the bill"
     :bad_least_saving => "least_saving can't be negative"
     :bad_labels => "labels has to be empty, or have one for each diner"
+    :bad_teams => "teams has to be empty, or have a team number for each diner"
   }
 }

@@ -177,6 +177,8 @@ static void test_that_problems_do_not_abort(void) {
                (lunch_Options){.orders = 1, .least_saving = -1}));
   EXPECT(fails(lunch_Problem_bad_labels, 3, 100,
                (lunch_Options){.orders = 1, .labels = {(int64_t[]){7, 7}, 2}}));
+  EXPECT(fails(lunch_Problem_bad_teams, 3, 100,
+               (lunch_Options){.orders = 1, .teams = {(int64_t[]){7, 7}, 2}}));
 }
 
 static void test_that_problems_keep_their_numbers(void) {
@@ -189,6 +191,7 @@ static void test_that_problems_keep_their_numbers(void) {
   EXPECT(lunch_Problem_bad_tip == 6);
   EXPECT(lunch_Problem_bad_least_saving == 7);
   EXPECT(lunch_Problem_bad_labels == 8);
+  EXPECT(lunch_Problem_bad_teams == 9);
 }
 
 int main(void) {
