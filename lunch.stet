@@ -9,6 +9,7 @@ import ./exact
 import ./problem { Problem }
 import ./rounding
 import ./sampled
+import ./teams
 import ./tipping { TipRate }
 
 pub data Options {
@@ -53,8 +54,9 @@ pub data Split {
   // How many subgroups were priced.
   examined: Size,
   // Those of them that would pay less by ordering separately, by at least `least_saving`, with the
-  // largest saving first. After sampling, there may be others that weren't examined. With labels,
-  // each stands for all the subgroups with its mix, none of which would save more.
+  // largest saving first. After sampling, there may be others that weren't examined, but no team is
+  // missed. With labels, each stands for all the subgroups with its mix, none of which would save
+  // more.
   breakaways: List<Breakaway>,
 }
 
@@ -148,7 +150,7 @@ export fn split(diners: Int, bill: Int, options: Options, price: fn([Bool]) -> I
   claim if succeeds { result.examined == book.ask.calls.size }
   claim if succeeds and result.method is :exact { result.examined == alike.mix_count(kind_of) - 2 }
   claim if succeeds and result.method is :sampled {
-    result.examined <= options.orders * (diners - 1)
+    result.examined <= options.orders * (diners - 1) + teams.count(options.teams)
   }
 
   // The breakaways are just those subgroups that were priced below their shares, by at least the
@@ -238,6 +240,9 @@ export fn split(diners: Int, bill: Int, options: Options, price: fn([Bool]) -> I
       }
 
       proof sampled.averages_keep_the_bounds(averages, kinds.of, bill, options.orders, options.seed)
+
+      // An exact split has no need of this, since it has priced every team's mix already.
+      teams.examine(options.teams, kinds, edit answers, price)
       averages
     }
   }

@@ -605,3 +605,158 @@ test "there has to be a team number for each diner, which is checked after the l
   both_bad = Options { ..options, labels: [7, 7] }
   expect split(3, 1000, both_bad, _ => panic("priced")) fails :bad_labels
 }
+
+fn split_thirty(options: Options) -> Split {
+  meals = List.filled_by(30, diner => [1200, 900, 500][diner % 3])
+  split(30, 26000 + options.tip, options, group => with_delivery(meals, group))
+}
+
+const three_teams: List<Int> = List.filled_by(30, diner => diner % 3)
+const team_two: List<Bool> = three_teams.map(team => team == 2)
+
+test "a team that the sample misses is listed, and nobody's share changes" {
+  without = split_thirty(Options {})
+  expect without.examined == 49_927 and without.breakaways.size == 22_881
+  expect without.breakaways[0].saving == 73
+
+  breakaways = [Breakaway { members: team_two, price: 5000, saving: 90 }] + without.breakaways
+  expect split_thirty(Options { teams: three_teams })
+    == Split { ..without, examined: 49_930, breakaways }
+}
+
+test "a team is only listed if it would save the least saving, but is examined anyway" {
+  (least_saving, listed) = each((90, 1), (91, 0))
+  result = split_thirty(Options { least_saving, teams: three_teams })
+  expect result.examined == 49_930
+  expect result.breakaways == [Breakaway { members: team_two, price: 5000, saving: 90 }][..listed]
+}
+
+test "a team's price is tipped" {
+  expect split_thirty(Options { tip: 5200, teams: three_teams }).breakaways[0]
+    == Breakaway { members: team_two, price: 6000, saving: 108 }
+}
+
+const team_meals: List<Int> = [1500, 1500, 1000, 1000, 1000, 1000]
+const two_teams: List<Int> = [9, -4, -4, 9, 9, -4]
+
+// Returns a split of `team_meals` over two orders, and the questions that it asked.
+fn split_six(options: Options) -> (Split, List<List<Bool>>) {
+  var asked = List<List<Bool>>()
+  result = split(6, 7000, Options { ..options, exact_up_to: 0, orders: 2 }, group => {
+    asked.push(group)
+    with_delivery(team_meals, group)
+  })
+
+  (result, asked)
+}
+
+test "teams are asked about last, by their lowest diners, whatever their numbers are" {
+  (a, b) = each((9, -4), (Int.max_value(), Int.min_value()))
+  (_, usual) = split_six(Options {})
+  (result, asked) = split_six(Options { teams: [a, b, b, a, a, b] })
+  expect usual.size == 7 and asked == usual + [subgroup(6, [0, 3, 4]), subgroup(6, [1, 2, 5])]
+  expect result.shares == [1200, 1200, 1000, 1000, 1600, 1000] and result.examined == 9
+  expect result.breakaways.map(breakaway => (breakaway.members, breakaway.saving)) == [
+    (subgroup(6, [1, 2, 4]), 300),
+    (subgroup(6, [0, 2, 4]), 300),
+    (subgroup(6, [0, 2, 4, 5]), 300),
+    (subgroup(6, [0, 3, 4]), 300),
+  ]
+}
+
+test "a team that's refused, or too dear to tip, ends the split at once" {
+  (answer, tip, problem) =
+    each((-1, 0, Problem.unpriced), (Int.max_value(), 1400, Problem.too_large))
+
+  options = Options { exact_up_to: 0, orders: 2, tip }
+  without = split(6, 7000 + tip, options, group => {
+    if group[3] { answer } else { with_delivery(team_meals, group) }
+  })
+
+  expect without.examined == 7
+
+  var asked = 0
+  _ = split(6, 7000 + tip, Options { ..options, teams: two_teams }, group => {
+    asked += 1
+    if group[3] { answer } else { with_delivery(team_meals, group) }
+  }) catch failure {
+    expect failure == problem and asked == 8
+    return
+  }
+
+  panic("the split should have failed")
+}
+
+test "a team of everyone isn't asked about" {
+  expect split_six(Options { teams: [5; 6] }) == split_six(Options {})
+
+  alone = Options { exact_up_to: each(0, 1), teams: [5] }
+  expect split(1, 950, alone, _ => panic("priced")).shares == [950]
+}
+
+test "a team that the sample has met isn't asked about or listed again" {
+  (_, usual) = split_six(Options {})
+  (result, asked) = split_six(Options { teams: [0, 1, 1, 0, 1, 0] })
+  expect usual.has(subgroup(6, [1, 2, 4])) and asked == usual + [subgroup(6, [0, 3, 5])]
+  expect result.breakaways.count(breakaway => breakaway.members == subgroup(6, [1, 2, 4])) == 1
+}
+
+test "teams with the same mix take one question, about its first subgroup" {
+  (_, usual) = split_six(Options { labels: team_meals })
+  (_, asked) = split_six(Options { labels: team_meals, teams: [0, 1, 2, 1, 0, 2] })
+
+  // {0, 4} and {1, 3} have the mix of {0, 2}, and the sample has met that of {2, 5}.
+  expect usual.has(subgroup(6, [2, 3])) and asked == usual + [subgroup(6, [0, 2])]
+}
+
+type FewTeams = Int where 0 <= it <= 4
+
+test "teams only add their own questions and breakaways, and none that would save is missed" (
+  diners: FewDiners,
+  drawn_teams: [FewTeams; 5],
+  drawn_labels: [FewLabels; 5]?,
+  untipped: Subtotal,
+  tip: u8,
+  least_saving: u8,
+  prices: [u16; 32],
+  exact_up_to: FewLabels,
+  orders: FewDiners,
+  seed: u64,
+) {
+  numbers = List.filled_by(diners, diner => Int(drawn_teams[diner]))
+  labels = List.filled_by(diners, i => if drawn_labels is some(drawn) { Int(drawn[i]) } else { i })
+  bill = untipped + tip
+  var options = Options { exact_up_to, orders, seed, tip, least_saving, labels }
+  var questions = List<List<Bool>>(), asked = List<List<Bool>>()
+  var expected = split(diners, bill, options, group => {
+    questions.push(group)
+    listed_price(prices, group)
+  })
+
+  options.teams = numbers
+  result = split(diners, bill, options, group => {
+    asked.push(group)
+    listed_price(prices, group)
+  })
+
+  for own in numbers {
+    team = numbers.map(number => number == own)
+    if not team.has(false) { continue }
+    members = first_like(labels, team)
+    price = listed_price(prices, members).mul_div(bill, untipped, :half_up) else panic("it fits")
+    least = max(Int(least_saving), 1)
+    if food_of(result.shares, team) - price >= least {
+      expect result.breakaways.any(breakaway => breakaway.members == members)
+    }
+
+    if questions.has(members) { continue }
+    questions.push(members)
+    saving = food_of(expected.shares, members) - price
+    if saving >= least {
+      expected.breakaways.push(Breakaway { members, price, saving })
+    }
+  }
+
+  expected.breakaways.sort_by(breakaway => -breakaway.saving)
+  expect asked == questions and result == Split { ..expected, examined: questions.size }
+}
