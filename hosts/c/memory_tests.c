@@ -118,6 +118,13 @@ int main(void) {
     modes[mode].labels = (lunch_IntSlice){labels, 6};
     test_dropping_and_refusing(6, modes[mode]);
     test_running_out(modes[mode]);
+
+    // One order meets neither team's mix, so a sample's last two questions are about them.
+    static const int64_t teams[] = {4, 8, 4, 8, 8, 4};
+    modes[mode].teams = (lunch_IntSlice){teams, 6};
+    modes[mode].orders = 1;
+    test_dropping_and_refusing(6, modes[mode]);
+    test_running_out(modes[mode]);
   }
   return 0;
 }

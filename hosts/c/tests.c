@@ -145,6 +145,43 @@ static void test_a_whole_office(void) {
   lunch_drop_Split(&again);
 }
 
+// Meals are 1000, but four diners from one team get a platter for 3000 if they order by themselves.
+static int64_t price_with_a_platter(void *teams, lunch_BoolSlice group) {
+  int64_t size = 0, team = 0;
+  bool is_one_team = true;
+  for (size_t diner = 0; diner < group.size; diner++) {
+    if (!group.data[diner]) continue;
+    if (size++ == 0) team = ((int64_t *)teams)[diner];
+    is_one_team &= ((int64_t *)teams)[diner] == team;
+  }
+  return is_one_team && size == 4 ? 3000 : 1000 * size;
+}
+
+static void test_the_teams_of_a_whole_office(void) {
+  enum { TEAMS = MOST_DINERS / 4 };
+  int64_t teams[MOST_DINERS], bill = 1000 * MOST_DINERS;
+  for (int diner = 0; diner < MOST_DINERS; diner++) teams[diner] = INT64_MAX - diner % TEAMS;
+
+  lunch_Options options = lunch_default_options();
+  options.orders = 100;
+  lunch_Split without = split(MOST_DINERS, bill, options, price_with_a_platter, teams);
+  options.teams = (lunch_IntSlice){teams, MOST_DINERS};
+  lunch_Split with = split(MOST_DINERS, bill, options, price_with_a_platter, teams);
+  EXPECT(memcmp(with.shares.data, without.shares.data, MOST_DINERS * sizeof(int64_t)) == 0);
+  EXPECT(with.examined == without.examined + TEAMS);
+  EXPECT(without.breakaways.size == 0 && with.breakaways.size == TEAMS);
+
+  for (int team = 0; team < TEAMS; team++) {
+    const lunch_Breakaway *breakaway = &with.breakaways.data[team];
+    EXPECT(breakaway->price == 3000 && breakaway->saving == 1000);
+    for (int diner = 0; diner < MOST_DINERS; diner++) {
+      EXPECT(breakaway->members.data[diner] == (diner % TEAMS == team));
+    }
+  }
+  lunch_drop_Split(&without);
+  lunch_drop_Split(&with);
+}
+
 // Each of two diners pays 165, and would pay 116 alone, with the tip.
 static void test_a_least_saving(int64_t least_saving, size_t listed) {
   int64_t alone = 105;
@@ -201,6 +238,7 @@ int main(void) {
   test_the_largest_tipped_prices();
   test_sampling_against_the_exact_shares();
   test_a_whole_office();
+  test_the_teams_of_a_whole_office();
   test_a_least_saving(49, 2);
   test_a_least_saving(50, 0);
   test_that_problems_do_not_abort();
