@@ -78,6 +78,28 @@ pub fn Mix.add(edit self, kinds: Kinds, kind: Int) {
   @counts[kind] += 1
 }
 
+// Becomes the mix of these diners.
+pub fn Mix.set_to(edit self, kinds: Kinds, members: [Int]) {
+  spec diners = kinds.of.size
+  proved require @counts.size == diners, @first.size == diners
+  proved require members.all_distinct(diner => diner),
+    every diner in members { 0 <= diner < diners }
+
+  claim never panics
+  claim @is_for(kinds.of) and @counts == mix_of(kinds.of, group_of(diners, members))
+
+  @clear()
+  proof nobody_comes_first(kinds.of, @counts, group_of(diners, members[..0]))
+  for done, diner in members {
+    invariant @is_for(kinds.of) and @counts == mix_of(kinds.of, group_of(diners, members[..done]))
+
+    spec group = group_of(diners, members[..done])
+    proof joining(kinds.of, group, diner)
+    prove group_of(diners, members[..done + 1]) == group.with_item_at(diner, true)
+    @add(kinds, kinds.of[diner])
+  }
+}
+
 // Goes on to the next mix as an odometer would, with the lowest kind turning fastest. With no
 // labels, that's counting in binary.
 pub fn Mix.advance(edit self, kinds: Kinds) {

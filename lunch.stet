@@ -185,6 +185,29 @@ export fn split(diners: Int, bill: Int, options: Options, price: fn([Bool]) -> I
 
   claim if succeeds { breakaways.are_ranked(result.breakaways) }
 
+  // In either mode, each team's mix is priced, unless the team is everyone and so pays the bill.
+  claim if succeeds {
+    every number in options.teams {
+      spec team = teams.team_of(options.teams, number)
+      if team.has(false) { book.ask(alike.first_like(kind_of, team)) returned _ }
+    }
+  }
+
+  // No team is left paying more than that price, by the least saving, without being told.
+  claim if succeeds {
+    every number in options.teams {
+      spec team = teams.team_of(options.teams, number)
+      every book.ask(group, _) returned answer {
+        saving = breakaways.total_of(team, result.shares) - tip_rate.tipped(answer)
+        if group == alike.first_like(kind_of, team) and saving >= max(options.least_saving, 1) {
+          any breakaway in result.breakaways {
+            breakaway.members == group and breakaway.saving >= saving
+          }
+        }
+      }
+    }
+  }
+
   // Good arguments are only refused for want of a price, or for a tipped price or a saving that's
   // too large to report.
   spec basics_are_good =
@@ -242,9 +265,26 @@ export fn split(diners: Int, bill: Int, options: Options, price: fn([Bool]) -> I
       proof sampled.averages_keep_the_bounds(averages, kinds.of, bill, options.orders, options.seed)
 
       // An exact split has no need of this, since it has priced every team's mix already.
-      teams.examine(options.teams, kinds, edit answers, price)
+      groups = teams.subgroups(options.teams, kinds)
+      spec usual = answers.prices
+      for done, group in groups {
+        invariant answers.is_up_to_date() and answers.is_for(diners) and answers.rate == rate
+        invariant answers.prices.size <= usual.size + done
+        invariant every earlier in groups[..done] { answers.prices.has(earlier) }
+        invariant every earlier, cents in usual { answers.prices.get(earlier) == cents }
+
+        _ = answers.look_up(group, price)
+      }
+
       averages
     }
+  }
+
+  prove answers.is_up_to_date()
+  prove every number in options.teams {
+    teams.is_priced(answers.prices, kind_of, teams.team_of(options.teams, number))
+  } by {
+    prove teams.team_of(options.teams, number).has(true)
   }
 
   proof alike.labels_give_kinds(diners, options.labels)

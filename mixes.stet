@@ -18,6 +18,11 @@ pub spec fn are_kinds(kinds: [Int]) -> Bool {
     and every diner, kind in kinds { 0 <= kind <= diner and kinds[kind] == kind }
 }
 
+// The subgroup that has just these members.
+pub spec fn group_of(diners: Int, members: [Int]) -> List<Bool> {
+  range_list(0, diners).map(diner => members.has(diner))
+}
+
 // How many of the group's members are of this kind, and have a number below `end`.
 pub spec fn count_below(kinds: [Int], group: [Bool], kind: Int, end: Int) -> Int {
   range_list(0, end).count(diner => kinds.get(diner) == kind and group.get(diner) == true)

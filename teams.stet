@@ -1,28 +1,64 @@
-// Prices the caller's teams, which a sample would hardly ever meet.
+// Finds the subgroups that stand for the caller's teams, which a sample would hardly ever meet.
 
 import ./alike { Kinds, Mix }
-import ./book { Book }
-import ./problem { Problem }
+import ./book
 
-// Puts each team's mix in the book, in the order of the teams' lowest-numbered diners.
-pub fn examine(numbers: [Int], kinds: Kinds, edit answers: Book, price: fn([Bool]) -> Int)
-    fails Problem {
-  proved require numbers.is_empty() or numbers.size == kinds.of.size
+// Returns the first subgroup of each team's mix, in the order of the teams' lowest-numbered diners.
+pub fn subgroups(numbers: [Int], kinds: Kinds) -> List<List<Bool>> {
+  spec diners = kinds.of.size
+  proved require numbers.is_empty() or numbers.size == diners
+
+  claim never panics
+  claim result.size <= count(numbers)
+  claim every group in result {
+    book.is_subgroup(group, diners) and group == alike.first_like(kinds.of, group)
+  }
+
+  claim every number in numbers { is_among(result, kinds.of, team_of(numbers, number)) }
 
   // `Kinds` would make each diner a team of their own.
-  if numbers.is_empty() { return }
+  if numbers.is_empty() { return [] }
 
   // Team numbers sort the diners just as labels do.
   teams = Kinds.new(numbers.size, numbers)
-  var mix = Mix.empty(kinds)
-  for members in teams.members {
+  var found = List<List<Bool>>(), mix = Mix.empty(kinds)
+  for lowest, members in teams.members {
+    invariant found.size <= count_below(numbers, lowest)
+    invariant mix.counts.size == diners and mix.first.size == diners
+    invariant every group in found {
+      book.is_subgroup(group, diners) and group == alike.first_like(kinds.of, group)
+    }
+
+    invariant every number in numbers {
+      if numbers.find(number) is some(first) and first < lowest {
+        is_among(found, kinds.of, team_of(numbers, number))
+      }
+    }
+
+    proof members_are_the_team(numbers, lowest, members)
+
     // A team of everyone pays the bill, so it has nothing to ask or to save.
     if members.is_empty() or members.size == numbers.size { continue }
 
-    mix.clear()
-    for diner in members { mix.add(kinds, kinds.of[diner]) }
-    _ = answers.look_up(mix.first, price)
+    mix.set_to(kinds, members)
+    proof alike.first_is_like(kinds.of, team_of(numbers, numbers[lowest]))
+    found.push(mix.first)
   }
+
+  found
+}
+
+// The subgroup of the diners who have this team number.
+pub spec fn team_of(numbers: [Int], number: Int) -> List<Bool> { numbers.map(own => own == number) }
+
+// True if one of the groups stands for the team's mix, or the team is everyone.
+pub spec fn is_among(groups: [List<Bool>], kinds: [Int], team: [Bool]) -> Bool {
+  not team.has(false) or groups.has(alike.first_like(kinds, team))
+}
+
+// True if the menu has the team's mix, or the team is everyone.
+pub spec fn is_priced(menu: book.Menu, kinds: [Int], team: [Bool]) -> Bool {
+  not team.has(false) or menu.has(alike.first_like(kinds, team))
 }
 
 // How many teams there are, counting each at its lowest-numbered diner.
@@ -30,4 +66,20 @@ pub spec fn count(numbers: [Int]) -> Int { count_below(numbers, numbers.size) }
 
 spec fn count_below(numbers: [Int], end: Int) -> Int {
   range_list(0, end).count(diner => numbers.get(diner) is some(own) and numbers.find(own) == diner)
+}
+
+proof fn members_are_the_team(numbers: [Int], lowest: Int, members: [Int]) {
+  spec diners = numbers.size
+
+  require 0 <= lowest < diners <= Size.max_items()
+  require alike.lists(members, alike.kinds_for(diners, numbers), lowest, diners)
+
+  spec team = team_of(numbers, numbers[lowest])
+  claim (members.size > 0) == (numbers.find(numbers[lowest]) == lowest)
+  claim members.all_distinct(diner => diner)
+  claim every diner in members { 0 <= diner < diners }
+  claim if members.size > 0 { team == alike.group_of(diners, members) }
+  claim if members.size > 0 {
+    team.has(true) and team.has(false) == (members.size < diners)
+  }
 }
