@@ -65,6 +65,7 @@ fn mean_of(values: [i128], members: [Int]) -> Mean {
 
   var whole = i128(0), part = 0
   for done, diner in members {
+    // `whole` and `part` are the quotient and remainder of the total so far.
     invariant 0 <= part < parts and whole * parts + part == total_for(values, members, done)
     invariant -(1 << 126) * done <= whole * parts + part <= (1 << 126) * done
 

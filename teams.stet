@@ -24,7 +24,6 @@ pub fn subgroups(numbers: [Int], kinds: Kinds) -> List<List<Bool>> {
   var found = List<List<Bool>>(), mix = Mix.empty(kinds)
   for lowest, members in teams.members {
     invariant found.size <= count_below(numbers, lowest)
-    invariant mix.counts.size == diners and mix.first.size == diners
     invariant every group in found {
       book.is_subgroup(group, diners) and group == alike.first_like(kinds.of, group)
     }

@@ -45,6 +45,8 @@ proof fn fall_is_added(prices: [Int], kinds: [Int], group: [Bool], diner: Int) {
   fall_is_added_by_last(prices, kinds, group, diner, group.size)
   potential_divides(prices, kinds, group)
   potential_divides(prices, kinds, others)
+
+  // So the diner's fall is the mean of those falls, over who joins last.
   prove falls_by_last(prices, kinds, group, diner, group.size)
     == size_of(group) * fall_of(prices, kinds, group, diner)
 }
@@ -77,6 +79,7 @@ proof fn fall_is_added_by_last(prices: [Int], kinds: [Int], group: [Bool], diner
     step = falls_by_last(prices, kinds, group, diner, end)
       - falls_by_last(prices, kinds, group, diner, last)
     if last == diner {
+      // A diner who joins last adds the same, however the others joined.
       prove step
         == parts_per_cent
           * (price_of(prices, kinds, group) - price_of(prices, kinds, without(group, diner)))

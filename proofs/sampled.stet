@@ -154,11 +154,15 @@ proof fn alike_add_alike(
   } by {
     // Swapping the two gives a group with the same mix, which lacks `a`.
     swapped = group.with_item_at(b, group[a]).with_item_at(a, false)
+
+    // The swap's two moves cancel out.
     alike.mix_moves(kinds, group, b, group[a])
     alike.mix_moves(kinds, group.with_item_at(b, group[a]), a, false)
 
     // The mixes are still the same once each group has been joined.
     alike.mix_moves(kinds, group, b, true)
+
+    // `a` joins the swapped group where `b` joined the other.
     alike.mix_moves(kinds, swapped, a, true)
   }
 }
