@@ -73,6 +73,7 @@ cc -O2 -iquote out hosts/c/demo.c hosts/c/menu.c out/lunch_rt.c out/liblunch.a -
 | `tip` | 0 | How many cents of the bill are tip. Unless it's 0, or above 0 and below the bill, the split fails as `bad_tip`. |
 | `least_saving` | 0 | A subgroup is listed if it would save something, and at least this many cents. It changes nobody's share. A negative value fails as `bad_least_saving`. |
 | `labels` | none | Any int64_t for each diner, which is equal for those who ordered alike. Any count but 0 or `diners` fails as `bad_labels`. They're only read during the call. |
+| `teams` | none | Any int64_t for each diner, which is equal for those in one team. Any count but 0 or `diners` fails as `bad_teams`. They're only read during the call. |
 
 Sampled shares are estimates, so without labels two diners with the same order may pay different
 amounts. With the demo's menu, 18 diners and the default orders, a share was 5 cents from the exact
@@ -110,6 +111,30 @@ one of them is in a bundle.
   both of those labelled 2. Any such subgroup has the same price. Spare cents go to lower numbers, so
   the others may save up to a cent a member less, or nothing, but never more.
 
+## Teams
+A sampled split only finds the breakaways that it happens on, and it hardly ever meets one of the
+office's teams: with 30 diners in six teams of five, it met 2 teams of 240 over 40 seeds. So give
+teams whenever a split may be sampled, as it is above 16 diners by default, and some of the diners
+really might order by themselves. An exact split examines them all anyway, so there teams change
+nothing.
+```c
+int64_t teams[] = {9, -4, -4, 9, 9, -4};  // Diners 0, 3 and 4 are one team, and 1, 2 and 5 another.
+options.teams = (lunch_IntSlice){teams, 6};
+```
+Every diner is in the team of those with the same number, so give someone who has no team a number
+of their own. Teams change nobody's share, and have no say in whether a split is exact.
+
+- Each team is examined after the split's usual questions, in the order of the teams' lowest-numbered
+  diners. That takes at most one more question each, and none for a team that's been priced already
+  or has everyone in it. `examined` counts those questions too.
+- A team's price is tipped like any other. If `price` refuses it, or it's too large, the split fails,
+  even though it would have succeeded without teams.
+- A team is listed on the same terms as any other subgroup, and isn't marked. To pick the teams out of
+  the breakaways, compare each one's `members` with your team numbers.
+- With labels, a team is priced and listed as the first subgroup with its mix, which may have other
+  diners in it. So compare how many of each label they have. The team's own saving is its members'
+  shares less the listed price, and may be up to a cent a member below the listed saving.
+
 ## What's proved
 These are claims on `split` in lunch.stet, for any arguments and any answers from `price`. A
 subgroup's price here is the tipped price (tipping.stet) of the first subgroup with its mix
@@ -135,7 +160,7 @@ those questions, once each, and that `ask` returns what it said.
 - No subgroup is priced twice in one split, and the whole group and the empty one never are. Only a
   mix's first subgroup is priced, so no mix is priced twice either.
 - `examined` is the number of subgroups that were priced. That's all the mixes but two in exact mode,
-  and otherwise at most orders × (diners - 1).
+  and otherwise at most orders × (diners - 1), plus one for each team.
 - A split fails as `unpriced` just when `price` has refused, and nothing is asked after a refusal.
 - A tipped price that doesn't fit in 64 bits fails it as `too_large`, and nothing more is asked.
 
@@ -145,6 +170,9 @@ The breakaways and failures:
   saving to the smallest.
 - No subgroup's shares come to more than those of the first with its mix. So an examined mix is listed
   if any of its subgroups would save enough.
+- In both modes, every team's mix is priced, unless the team is everyone. If the team's own shares
+  come to more than that price, by at least the least saving, the mix is listed, with at least that
+  saving.
 - Bad arguments fail before anything is priced, with a problem that names one of them. Good ones only
   fail if `price` refuses, or a tipped price or a saving doesn't fit in 64 bits.
 - `split` never panics, so nothing overflows and every index is in range.
@@ -171,9 +199,11 @@ or the system's random numbers. The same arguments and prices therefore give the
   saving, but no claim compares two splits.
 - That labels which are all different change no result or question, and that true labels change no
   exact share. Those compare two splits too.
+- That teams change nobody's share, and add no questions or breakaways but their own. Those compare
+  two splits as well. The rules on shares above are proved with any teams.
 - The order of the questions and of equal savings, the default options, and the problems' numbers in C.
 - The C interface and the demo, by test/hosts.sh. It splits bills among 20 diners at the largest
   64-bit prices, and at prices that swing between 0 and those. It does the same for 40 labelled
-  diners with a million mixes.
+  diners with a million mixes. It also finds the 50 teams of 200 diners.
 - That a split leaves no memory behind once it's dropped, when it fails partway, or when it runs out
   inside `lunch_TRY` with a heap. test/hosts.sh counts the library's blocks from C.
