@@ -47,3 +47,36 @@ no change.
 6. **Very large groups can use up the host's memory.** 1,000 diners take 2 GB, or 4 GB with a tip,
    and that grows with the square of the group. Storing subgroups as bits could save up to seven
    eighths of it. An office of 200 takes 100 to 200 MB.
+
+## 2027-01-07: review after tips, labels and teams
+No bug was found.
+
+### What was tried
+All of it was through the released C library.
+- 50,000 random splits of 1 to 70 diners, with tips, least savings, labels, teams, many ties, refusals
+  and prices up to INT64_MAX. Every share, question, breakaway and failure matched a model in exact
+  fractions, in order. No team that would save was missed, and teams changed no share.
+- 5,000 random splits with no teams gave the same results and questions as the library before teams.
+- The ticket's examples with delivery, the README's example and the demo.
+- Four threads splitting at once, a `price` that splits another bill, and up to INT64_MAX diners
+  inside `lunch_TRY`, which run out of memory cleanly.
+- Time and memory, up to 20,000 diners in 20,000 teams and 2 million orders. The values of labels and
+  team numbers make no difference. 1,000 diners took 8 s with or without 100 teams, and 3 GB, as half
+  the subgroups were listed. Labels can save the memory, but time still grows with the square of the
+  group: 5,000 diners with one label took 26 s for 4,999 questions.
+
+### For the owner to decide
+The tickets allow each of these, and README.md warns of them.
+1. **Labels by dish can hide a team's saving.** Take 30 diners with $12 meals in six teams of five,
+   and a $10 voucher that only the last team can use, by itself. With no labels, that team is listed
+   as saving $10. With one label for all, which is wrong but is what labelling by dish gives, nothing
+   is listed, since the tool is only asked about diners 0 to 4. The alternative is to ask about each
+   team itself, which gives up one question for each mix.
+2. **With labels, a listed mix may match a team that saves nothing.** With the same teams, one label,
+   no voucher and a bill of $360.15, diners 0 to 4 are listed as saving 5¢. All six teams have that
+   mix, and three of them save nothing. The alternative is to report each team's own saving.
+3. **Sampling error can list a team.** With the same teams, no labels and $6 delivery under $30, two
+   teams are listed, saving 12¢ and 9¢. Under exact shares, nobody would save. A team is likelier than
+   a random subgroup to act on that. `least_saving` leaves them out.
+4. **One team that the tool refuses costs everyone their shares,** though the shares don't depend on
+   its price (the ticket's case 5). The alternative is to return the shares and name that team.
