@@ -136,38 +136,37 @@ of their own. Teams change nobody's share, and have no say in whether a split is
   shares less the listed price, and may be up to a cent a member below the listed saving.
 
 ## What's proved
-These are claims on `split` in lunch.stet, for any arguments and any answers from `price`. A
-subgroup's price here is the tipped price (tipping.stet) of the first subgroup with its mix
-(mixes.stet). With no labels, or all different ones, each subgroup is proved to be its own mix.
+These are claims on `split` in lunch.stet, for any arguments and any answers from `price`. Prices
+here include the tip. The whole group's price is the bill, and a subgroup's is the tipped price of
+the first subgroup with its mix. With no labels, or all different ones, that's the subgroup itself.
 
 The shares:
 - They add up to the bill, to the cent, in both modes and with any tip and labels.
 - In both modes, two diners with the same label pay within a cent of each other.
-- A split is exact just when it has at most 40 diners and 2^`exact_up_to` mixes.
-- In exact mode, each is less than a cent from what that diner adds to the bill, averaged over all
+- A split is exact if it has at most 40 diners and at most 2^`exact_up_to` mixes. Any other is sampled.
+- In exact mode, a share is less than a cent from what that diner adds to the bill, averaged over all
   joining orders (as fairness.stet defines it). Two diners who have the same effect on every
   subgroup's price pay within a cent of each other.
-- In sampled mode, each is less than a cent from what that diner adds to the bill, averaged over the
+- In sampled mode, a share is less than a cent from what that diner adds to the bill, averaged over the
   seed's orders and then over those with their label (as averages.stet defines it).
-- In both modes, nobody pays more than the most that they add, or less than the least, among the
-  groups whose price is known both with and without them (as bounds.stet defines it). So a diner who
-  always adds the same amount pays exactly that.
+- In both modes, nobody pays more than the most that they add to a price, or less than the least (as
+  bounds.stet defines it). So a diner who always adds the same amount, even when they join last and
+  bring the price up to the bill, pays exactly that.
 - In both modes, the spare cents go to those whose averages have the largest remainders, and in a
   tie to the diner with the lower number.
 
-The questions, which the claims count at `ask` in book.stet. proved.stet shows that `price` gets just
-those questions, once each, and that `ask` returns what it said.
+The questions to `price` (proved.stet ties these claims to the callback itself):
 - No subgroup is priced twice in one split, and the whole group and the empty one never are. Only a
   mix's first subgroup is priced, so no mix is priced twice either.
 - `examined` is the number of subgroups that were priced. That's all the mixes but two in exact mode,
   and otherwise at most orders × (diners - 1), plus one for each team.
-- A split fails as `unpriced` just when `price` has refused, and nothing is asked after a refusal.
+- If `price` refuses, the split fails as `unpriced` and asks nothing more. Nothing else fails that way.
 - A tipped price that doesn't fit in 64 bits fails it as `too_large`, and nothing more is asked.
 
 The breakaways and failures:
 - Every subgroup that was priced below its members' shares, by at least the least saving, is listed
   with its price and saving, and no other is. None is listed twice, and they go from the largest
-  saving to the smallest.
+  saving to the smallest. A sample can still miss a subgroup that it never priced.
 - No subgroup's shares come to more than those of the first with its mix. So an examined mix is listed
   if any of its subgroups would save enough.
 - In both modes, every team's mix is priced, unless the team is everyone. If the team's own shares
@@ -175,7 +174,8 @@ The breakaways and failures:
   saving.
 - Bad arguments fail before anything is priced, with a problem that names one of them. Good ones only
   fail if `price` refuses, or a tipped price or a saving doesn't fit in 64 bits.
-- `split` never panics, so nothing overflows and every index is in range.
+- Nothing in `split` overflows, indexes out of range or otherwise panics. Running out of memory can
+  still abort the program.
 
 tipping.stet also proves that a free order has no tip, that a dearer one never has a smaller tip, and
 that one which costs the same as the whole group's has the same tip.
@@ -190,7 +190,8 @@ or the system's random numbers. The same arguments and prices therefore give the
 - A `too_large` failure is proved to come from a tipped price or a saving that doesn't fit. That
   such a saving was measured against the right shares is only tested.
 - They take the labels on trust. With a wrong one, they hold of the first subgroups' prices, and not
-  of what other subgroups would really pay.
+  of what other subgroups would really pay. So shares can be unfair, and a team that would save can
+  be missed, as when it has its own voucher but shares its labels with other diners.
 - They don't cover the generated C, or a C program that breaks the header's rules.
 
 ## What's only tested
