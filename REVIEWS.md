@@ -80,3 +80,41 @@ The tickets allow each of these, and README.md warns of them.
    a random subgroup to act on that. `least_saving` leaves them out.
 4. **One team that the tool refuses costs everyone their shares,** though the shares don't depend on
    its price (the ticket's case 5). The alternative is to return the shares and name that team.
+
+## 2027-01-07: second review, where the last didn't look
+No bug was found.
+
+### What was tried
+All of it was through the released C library.
+- Games with known answers: 600 airport games of up to 40 labelled diners with prices up to INT64_MAX,
+  the UN Security Council's vote, and 1,500 menus built from bundles. Every share was right to the cent.
+- One change at a time to those menus: renumbering the diners, adding one who ordered nothing, making
+  every meal dearer, changing unused options, and tripling the prices by a tip. Each did what it should.
+- The gap that README.md names. In 20,000 exact splits with huge prices, `too_large` came just when a
+  saving passed INT64_MAX, including 75 splits where the largest was exactly that or one more.
+- Bias in the sample, from 17 to 257 diners. No diner was favored for the first, second, middle or last
+  two places, within one seed, over consecutive seeds, or over seeds that differ only in their top bits.
+- Time and memory. A million breakaways that were tied, sorted, reversed or alternating each took under
+  0.6 s and 200 MB. No group size up to 512 or pattern of labels that was tried stood out as slow.
+- Other callers: C99 to C17, C++, a shared object, a `price` that throws, eight fibers that yield inside
+  `price`, one read-only array as both labels and teams, and a result freed on another thread.
+- Refusing each allocation in turn, and 20,000 splits on one heap. Nothing leaked, and valgrind was quiet.
+
+### For the owner to decide
+The tickets or the toolchain's rules allow each of these, but README.md gives no clear warning.
+1. **A large voucher with a tip multiplies the shares.** Three diners have $14 meals, and diner 0 has a
+   $40 gift card, which `price` takes off as README.md says. With no tip, the other two pay $7.67 and
+   $7.66, and diner 0 gets $13.33. With an $8 tip, the bill is $10, the other two pay **$38.33 each**,
+   and diner 0 gets $66.66. The tip is taken as 400% of the $2 that was left to pay. With a $42 card,
+   the bill is all tip, and fails as `bad_tip`. The alternative is to share the tip by what the food
+   cost before vouchers, which the tool would have to give.
+2. **A volume discount makes sampling error dollars, where README.md's example has cents.** Take 100
+   diners with $12 meals, no labels, and a tenth off from $1,000. Exactly, each pays $10.80 and nobody
+   would leave. By default they pay from $10.04 to $11.21, and 14,167 subgroups are listed, saving up to
+   $2.89. A least saving of 50¢ still lists 5,911. One label for all cures it, but only where the
+   orders are alike. The alternative is to report an estimate of the error with the shares.
+3. **README.md's way to survive a lack of memory has a trap.** Split inside `lunch_TRY` with a heap, as
+   it advises, and then call `lunch_drop_Split` as its example does. The program aborts, with
+   "munmap_chunk(): invalid pointer". The drop has to be inside `lunch_TRY` with the same heap, and then
+   it works. Stet's manual says so, but lunch_rt.h, where README.md sends the reader, only says it of a
+   call that "makes, edits or takes" a value. A sentence in README.md would do.
