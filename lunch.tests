@@ -209,6 +209,64 @@ test "a breakaway reports its tipped price" {
   ]
 }
 
+// Every meal is 1400, and diner 0's voucher comes off each subgroup that has them.
+fn with_voucher(voucher: Int, group: [Bool]) -> Int {
+  food = 1400 * group.count(is_in => is_in)
+  if group[0] { max(food - voucher, 0) } else { food }
+}
+
+fn split_with_voucher(diners: Int, voucher: Int, options: Options) -> Split {
+  bill = with_voucher(voucher, List.filled(diners, true)) + options.tip
+  split(diners, bill, options, group => with_voucher(voucher, group))
+}
+
+test "after a large voucher, a tip doesn't multiply the shares" {
+  (voucher, tip, shares) = each(
+    (4000, 0, [-1333, 767, 766]),
+    (4000, 800, [-1600, 1300, 1300]),
+    (4199, 800, [-1666, 1234, 1233]),
+  )
+
+  result = split_with_voucher(3, voucher, Options { tip })
+  expect result.shares == shares and result.breakaways.is_empty()
+}
+
+test "after a smaller voucher, subgroups that cost less than the whole group tip at its rate" {
+  result = split_with_voucher(3, 2000, Options { tip: 800 })
+  expect result.shares == [-472, 1736, 1736]
+  expect result.breakaways == [
+    Breakaway { members: subgroup(3, [0, 1]), price: 1091, saving: 173 },
+    Breakaway { members: subgroup(3, [0, 2]), price: 1091, saving: 173 },
+  ]
+
+  expect split_with_voucher(3, 1000, Options { tip: 800 }).shares == [500, 1750, 1750]
+}
+
+test "a large voucher doesn't multiply labelled shares" {
+  labels = List.filled_by(20, diner => min(diner, 1))
+  result = split_with_voucher(20, 27800, Options { tip: 5600, labels })
+  expect result.method == :exact and result.shares == [-18330] + List.filled(19, 1270)
+}
+
+test "a large voucher doesn't multiply sampled shares" {
+  result = split_with_voucher(20, 27800, Options { tip: 5600 })
+  expect result.method == :sampled and result.shares[0] == -18230
+  expect result.shares[1..].min() == 1192 and result.shares[1..].max() == 1333
+}
+
+test "with no voucher, a subgroup that costs more than the whole group tips no more than it did" {
+  rate = TipRate { tip: 600, bill: 3600 }
+  expect rate.add_to(2800 + 600) == 4000 and rate.add_to(200 + 600) == 960
+  expect split(2, 3600, Options { tip: 600 }, group => with_delivery([2800, 200], group)).shares
+    == [3320, 280]
+}
+
+test "a huge price isn't refused if it has room for the whole group's tip" {
+  answer = each(1 << 62, Int.max_value() - 100)
+  result = split(2, 200, Options { tip: 100 }, _ => answer)
+  expect result.shares == [100, 100] and result.breakaways.is_empty()
+}
+
 test "a tip has to be 0, or above 0 and below the bill" {
   expect split(2, 1000, Options { tip: each(-1, 1000, 1001) }, _ => panic("priced")) fails :bad_tip
   expect split(1, 0, Options { tip: each(Int.min_value(), 1) }, _ => 0) fails :bad_tip
