@@ -15,6 +15,12 @@ pub spec fn are_kept(shares: [Int], menu: Menu, kinds: [Int], bill: Int) -> Bool
   }
 }
 
+// True if nobody's share is more than `most` cents from their other one.
+pub spec fn are_near(shares: [Int], others: [Int], most: Int) -> Bool {
+  shares.size == others.size
+    and every diner, share in shares { -most <= share - others[diner] <= most }
+}
+
 // True if `diner` adds from `least` to `most` to each group whose price is known both with them and
 // without them.
 pub spec fn always_adds(

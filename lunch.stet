@@ -121,6 +121,34 @@ export fn split(diners: Int, bill: Int, options: Options, price: fn([Bool]) -> I
     }
   }
 
+  // In either mode, a tip moves nobody's share by more than the tip, give or take a cent. That's
+  // from any shares that the claims above would allow for the same answers, had there been no tip.
+  spec no_tip = TipRate { tip: 0, bill: 0 }
+  spec subtotal = bill - options.tip
+  claim if succeeds and result.method is :exact {
+    every prices: List<Int> {
+      every untipped: List<Int> {
+        if exact.is_price_table(prices, kind_of, subtotal, no_tip)
+            and exact.are_fair(untipped, prices, kind_of) {
+          bounds.are_near(result.shares, untipped, options.tip + 1)
+        }
+      }
+    }
+  }
+
+  claim if succeeds and result.method is :sampled {
+    every menu: Menu {
+      every untipped: List<Int> {
+        if book.has_every_answer(menu, no_tip)
+            and sampled.are_averages(
+              untipped, menu, kind_of, subtotal, options.orders, options.seed,
+            ) {
+          bounds.are_near(result.shares, untipped, options.tip + 1)
+        }
+      }
+    }
+  }
+
   // In either mode, two with the same label pay within a cent of each other.
   claim if succeeds {
     every a, label in options.labels {

@@ -389,6 +389,26 @@ test "a split with a tip is that of a tool that adds the tip itself" (
     == by_hand
 }
 
+test "a tip moves nobody's share by more than the tip, give or take a cent" (
+  diners: FewDiners,
+  drawn_labels: [FewLabels; 5]?,
+  untipped: Subtotal,
+  tip: u16,
+  prices: [u16; 32],
+  is_exact: Bool,
+  orders: FewOrders,
+  seed: u64,
+) {
+  labels = List.filled_by(diners, i => if drawn_labels is some(drawn) { Int(drawn[i]) } else { i })
+  options = Options { exact_up_to: if is_exact { 20 } else { 0 }, orders, seed, labels }
+  without = split(diners, untipped, options, group => listed_price(prices, group))
+
+  bill = Int(untipped) + tip
+  tipped = split(diners, bill, Options { ..options, tip }, group => listed_price(prices, group))
+  expect tipped.shares.sum() == bill
+  for diner, share in tipped.shares { expect (share - without.shares[diner]).abs() <= Int(tip) + 1 }
+}
+
 test "a least saving only drops the breakaways that would save less" (
   diners: FewDiners,
   untipped: Subtotal,

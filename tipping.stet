@@ -38,6 +38,9 @@ pub proof fn tips_are_in_proportion(rate: TipRate, cheaper: Int, dearer: Int) {
   claim rate.tipped(0) == 0
   claim rate.tipped(cheaper) - cheaper <= rate.tipped(dearer) - dearer
 
+  // No subgroup tips more than the whole group did, however much it costs.
+  claim rate.tipped(dearer) - dearer <= rate.tip
+
   // One that costs the same as the whole group's has the same tip.
   claim rate.tipped(rate.bill - rate.tip) == rate.bill
 }
