@@ -22,9 +22,9 @@ Diners with equal team numbers are one *team*, and with no team numbers there ar
    separately, and at least our least saving, and of no other. It's listed once, as its first
    subgroup, and no other subgroup of the mix saves more.
 8. The same prices, options and seed always give us the same shares.
-9. Every subgroup tips at the whole group's rate. Its price is the tool's answer × bill ÷
-   (bill − tip), to the nearest cent, with a half going up, and with no tip it's the tool's answer.
-   A tipped price that fits in 64 bits is never refused.
+9. No subgroup tips more than the whole group did. If the tool's answer is bill − tip or more, the
+   subgroup's price is the answer plus the tip. Otherwise it's the answer × bill ÷ (bill − tip), to
+   the nearest cent, with a half going up. A tipped price that fits in 64 bits is never refused.
 10. The least saving changes nobody's share.
 11. With the tip and the least saving at 0, every result and every question to the tool is as it was
     before those options were added.
@@ -36,6 +36,10 @@ Diners with equal team numbers are one *team*, and with no team numbers there ar
     of it. By rule 7, that's as the first subgroup with its mix.
 16. Teams change nobody's share.
 17. With no teams, every result and every question to the tool is as it was before teams were added.
+18. In either mode, a tip never moves my share by more than the tip itself, give or take a cent, from
+    what I'd pay had we left no tip.
+19. If the tool prices no subgroup above bill − tip, every subgroup tips at the whole group's rate,
+    so the limit in rule 9 changes no result.
 
 ## Other rules
 - Any difference between the bill and the menu that isn't given as `tip` falls evenly on all the

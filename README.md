@@ -53,12 +53,20 @@ cc -O2 -iquote out hosts/c/demo.c hosts/c/menu.c out/lunch_rt.c out/liblunch.a -
 
 - `bill` is all that was really paid, and it stands for the whole group's price. `price` is never
   asked about the whole group or the empty one.
-- If the bill has a tip, set `tip`, and have `price` leave it out. Every subgroup is taken to tip at
-  the whole group's rate, so its *tipped price* is the answer × bill ÷ (bill − tip), to the nearest
-  cent, with a half going up. Shares and breakaways use tipped prices, and a breakaway reports its
-  own. If one doesn't fit in an int64_t, the split stops and fails as `too_large`.
+- If the bill has a tip, set `tip`, and have `price` leave it out. No subgroup tips more than the
+  whole group did. If the answer is bill − tip or more, the subgroup's *tipped price* is the answer
+  plus the tip. Any other subgroup tips at the whole group's rate, so its tipped price is the
+  answer × bill ÷ (bill − tip), to the nearest cent, with a half going up. Shares and breakaways use
+  tipped prices, and a breakaway reports its own. If one doesn't fit in an int64_t, the split stops
+  and fails as `too_large`.
 - A voucher belongs in `price`: take it off for each subgroup that could have used it, down to no
   less than 0. One that's only in the bill goes to everyone, even a diner who ordered nothing.
+- A gift card that keeps its unused balance isn't a voucher, but a way of paying. What it paid
+  belongs in `bill`, and isn't taken off any price.
+- A tip never moves a share by more than the tip itself, give or take a cent. But the prices can't
+  say what each subgroup would really have tipped, so after a large voucher the tip may still fall
+  unevenly. With three $14 meals and a $40 voucher, an $8 tip costs the other two diners about $5.33
+  each, and the voucher's owner gets $2.67 more back.
 - If `price` can't say, it returns a negative number, and the split stops and fails as `unpriced`.
   For a subgroup that's below a minimum order, return what it would pay to reach the minimum. A huge
   number such as INT64_MAX is taken as a real price, and gives huge shares.

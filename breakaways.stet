@@ -8,7 +8,7 @@ import ./problem { Problem }
 pub data Breakaway {
   // An item for each diner, which is true if they're in the subgroup.
   members: List<Bool>,
-  // What they'd pay by themselves, in cents, with a tip at the whole group's rate.
+  // What they'd pay by themselves, in cents, with their tip.
   price: Int,
   // How much less that is than their shares, which is at least a cent.
   saving: Int,

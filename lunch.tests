@@ -291,7 +291,7 @@ test "a tipped price that's too large ends the split at once" {
   var asked = 0
   expect split(2, 200, Options { exact_up_to: each(0, 16), tip: 100 }, _ => {
     asked += 1
-    1 << 62
+    Int.max_value() - 99
   }) fails :too_large
 
   expect asked == 1
@@ -339,6 +339,13 @@ fn listed_price(prices: [u16], group: [Bool]) -> Int {
   prices[at]
 }
 
+fn with_tip(answer: Int, tip: Int, bill: Int) -> Int {
+  subtotal = bill - tip
+  if answer >= subtotal { return answer + tip }
+  scaled = answer * bill
+  scaled / subtotal + if 2 * (scaled % subtotal) >= subtotal { 1 } else { 0 }
+}
+
 test "any menu's split keeps the rules" (
   diners: FewDiners,
   bill: u16,
@@ -380,11 +387,7 @@ test "a split with a tip is that of a tool that adds the tip itself" (
 ) {
   bill = untipped + tip
   options = Options { exact_up_to: if is_exact { 20 } else { 0 }, orders, seed }
-  by_hand = split(diners, bill, options, group => {
-    scaled = listed_price(prices, group) * bill
-    scaled / untipped + if 2 * (scaled % untipped) >= untipped { 1 } else { 0 }
-  })
-
+  by_hand = split(diners, bill, options, group => with_tip(listed_price(prices, group), tip, bill))
   expect split(diners, bill, Options { ..options, tip }, group => listed_price(prices, group))
     == by_hand
 }
@@ -633,7 +636,7 @@ test "any labelled split keeps the rules" (
   groups = List.filled_by(1 << diners, mask => List.filled_by(diners, i => (mask >> i) & 1 == 1))
   var expected = List<Breakaway>()
   for members in asked {
-    price = listed_price(prices, members).mul_div(bill, untipped, :half_up) else panic("it fits")
+    price = with_tip(listed_price(prices, members), tip, bill)
     same_mix = groups.filter(group => first_like(labels, group) == members)
     paid = same_mix.map(group => food_of(result.shares, group)).max() else panic("it has one")
     if paid - price >= max(Int(least_saving), 1) {
@@ -821,7 +824,7 @@ test "teams only add their own questions and breakaways, and none that would sav
     team = numbers.map(number => number == own)
     if not team.has(false) { continue }
     members = first_like(labels, team)
-    price = listed_price(prices, members).mul_div(bill, untipped, :half_up) else panic("it fits")
+    price = with_tip(listed_price(prices, members), tip, bill)
     least = max(Int(least_saving), 1)
     if food_of(result.shares, team) - price >= least {
       expect result.breakaways.any(breakaway => breakaway.members == members)

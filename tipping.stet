@@ -1,4 +1,4 @@
-// Adds a tip to a subgroup's price, at the rate that the whole group tipped.
+// Adds a tip to a subgroup's price. It tips at the whole group's rate, up to the whole group's tip.
 
 // The whole group paid `bill` cents, and `tip` of those were tip.
 pub data TipRate { tip: Int, bill: Int }
@@ -14,19 +14,19 @@ pub fn TipRate.add_to(self, untipped: Int) -> Int? {
   claim (result is none) == (@tipped(untipped) > Int.max_value())
   claim if result is some(cents) { cents == @tipped(untipped) and cents >= untipped }
 
-  // The bill may be 0 here, which leaves nothing to divide by.
   if @tip == 0 { return untipped }
-
-  // This is `mul_div` with `:half_up`, written out so that it can be proved just when it fits.
   subtotal = @bill - @tip
-  Int.of((i128(untipped) * @bill + subtotal / 2) / subtotal)
+  if untipped >= subtotal { return untipped.checked_add(@tip) }
+  untipped.mul_div(@bill, subtotal, :half_up)
 }
 
-// What the claims mean by a tipped price, which has no limit on its size. It's half a cent more
-// than untipped × bill ÷ (bill − tip), rounded down.
+// What the claims mean by a tipped price, which has no limit on its size. From bill − tip up, it's
+// untipped + tip. Below that, it's half a cent more than untipped × bill ÷ (bill − tip), rounded
+// down. A refusal is left as it is.
 pub spec fn TipRate.tipped(self, untipped: Int) -> Int {
-  if not 0 < @tip < @bill { return untipped }
+  if @tip == 0 or untipped < 0 { return untipped }
   subtotal = @bill - @tip
+  if untipped >= subtotal { return untipped + @tip }
   (2 * untipped * @bill + subtotal).floor_div(2 * subtotal)
 }
 

@@ -11,14 +11,27 @@ test "no tip leaves a price alone, even on a bill of 0" {
   expect TipRate { tip: 0, bill: each(0, 1000) }.add_to(untipped) == untipped
 }
 
-test "a tipped price is only too large if it's too large once it's rounded" {
-  most = Int.max_value()
+test "from the whole group's price up, the tip is the whole group's" {
+  double = TipRate { tip: 100, bill: 200 }
+  expect [99, 100, 101, 5000].map(untipped => double.add_to(untipped)) == [198, 200, 201, 5100]
+}
 
-  // These come to a fifth of a cent and half a cent over the largest Int.
-  expect TipRate { tip: 1, bill: 6 }.add_to(7686143364045646506) == most
-  expect TipRate { tip: 1, bill: 3 }.add_to(6148914691236517205) is none
+test "a tipped price is only too large if it has no room for the whole group's tip" {
+  most = Int.max_value()
+  a_fifth = TipRate { tip: 1, bill: 6 }
+  expect a_fifth.add_to(most - 1) == most
+  expect a_fifth.add_to(most) is none
 
   steepest = TipRate { tip: most - 1, bill: most }
   expect steepest.add_to(1) == most
   expect steepest.add_to(each(2, most)) is none
+}
+
+test "the largest bill's rate is rounded to the nearest cent too" {
+  most = Int.max_value()
+  expect TipRate { tip: 1, bill: most }.add_to(most - 2) == most - 1
+
+  // These have a tip of just under half a cent, and of exactly half.
+  expect TipRate { tip: 1, bill: most }.add_to(most / 2 - 1) == most / 2 - 1
+  expect TipRate { tip: 1, bill: most }.add_to(most / 2) == most / 2 + 1
 }
