@@ -267,6 +267,16 @@ test "a huge price isn't refused if it has room for the whole group's tip" {
   expect result.shares == [100, 100] and result.breakaways.is_empty()
 }
 
+test "a bill can be all tip" {
+  result = split_with_voucher(3, 4200, Options { tip: 800 })
+  expect result.shares == [-1133, 967, 966] and result.breakaways.is_empty()
+}
+
+test "if the bill is all tip, even a subgroup whose order is free tips all of it" {
+  result = split(3, 800, Options { tip: 800 }, _ => 0)
+  expect result.shares == [267, 267, 266] and result.breakaways.is_empty()
+}
+
 test "a tip has to be 0, or above 0 and below the bill" {
   expect split(2, 1000, Options { tip: each(-1, 1000, 1001) }, _ => panic("priced")) fails :bad_tip
   expect split(1, 0, Options { tip: each(Int.min_value(), 1) }, _ => 0) fails :bad_tip
