@@ -240,7 +240,7 @@ export fn split(diners: Int, bill: Int, options: Options, price: fn([Bool]) -> I
   // too large to report.
   spec basics_are_good =
     diners >= 1 and bill >= 0 and 0 <= options.exact_up_to <= 20 and options.orders >= 1
-  spec tip_is_good = options.tip == 0 or 0 < options.tip < bill
+  spec tip_is_good = 0 <= options.tip <= bill
   spec numbers_are_good = basics_are_good and tip_is_good and options.least_saving >= 0
   spec labels_are_good = options.labels.size == 0 or options.labels.size == diners
   spec teams_are_good = options.teams.size == 0 or options.teams.size == diners

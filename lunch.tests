@@ -338,7 +338,6 @@ test "a negative least saving is refused, once the tip has been checked" {
 
 type FewDiners = Int where 1 <= it <= 5
 type FewOrders = Int where 1 <= it <= 12
-type Subtotal = Int where 1 <= it <= 65_535
 
 fn listed_price(prices: [u16], group: [Bool]) -> Int {
   var at = 0
@@ -388,14 +387,14 @@ test "any menu's split keeps the rules" (
 
 test "a split with a tip is that of a tool that adds the tip itself" (
   diners: FewDiners,
-  untipped: Subtotal,
+  untipped: u16,
   tip: u16,
   prices: [u16; 32],
   is_exact: Bool,
   orders: FewOrders,
   seed: u64,
 ) {
-  bill = untipped + tip
+  bill = Int(untipped) + tip
   options = Options { exact_up_to: if is_exact { 20 } else { 0 }, orders, seed }
   by_hand = split(diners, bill, options, group => with_tip(listed_price(prices, group), tip, bill))
   expect split(diners, bill, Options { ..options, tip }, group => listed_price(prices, group))
@@ -405,7 +404,7 @@ test "a split with a tip is that of a tool that adds the tip itself" (
 test "a tip moves nobody's share by more than the tip, give or take a cent" (
   diners: FewDiners,
   drawn_labels: [FewLabels; 5]?,
-  untipped: Subtotal,
+  untipped: u16,
   tip: u16,
   prices: [u16; 32],
   is_exact: Bool,
@@ -424,7 +423,7 @@ test "a tip moves nobody's share by more than the tip, give or take a cent" (
 
 test "a least saving only drops the breakaways that would save less" (
   diners: FewDiners,
-  untipped: Subtotal,
+  untipped: u16,
   tip: u16,
   least_saving: u16,
   prices: [u16; 32],
@@ -432,7 +431,7 @@ test "a least saving only drops the breakaways that would save less" (
   orders: FewOrders,
   seed: u64,
 ) {
-  bill = untipped + tip
+  bill = Int(untipped) + tip
   var options = Options { exact_up_to: if is_exact { 20 } else { 0 }, orders, seed, tip }
   var expected = split(diners, bill, options, group => listed_price(prices, group))
   expected.breakaways.retain(breakaway => breakaway.saving >= least_saving)
@@ -608,7 +607,7 @@ fn first_like(labels: [Int], group: [Bool]) -> List<Bool> {
 test "any labelled split keeps the rules" (
   diners: FewDiners,
   drawn_labels: [FewLabels; 5],
-  untipped: Subtotal,
+  untipped: u16,
   tip: u8,
   least_saving: u8,
   prices: [u16; 32],
@@ -617,7 +616,7 @@ test "any labelled split keeps the rules" (
   seed: u64,
 ) {
   labels = List.filled_by(diners, diner => Int(drawn_labels[diner]))
-  bill = untipped + tip
+  bill = Int(untipped) + tip
   options = Options { exact_up_to: if is_exact { 20 } else { 0 }, orders, seed, tip, least_saving }
   var asked = List<List<Bool>>()
   result = split(diners, bill, Options { ..options, labels }, group => {
@@ -806,7 +805,7 @@ test "teams only add their own questions and breakaways, and none that would sav
   diners: FewDiners,
   drawn_teams: [FewTeams; 5],
   drawn_labels: [FewLabels; 5]?,
-  untipped: Subtotal,
+  untipped: u16,
   tip: u8,
   least_saving: u8,
   prices: [u16; 32],
@@ -816,7 +815,7 @@ test "teams only add their own questions and breakaways, and none that would sav
 ) {
   numbers = List.filled_by(diners, diner => Int(drawn_teams[diner]))
   labels = List.filled_by(diners, i => if drawn_labels is some(drawn) { Int(drawn[i]) } else { i })
-  bill = untipped + tip
+  bill = Int(untipped) + tip
   var options = Options { exact_up_to, orders, seed, tip, least_saving, labels }
   var questions = List<List<Bool>>(), asked = List<List<Bool>>()
   var expected = split(diners, bill, options, group => {
