@@ -6,7 +6,8 @@ Diners with equal labels are *alike*, and with no labels nobody is alike. A subg
 many diners of each label it has, and the mix's *first subgroup* has the lowest-numbered of each.
 Diners with equal team numbers are one *team*, and with no team numbers there are no teams.
 
-1. With any tip and labels, our shares add up to the real bill, to the cent.
+1. With any labels, and any tip from nothing to the whole bill, our shares add up to the real bill, to
+   the cent.
 2. In exact mode, I pay what I add to the bill, averaged over every order in which we could have
    joined, give or take less than a cent.
 3. In exact mode, with any tip, two of us who have the same effect on every order pay within a cent
@@ -38,8 +39,8 @@ Diners with equal team numbers are one *team*, and with no team numbers there ar
 17. With no teams, every result and every question to the tool is as it was before teams were added.
 18. In either mode, a tip never moves my share by more than the tip itself, give or take a cent, from
     what I'd pay had we left no tip.
-19. If the tool prices no subgroup above bill − tip, every subgroup tips at the whole group's rate,
-    so the limit in rule 9 changes no result.
+19. If the tip is less than the bill, and the tool prices no subgroup above bill − tip, the result is
+    as it would be if every subgroup tipped at the whole group's rate.
 
 ## Other rules
 - Any difference between the bill and the menu that isn't given as `tip` falls evenly on all the

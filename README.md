@@ -78,7 +78,7 @@ cc -O2 -iquote out hosts/c/demo.c hosts/c/menu.c out/lunch_rt.c out/liblunch.a -
 | `exact_up_to` | 16 | The largest group that's split exactly, from 0 to 20. That prices all 2^diners - 2 subgroups. With labels, it limits the mixes instead (see below). |
 | `orders` | 2000 | How many joining orders are sampled for a larger group. Each prices up to diners - 1 subgroups. |
 | `seed` | 0 | Which orders those are. The same seed and prices give the same result. |
-| `tip` | 0 | How many cents of the bill are tip. Unless it's 0, or above 0 and below the bill, the split fails as `bad_tip`. |
+| `tip` | 0 | How many cents of the bill are tip. It can be from 0 to the whole bill, and anything else fails as `bad_tip`. If it's the whole bill, every subgroup tips all of it, even one whose order is free. |
 | `least_saving` | 0 | A subgroup is listed if it would save something, and at least this many cents. It changes nobody's share. A negative value fails as `bad_least_saving`. |
 | `labels` | none | Any int64_t for each diner, which is equal for those who ordered alike. Any count but 0 or `diners` fails as `bad_labels`. They're only read during the call. |
 | `teams` | none | Any int64_t for each diner, which is equal for those in one team. Any count but 0 or `diners` fails as `bad_teams`. They're only read during the call. |
@@ -185,8 +185,9 @@ The breakaways and failures:
 - Nothing in `split` overflows, indexes out of range or otherwise panics. Running out of memory can
   still abort the program.
 
-tipping.stet also proves that a free order has no tip, that a dearer one never has a smaller tip, and
-that one which costs the same as the whole group's has the same tip.
+tipping.stet also proves that no subgroup tips more than the whole group did, that a dearer order never
+has a smaller tip, and that one which costs the same as the whole group's has the same tip. A free
+order has no tip, unless the bill was all tip.
 
 The compiler also checks that `split` reaches nothing outside but `price`, so it can't read a clock
 or the system's random numbers. The same arguments and prices therefore give the same result.

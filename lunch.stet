@@ -22,9 +22,9 @@ pub data Options {
   orders: Int = 2000,
   // Chooses which orders are sampled.
   seed: u64 = 0,
-  // How many cents of the bill are tip, which has to be 0, or above 0 and below the bill. No
-  // subgroup tips more than that, so a price of bill - tip or more has the tip added. A lower one
-  // is multiplied by bill / (bill - tip), to the nearest cent, with a half going up.
+  // How many cents of the bill are tip, from 0 to the whole bill. No subgroup tips more than that,
+  // so a price of bill - tip or more has the tip added. A lower one is multiplied by
+  // bill / (bill - tip), to the nearest cent, with a half going up.
   tip: Int = 0,
   // A subgroup is only listed as a breakaway if it would save at least this many cents. It can't be
   // negative, and it changes nobody's share.

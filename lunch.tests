@@ -277,11 +277,12 @@ test "if the bill is all tip, even a subgroup whose order is free tips all of it
   expect result.shares == [267, 267, 266] and result.breakaways.is_empty()
 }
 
-test "a tip has to be 0, or above 0 and below the bill" {
-  expect split(2, 1000, Options { tip: each(-1, 1000, 1001) }, _ => panic("priced")) fails :bad_tip
+test "a tip has to be from 0 to the whole bill" {
+  expect split(3, 800, Options { tip: each(-1, 801) }, _ => panic("priced")) fails :bad_tip
   expect split(1, 0, Options { tip: each(Int.min_value(), 1) }, _ => 0) fails :bad_tip
-  expect split(2, 1000, Options { tip: each(1, 999) }, _ => 1).shares == [500, 500]
+  expect split(2, 1000, Options { tip: each(1, 999, 1000) }, _ => 1).shares == [500, 500]
   expect split(2, 0, Options { tip: 0 }, _ => 0).shares == [0, 0]
+  expect Problem.bad_tip.message() == "tip has to be from 0 to the whole bill"
 }
 
 test "the tip is checked after the diners, the bill and how to split it" {
@@ -332,7 +333,7 @@ test "a least saving leaves out what sampling error would list, and changes noth
 test "a negative least saving is refused, once the tip has been checked" {
   expect split(2, 1000, Options { least_saving: -1 }, _ => panic("priced")) fails :bad_least_saving
 
-  both_bad = Options { tip: each(-1, 1000, 1001), least_saving: -1 }
+  both_bad = Options { tip: each(-1, 1001), least_saving: -1 }
   expect split(2, 1000, both_bad, _ => panic("priced")) fails :bad_tip
 }
 

@@ -20,7 +20,7 @@ export fn Problem.message(self) -> Str {
     :no_orders => "orders has to be at least 1"
     :unpriced => "a subgroup couldn't be priced"
     :too_large => "a subgroup's tipped price or saving doesn't fit in a signed 64-bit number"
-    :bad_tip => "tip has to be 0, or above 0 and below the bill"
+    :bad_tip => "tip has to be from 0 to the whole bill"
     :bad_least_saving => "least_saving can't be negative"
     :bad_labels => "labels has to be empty, or have one for each diner"
     :bad_teams => "teams has to be empty, or have a team number for each diner"

@@ -3,8 +3,7 @@
 // The whole group paid `bill` cents, and `tip` of those were tip.
 pub data TipRate { tip: Int, bill: Int }
 
-// A tip needs something to have been paid on, unless there's no tip at all.
-pub fn TipRate.is_valid(self) -> Bool { @tip == 0 or 0 < @tip < @bill }
+pub fn TipRate.is_valid(self) -> Bool { 0 <= @tip <= @bill }
 
 // Returns the price with its tip, or none if that doesn't fit in an Int.
 pub fn TipRate.add_to(self, untipped: Int) -> Int? {
@@ -34,8 +33,10 @@ pub spec fn TipRate.tipped(self, untipped: Int) -> Int {
 pub proof fn tips_are_in_proportion(rate: TipRate, cheaper: Int, dearer: Int) {
   require rate.is_valid(), 0 <= cheaper <= dearer
 
-  // An order that's free has no tip, and a dearer one never has a smaller tip.
-  claim rate.tipped(0) == 0
+  // An order that's free has no tip, unless the whole group's was free too.
+  claim rate.tipped(0) == if rate.tip < rate.bill { 0 } else { rate.tip }
+
+  // A dearer one never has a smaller tip.
   claim rate.tipped(cheaper) - cheaper <= rate.tipped(dearer) - dearer
 
   // No subgroup tips more than the whole group did, however much it costs.

@@ -25,6 +25,10 @@ test "a tipped price is only too large if it has no room for the whole group's t
   steepest = TipRate { tip: most - 1, bill: most }
   expect steepest.add_to(1) == most
   expect steepest.add_to(each(2, most)) is none
+
+  all_tip = TipRate { tip: most, bill: most }
+  expect all_tip.add_to(0) == most
+  expect all_tip.add_to(1) is none
 }
 
 test "the largest bill's rate is rounded to the nearest cent too" {

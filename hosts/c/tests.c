@@ -209,7 +209,7 @@ static void test_that_problems_do_not_abort(void) {
   EXPECT(fails(lunch_Problem_no_orders, 3, 100, (lunch_Options){0}));
   EXPECT(fails(lunch_Problem_unpriced, 3, 100, exact_up_to(16)));
   EXPECT(fails(lunch_Problem_unpriced, 3, 100, exact_up_to(0)));
-  EXPECT(fails(lunch_Problem_bad_tip, 3, 100, with_tip(100)));
+  EXPECT(fails(lunch_Problem_bad_tip, 3, 100, with_tip(101)));
   EXPECT(fails(lunch_Problem_bad_least_saving, 3, 100,
                (lunch_Options){.orders = 1, .least_saving = -1}));
   EXPECT(fails(lunch_Problem_bad_labels, 3, 100,
