@@ -160,6 +160,8 @@ The shares:
 - In both modes, nobody pays more than the most that they add to a price, or less than the least (as
   bounds.stet defines it). So a diner who always adds the same amount, even when they join last and
   bring the price up to the bill, pays exactly that.
+- In both modes, a share is within the tip and a cent of any share that these rules would allow for
+  the same answers from `price`, had there been no tip.
 - In both modes, the spare cents go to those whose averages have the largest remainders, and in a
   tie to the diner with the lower number.
 
@@ -207,6 +209,8 @@ or the system's random numbers. The same arguments and prices therefore give the
 - That sampled shares come close to the exact ones, and that one recorded seed's haven't changed.
 - That the least saving changes nobody's share. The rules on shares above are proved for every least
   saving, but no claim compares two splits.
+- That a second split, with no tip, really does give shares that are within the tip and a cent. The
+  proof takes that split to have the first one's answers.
 - That labels which are all different change no result or question, and that true labels change no
   exact share. Those compare two splits too.
 - That teams change nobody's share, and add no questions or breakaways but their own. Those compare

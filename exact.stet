@@ -6,7 +6,7 @@
 // group's potential falls when that diner leaves. Subgroups with the same mix have the same
 // potential, so that takes n steps for each mix.
 
-part fairness, proofs/exact, proofs/table, proofs/whole
+part fairness, proofs/exact, proofs/exact_tips, proofs/table, proofs/whole
 
 import ./alike { Kinds, Mix }
 import ./book { Book, Cents, Menu }

@@ -274,7 +274,22 @@ export fn split(diners: Int, bill: Int, options: Options, price: fn([Bool]) -> I
   kinds = Kinds.new(diners, options.labels)
   method: Method = if exact.can_split(kinds, options.exact_up_to) { :exact } else { :sampled }
   shares = match method {
-    :exact => exact.fair_shares(exact.price_every_mix(kinds, bill, edit answers, price), kinds)
+    :exact => {
+      prices = exact.price_every_mix(kinds, bill, edit answers, price)
+      fair = exact.fair_shares(prices, kinds)
+      prove every plain: List<Int> {
+        every untipped: List<Int> {
+          if exact.is_price_table(plain, kinds.of, subtotal, no_tip)
+              and exact.are_fair(untipped, plain, kinds.of) {
+            bounds.are_near(fair, untipped, options.tip + 1)
+          }
+        }
+      } by {
+        exact.fair_shares_move_little(fair, prices, untipped, plain, kinds.of, options.tip)
+      }
+
+      fair
+    }
     :sampled => {
       values =
         sampled.shapley_values(kinds, bill, options.orders, options.seed, edit answers, price)
@@ -302,6 +317,22 @@ export fn split(diners: Int, bill: Int, options: Options, price: fn([Bool]) -> I
         invariant every earlier, cents in usual { answers.prices.get(earlier) == cents }
 
         _ = answers.look_up(group, price)
+      }
+
+      prove every menu: Menu {
+        every untipped: List<Int> {
+          if book.has_every_answer(menu, no_tip)
+              and sampled.are_averages(
+                untipped, menu, kinds.of, subtotal, options.orders, options.seed,
+              ) {
+            bounds.are_near(averages, untipped, options.tip + 1)
+          }
+        }
+      } by {
+        sampled.averages_move_little(
+          averages, answers.prices, untipped, menu, kinds.of, bill, options.tip, options.orders,
+          options.seed,
+        )
       }
 
       averages

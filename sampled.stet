@@ -1,6 +1,6 @@
 // Estimates Shapley values from a random sample of the joining orders.
 
-part averages, proofs/sampled
+part averages, proofs/sampled, proofs/sampled_tips
 
 import random
 import ./alike { Kinds, Mix }

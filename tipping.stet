@@ -23,6 +23,8 @@ pub fn TipRate.add_to(self, untipped: Int) -> Int? {
 // untipped + tip. Below that, it's half a cent more than untipped × bill ÷ (bill − tip), rounded
 // down. A refusal is left as it is.
 pub spec fn TipRate.tipped(self, untipped: Int) -> Int {
+  claim if 0 <= @tip <= @bill { untipped <= result <= untipped + @tip }
+
   if @tip == 0 or untipped < 0 { return untipped }
   subtotal = @bill - @tip
   if untipped >= subtotal { return untipped + @tip }

@@ -114,6 +114,22 @@ pub proof fn share_stays_between(
   claim least <= share <= most
 }
 
+// Each share is less than a cent from its fraction, so rounding moves two apart by less than two.
+pub proof fn shares_stay_near(
+  a: Int,
+  b: Int,
+  a_numerator: Int,
+  b_numerator: Int,
+  denominator: Int,
+  most: Int,
+) {
+  require is_within_a_cent(a, a_numerator, denominator),
+    is_within_a_cent(b, b_numerator, denominator)
+  require -most * denominator <= a_numerator - b_numerator <= most * denominator
+
+  claim -(most + 1) <= a - b <= most + 1
+}
+
 // Two shares that are rounded right are still so when their fractions are written another way.
 pub proof fn denominators_make_no_difference(
   shares: [Int],

@@ -23,6 +23,19 @@ pub proof fn total_is_between(
   if end > 0 { total_is_between(kinds, values, kind, end - 1, least, most) }
 }
 
+pub proof fn totals_stay_near(kinds: [Int], a: [Int], b: [Int], kind: Int, end: Int, most: Int) {
+  require a.size == kinds.size, b.size == kinds.size, 0 <= end <= kinds.size
+  require every diner in 0..end { -most <= a[diner] - b[diner] <= most }
+  decreases end
+
+  spec size = size_below(kinds, kind, end)
+  claim -size * most
+    <= total_below(kinds, a, kind, end) - total_below(kinds, b, kind, end)
+    <= size * most
+
+  if end > 0 { totals_stay_near(kinds, a, b, kind, end - 1, most) }
+}
+
 pub proof fn is_in_own_pool(kinds: [Int], diner: Int) {
   require 0 <= diner < kinds.size
 
