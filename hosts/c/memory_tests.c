@@ -1,26 +1,7 @@
 // Checks that a split leaves no memory behind, however it ends, by counting the library's blocks.
+#include "blocks.h"
 #include "expect.h"
 #include "lunch.h"
-
-static int64_t blocks_held;
-
-static void *counted(void *block) {
-  EXPECT(block);
-  blocks_held++;
-  return block;
-}
-
-static void *allocate(size_t size) { return counted(malloc(size)); }
-static void *allocate_zeros(size_t size) { return counted(calloc(1, size)); }
-
-static void *resize(void *block, size_t size) {
-  return block ? realloc(block, size) : allocate(size);
-}
-
-static void release(void *block) {
-  blocks_held -= block != NULL;
-  free(block);
-}
 
 static lunch_Options exact_up_to(int diners) {
   return (lunch_Options){.exact_up_to = diners, .orders = 40, .seed = 1};
@@ -102,10 +83,6 @@ static void test_running_out(lunch_Options options) {
 }
 
 int main(void) {
-  static const lunch_Allocator counting = {
-      .allocate = allocate, .allocate_zeros = allocate_zeros, .resize = resize, .release = release};
-  lunch_use_allocator(&counting);
-
   lunch_Options modes[] = {exact_up_to(20), exact_up_to(0)};
   for (int mode = 0; mode < 2; mode++) {
     test_dropping_and_refusing(1, modes[mode]);
