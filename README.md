@@ -94,8 +94,63 @@ meals with the example's delivery fee list 9,041 subgroups by default, and none 
 With the demo's menu, an exact split takes 0.04 s for 16 diners, and 0.6 s and 110 MB for 20.
 Sampling keeps about orders × diners² bytes, so at the default 200 diners take 0.6 s and 110 MB, and
 1,000 take 11 s and 2 GB. In either mode, the memory can double if most subgroups are breakaways.
-Running out of it aborts the program. To survive that, make the call inside `lunch_TRY`, with a heap
-that has a `limit` (see out/lunch_rt.h).
+
+## Running out of memory
+A split that runs out of memory aborts the program. To survive that, make the call inside `lunch_TRY`,
+with a heap that has a `limit`. **The result then has to be freed inside `lunch_TRY` too, with the same
+heap.** A bare `lunch_drop_Split`, as in the first example, would crash.
+```c
+#include <inttypes.h>
+#include <stdio.h>
+#include "lunch.h"
+
+// The first example's prices, for any number of diners who order its three meals in turn.
+static int64_t price(void *meals, lunch_BoolSlice group) {
+  int64_t food = 0;
+  for (size_t diner = 0; diner < group.size; diner++) {
+    if (group.data[diner]) food += ((int64_t *)meals)[diner % 3];
+  }
+  return food < 3000 ? food + 600 : food;
+}
+
+static void print_shares(int64_t diners, int64_t bill, int64_t tip) {
+  int64_t meals[] = {1500, 1500, 300};
+  lunch_Options options = lunch_default_options();
+  options.tip = tip;
+
+  // A heap can't be used again once it has run out, so each split gets a new one.
+  lunch_Heap heap = {.limit = 64 << 20};  // 64 MB
+  lunch_SplitOrProblem result;
+  lunch_TryStatus status =
+      lunch_TRY(&heap, result = lunch_split(diners, bill, &options, price, meals));
+  if (status != lunch_RETURNED) {
+    // The heap has been freed already. There's no result to read or to drop.
+    printf("Couldn't split the bill: %s.\n",
+           status == lunch_OUT_OF_MEMORY ? "memory ran out" : lunch_stopped());
+    return;
+  }
+
+  if (result.kind == lunch_SplitOrProblem_failed) {
+    // A problem holds nothing to free.
+    lunch_Str message = lunch_Problem_message(result.failed);
+    printf("Couldn't split the bill: %.*s.\n", (int)message.size, message.data);
+    return;
+  }
+
+  for (size_t diner = 0; diner < result.ok.shares.size; diner++) {
+    printf("%" PRId64 "\n", result.ok.shares.data[diner]);
+  }
+  lunch_TRY(&heap, lunch_drop_Split(&result.ok));  // This leaves the heap empty.
+}
+
+int main(void) {
+  print_shares(3, 3960, 660);              // 1680, 1680 and 600
+  print_shares(1000000000000, 3960, 660);  // Memory runs out,
+  print_shares(3, 3960, 660);              // and the program carries on.
+}
+```
+Build it like the first example. To keep a result for longer, keep its heap too, at the same address,
+and don't split anything else with that heap: if it runs out, every result in it is lost.
 
 ## Labels
 Diners with equal labels are *alike*: you promise that swapping them never changes a price. They then
@@ -221,3 +276,4 @@ or the system's random numbers. The same arguments and prices therefore give the
   diners with a million mixes. It also finds the 50 teams of 200 diners.
 - That a split leaves no memory behind once it's dropped, when it fails partway, or when it runs out
   inside `lunch_TRY` with a heap. test/hosts.sh counts the library's blocks from C.
+- That this page's two programs run as they're shown, and leave no memory behind.

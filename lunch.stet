@@ -72,7 +72,8 @@ pub data Split {
 // A split can't read the clock or anything else outside, so the same arguments and prices always
 // give the same result.
 //
-// From C, free a result that's `ok` with lunch_drop_Split. A failure holds nothing to free.
+// From C, free a result that's `ok` with lunch_drop_Split. If the split was made inside lunch_TRY
+// with a heap, the drop has to be too, with the same heap. A failure holds nothing to free.
 export fn split(diners: Int, bill: Int, options: Options, price: fn([Bool]) -> Int) -> Split
     fails Problem uses nothing {
   // A panic would abort a C program.

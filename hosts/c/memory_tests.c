@@ -82,6 +82,16 @@ static void test_running_out(lunch_Options options) {
   EXPECT(limit > 64 && blocks_held == 0);
 }
 
+static void test_refusing_inside_a_heap(const lunch_Options *options) {
+  int64_t left = 20;
+  lunch_Heap heap = {.limit = 64 << 20};
+  lunch_SplitOrProblem result;
+  EXPECT(lunch_TRY(&heap, result = lunch_split(9, 1000, options, price_until_refusal, &left)) ==
+         lunch_RETURNED);
+  EXPECT(result.kind == lunch_SplitOrProblem_failed && result.failed == lunch_Problem_unpriced);
+  EXPECT(blocks_held == 0);
+}
+
 int main(void) {
   lunch_Options modes[] = {exact_up_to(20), exact_up_to(0)};
   for (int mode = 0; mode < 2; mode++) {
@@ -89,6 +99,7 @@ int main(void) {
     test_dropping_and_refusing(9, modes[mode]);
     test_too_large_a_saving(modes[mode]);
     test_too_large_a_tipped_price(modes[mode]);
+    test_refusing_inside_a_heap(&modes[mode]);
     test_running_out(modes[mode]);
 
     static const int64_t labels[] = {7, 9, 7, 5, 9, 7};
