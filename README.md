@@ -83,17 +83,33 @@ cc -O2 -iquote out hosts/c/demo.c hosts/c/menu.c out/lunch_rt.c out/liblunch.a -
 | `labels` | none | Any int64_t for each diner, which is equal for those who ordered alike. Any count but 0 or `diners` fails as `bad_labels`. They're only read during the call. |
 | `teams` | none | Any int64_t for each diner, which is equal for those in one team. Any count but 0 or `diners` fails as `bad_teams`. They're only read during the call. |
 
-Sampled shares are estimates, so without labels two diners with the same order may pay different
-amounts. With the demo's menu, 18 diners and the default orders, a share was 5 cents from the exact
-one on average, and 26 at worst over 50 seeds. Four times the orders halves the error. Savings are
-measured against those estimates, so a sample can list subgroups that would have no reason to leave
-under the exact shares.
-Rounding can also list a subgroup for a few cents. Set `least_saving` to leave those out: 17 equal
-meals with the example's delivery fee list 9,041 subgroups by default, and none at 50 cents.
-
 With the demo's menu, an exact split takes 0.04 s for 16 diners, and 0.6 s and 110 MB for 20.
 Sampling keeps about orders × diners² bytes, so at the default 200 diners take 0.6 s and 110 MB, and
 1,000 take 11 s and 2 GB. In either mode, the memory can double if most subgroups are breakaways.
+
+## How accurate a sample is
+Sampled shares are estimates, so without labels two diners with the same order may pay different
+amounts. Savings are measured against those estimates, so a sample can list subgroups that would have
+no reason to leave under the exact shares. Rounding can also list a subgroup for a few cents.
+
+**The error grows with the largest jump that one diner can make in a price.** With the default orders:
+- Small jumps give small errors. With the demo's menu and 18 diners, a share was 5 cents from the
+  exact one on average, and 26 at worst over 50 seeds. With the example's $6 delivery fee, 17 equal
+  meals list 9,041 subgroups, and none with a least saving of 50 cents.
+- A volume discount makes a large one. Take 100 meals of $12, with a tenth off from $1,000 of food, so
+  that the 84th diner to join takes $88.80 off the price. Each should pay $10.80, and nobody should
+  leave. They pay from $10.04 to $11.21, and 14,167 subgroups are listed, saving up to $2.89. A least
+  saving of 50 cents still lists 5,911.
+
+What helps:
+- **Labels,** where diners really are alike. With one label for those 100, everyone pays $10.80 and
+  nothing is listed.
+- **An exact split,** which has no sampling error. Raise `exact_up_to` for up to 20 diners, or give
+  labels for up to 40.
+- **More `orders`.** Four times as many halve the error, and take four times the time and memory. With
+  8,000, those 100 pay from $10.52 to $11.07. More subgroups are examined, so more may be listed.
+- **A larger `least_saving`** shortens the list, but mends nobody's share, and hides real savings that
+  are below it. Those 100 need $2.90 to clear the list.
 
 ## Running out of memory
 A split that runs out of memory aborts the program. To survive that, make the call inside `lunch_TRY`,
@@ -261,7 +277,8 @@ or the system's random numbers. The same arguments and prices therefore give the
 - They don't cover the generated C, or a C program that breaks the header's rules.
 
 ## What's only tested
-- That sampled shares come close to the exact ones, and that one recorded seed's haven't changed.
+- That sampled shares come close to the exact ones on menus with small jumps, and that some recorded
+  samples haven't changed. Nothing proves how close they come.
 - That the least saving changes nobody's share. The rules on shares above are proved for every least
   saving, but no claim compares two splits.
 - That a second split, with no tip, really does give shares that are within the tip and a cent. The

@@ -689,6 +689,31 @@ test "with no labels, exact mode asks in the order of counting in binary" {
   expect asked == List.filled_by(30, at => List.filled_by(5, diner => ((at + 1) >> diner) & 1 == 1))
 }
 
+// A hundred meals of 1200, with a tenth off from 100,000 of food. Exactly, each diner pays 1080.
+fn split_with_discount(options: Options) -> Split {
+  split(100, 108_000, options, group => {
+    food = 1200 * group.count(is_in => is_in)
+    if food >= 100_000 { food - food / 10 } else { food }
+  })
+}
+
+test "a jump in the price makes sampling as inaccurate as the README says" {
+  result = split_with_discount(Options {})
+  expect result.shares.min() == 1004 and result.shares.max() == 1121
+  expect result.breakaways.size == 14_167 and result.breakaways[0].saving == 289
+  expect result.breakaways.count(breakaway => breakaway.saving >= 50) == 5911
+}
+
+test "more orders reduce the error that a jump in the price makes" {
+  result = split_with_discount(Options { orders: 8000 })
+  expect result.shares.min() == 1052 and result.shares.max() == 1107
+}
+
+test "one label for all removes the error that a jump in the price makes" {
+  result = split_with_discount(Options { labels: [5; 100] })
+  expect result.shares == List.filled(100, 1080) and result.breakaways.is_empty()
+}
+
 test "there has to be a team number for each diner, which is checked after the labels" {
   options = Options { exact_up_to: each(16, 0), teams: List.filled(each(2, 4), 5) }
   expect split(3, 1000, options, _ => panic("priced")) fails :bad_teams
