@@ -66,7 +66,6 @@ pub proof fn fair_shares_move_little(
 
   all = everyone(kinds)
   all_are_below(all)
-  prove size_of(all) == kinds.size
   prove every diner, share in shares { -(tip + 1) <= share - others[diner] <= tip + 1 } by {
     added_moves_little(tipped, untipped, kinds, tip, all, diner, all.size)
     rounding.shares_stay_near(

@@ -31,12 +31,6 @@ proof fn total_moves_little(
 
   if orders > 0 {
     total_moves_little(tipped, untipped, kinds, bill, tip, seed, orders - 1, diner)
-    order = draw(seed, kinds.size, orders).order
-    prove every count in 0..=order.size {
-      0
-        <= cost(tipped, kinds, bill, order, count) - cost(untipped, kinds, bill - tip, order, count)
-        <= tip
-    }
   }
 }
 
