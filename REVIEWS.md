@@ -102,6 +102,8 @@ All of it was through the released C library.
 
 ### For the owner to decide
 The tickets or the toolchain's rules allow each of these, but README.md gives no clear warning.
+The owner has since settled them: 1 by letting no subgroup tip more than the whole group did, and 2 and
+3 in README.md.
 1. **A large voucher with a tip multiplies the shares.** Three diners have $14 meals, and diner 0 has a
    $40 gift card, which `price` takes off as README.md says. With no tip, the other two pay $7.67 and
    $7.66, and diner 0 gets $13.33. With an $8 tip, the bill is $10, the other two pay **$38.33 each**,
