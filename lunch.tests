@@ -1,21 +1,7 @@
-fn food_of(meals: [Int], group: [Bool]) -> Int {
-  var food = 0
-  for diner, is_in in group {
-    if is_in { food += meals[diner] }
-  }
-
-  food
-}
-
-// Delivery costs 600, and is free from 3000 of food.
-fn with_delivery(meals: [Int], group: [Bool]) -> Int {
-  food = food_of(meals, group)
-  if food < 3000 { food + 600 } else { food }
-}
-
-fn split_meals(meals: [Int]) -> Split {
-  bill = with_delivery(meals, List.filled(meals.size, true))
-  split(meals.size, bill, Options {}, group => with_delivery(meals, group))
+import ./tests/helpers {
+  FewDiners, FewLabels, FewOrders, Mode, PriceList, Questions, labels_from, listed_price,
+  record_failure, record_split, six_meals, split_meals, subgroup, thirty_meals, total_for,
+  with_delivery,
 }
 
 test "a delivery fee is shared evenly" {
@@ -54,7 +40,7 @@ test "a voucher that's only in the bill pays a diner who ordered nothing" {
 
 test "a voucher that's in the prices goes to the diner who could use it" {
   tip = each(0, 300)
-  result = split(2, 1500 + tip, Options { tip }, group => max(food_of([2000, 0], group) - 500, 0))
+  result = split(2, 1500 + tip, Options { tip }, group => max(total_for([2000, 0], group) - 500, 0))
   expect result.shares == [1500 + tip, 0]
 }
 
@@ -64,12 +50,7 @@ test "one diner pays the bill, and nothing is priced" {
 }
 
 test "exact mode prices each smaller group once" {
-  var asked = List<List<Bool>>()
-  result = split(5, 1000, Options {}, group => {
-    asked.push(group)
-    500
-  })
-
+  (result, asked) = record_split(5, 1000, Options {}, _ => 500)
   expect asked.size == 30 and Set.of(asked).size == 30 and result.examined == 30
   expect asked.all(group => group.size == 5 and group.has(true) and group.has(false))
 }
@@ -115,12 +96,8 @@ test "sampling begins just above the exact limit" {
 }
 
 fn sample_meals(meals: [Int], orders: Int, seed: u64) -> Split {
-  bill = with_delivery(meals, List.filled(meals.size, true))
-  options = Options { exact_up_to: 0, orders, seed }
-  split(meals.size, bill, options, group => with_delivery(meals, group))
+  split_meals(meals, Options { exact_up_to: 0, orders, seed })
 }
-
-const six_meals: List<Int> = [1450, 325, 900, 1200, 150, 775]
 
 test "a seed decides the sampled shares" {
   // These are recorded from a run. If they change, an old bill can't be split the same way again.
@@ -144,12 +121,7 @@ test "with no fees or deals, a large group's sampled shares are just their meals
 }
 
 test "sampling prices no subgroup twice, however often it comes up" {
-  var asked = List<List<Bool>>()
-  result = split(4, 1000, Options { exact_up_to: 0, orders: 500 }, group => {
-    asked.push(group)
-    500
-  })
-
+  (result, asked) = record_split(4, 1000, Options { exact_up_to: 0, orders: 500 }, _ => 500)
   expect asked.size == 14 and Set.of(asked).size == 14 and result.examined == 14
   expect asked.all(group => group.size == 4 and group.has(true) and group.has(false))
 }
@@ -181,10 +153,10 @@ test "a saving that's too large to report fails the split" {
 }
 
 test "a tip is shared by what people ate, and is no reason to leave" {
-  tipped = split(3, 3600, Options { tip: 600 }, group => food_of([2000, 1000, 0], group))
+  tipped = split(3, 3600, Options { tip: 600 }, group => total_for([2000, 1000, 0], group))
   expect tipped.shares == [2400, 1200, 0] and tipped.breakaways.is_empty()
 
-  only_in_bill = split(3, 3600, Options {}, group => food_of([2000, 1000, 0], group))
+  only_in_bill = split(3, 3600, Options {}, group => total_for([2000, 1000, 0], group))
   expect only_in_bill.shares == [2200, 1200, 200] and only_in_bill.breakaways.size == 6
 }
 
@@ -195,13 +167,13 @@ test "a subgroup would tip on its delivery fee too" {
 
 test "a large group with equal meals shares a tip equally" {
   meals = List.filled(40, 1200)
-  result = split(40, 56000, Options { tip: 8000 }, group => food_of(meals, group))
+  result = split(40, 56000, Options { tip: 8000 }, group => total_for(meals, group))
   expect result.method == :sampled
   expect result.shares == List.filled(40, 1400) and result.breakaways.is_empty()
 }
 
 test "a breakaway reports its tipped price" {
-  result = split(2, 330, Options { tip: 30 }, group => food_of([105, 104], group))
+  result = split(2, 330, Options { tip: 30 }, group => total_for([105, 104], group))
   expect result.shares == [166, 164]
   expect result.breakaways == [
     Breakaway { members: [true, false], price: 116, saving: 50 },
@@ -299,13 +271,9 @@ test "a negative answer is a refusal, even if it would be too large with a tip" 
 }
 
 test "a tipped price that's too large ends the split at once" {
-  var asked = 0
-  expect split(2, 200, Options { exact_up_to: each(0, 16), tip: 100 }, _ => {
-    asked += 1
-    Int.max_value() - 99
-  }) fails :too_large
-
-  expect asked == 1
+  options = Options { exact_up_to: each(0, 16), tip: 100 }
+  (problem, asked) = record_failure(2, 200, options, _ => Int.max_value() - 99)
+  expect problem == :too_large and asked.size == 1
 }
 
 test "the largest tipped price isn't refused" {
@@ -315,17 +283,17 @@ test "the largest tipped price isn't refused" {
 
 test "a saving of just the least saving is listed, and a smaller one isn't" {
   (least_saving, listed) = each((50, 2), (51, 0))
-  result = split(2, 330, Options { tip: 30, least_saving }, group => food_of([105, 104], group))
+  result = split(2, 330, Options { tip: 30, least_saving }, group => total_for([105, 104], group))
   expect result.shares == [166, 164] and result.breakaways.size == listed
 }
 
 test "a least saving leaves out what sampling error would list, and changes nothing else" {
   meals = List.filled(17, 1200)
-  in_full = split(17, 20400, Options {}, group => with_delivery(meals, group))
+  in_full = split_meals(meals)
   expect in_full.breakaways.size == 9041 and in_full.examined == 19_037
 
   for (least_saving, listed) in [(1, 9041), (25, 394), (42, 1), (43, 0)] {
-    result = split(17, 20400, Options { least_saving }, group => with_delivery(meals, group))
+    result = split_meals(meals, Options { least_saving })
     expect result == Split { ..in_full, breakaways: in_full.breakaways[..listed] }
   }
 }
@@ -335,18 +303,6 @@ test "a negative least saving is refused, once the tip has been checked" {
 
   both_bad = Options { tip: each(-1, 1001), least_saving: -1 }
   expect split(2, 1000, both_bad, _ => panic("priced")) fails :bad_tip
-}
-
-type FewDiners = Int where 1 <= it <= 5
-type FewOrders = Int where 1 <= it <= 12
-
-fn listed_price(prices: [u16], group: [Bool]) -> Int {
-  var at = 0
-  for is_in in group {
-    at = at * 2 + if is_in { 1 } else { 0 }
-  }
-
-  prices[at]
 }
 
 fn with_tip(answer: Int, tip: Int, bill: Int) -> Int {
@@ -359,18 +315,10 @@ fn with_tip(answer: Int, tip: Int, bill: Int) -> Int {
 test "any menu's split keeps the rules" (
   diners: FewDiners,
   bill: u16,
-  prices: [u16; 32],
-  is_exact: Bool,
-  orders: FewOrders,
-  seed: u64,
+  prices: PriceList,
+  mode: Mode,
 ) {
-  var asked = List<List<Bool>>()
-  options = Options { exact_up_to: if is_exact { 20 } else { 0 }, orders, seed }
-  result = split(diners, bill, options, group => {
-    asked.push(group)
-    listed_price(prices, group)
-  })
-
+  (result, asked) = record_split(diners, bill, mode.options(), group => listed_price(prices, group))
   expect result.shares.size == diners and result.shares.sum() == bill
   expect Set.of(asked).size == asked.size and result.examined == asked.size
 
@@ -390,13 +338,11 @@ test "a split with a tip is that of a tool that adds the tip itself" (
   diners: FewDiners,
   untipped: u16,
   tip: u16,
-  prices: [u16; 32],
-  is_exact: Bool,
-  orders: FewOrders,
-  seed: u64,
+  prices: PriceList,
+  mode: Mode,
 ) {
   bill = Int(untipped) + tip
-  options = Options { exact_up_to: if is_exact { 20 } else { 0 }, orders, seed }
+  options = mode.options()
   by_hand = split(diners, bill, options, group => with_tip(listed_price(prices, group), tip, bill))
   expect split(diners, bill, Options { ..options, tip }, group => listed_price(prices, group))
     == by_hand
@@ -407,13 +353,11 @@ test "a tip moves nobody's share by more than the tip, give or take a cent" (
   drawn_labels: [FewLabels; 5]?,
   untipped: u16,
   tip: u16,
-  prices: [u16; 32],
-  is_exact: Bool,
-  orders: FewOrders,
-  seed: u64,
+  prices: PriceList,
+  mode: Mode,
 ) {
-  labels = List.filled_by(diners, i => if drawn_labels is some(drawn) { Int(drawn[i]) } else { i })
-  options = Options { exact_up_to: if is_exact { 20 } else { 0 }, orders, seed, labels }
+  labels = labels_from(diners, drawn_labels)
+  options = Options { ..mode.options(), labels }
   without = split(diners, untipped, options, group => listed_price(prices, group))
 
   bill = Int(untipped) + tip
@@ -427,13 +371,11 @@ test "a least saving only drops the breakaways that would save less" (
   untipped: u16,
   tip: u16,
   least_saving: u16,
-  prices: [u16; 32],
-  is_exact: Bool,
-  orders: FewOrders,
-  seed: u64,
+  prices: PriceList,
+  mode: Mode,
 ) {
   bill = Int(untipped) + tip
-  var options = Options { exact_up_to: if is_exact { 20 } else { 0 }, orders, seed, tip }
+  var options = Options { ..mode.options(), tip }
   var expected = split(diners, bill, options, group => listed_price(prices, group))
   expected.breakaways.retain(breakaway => breakaway.saving >= least_saving)
 
@@ -441,7 +383,7 @@ test "a least saving only drops the breakaways that would save less" (
   expect split(diners, bill, options, group => listed_price(prices, group)) == expected
 }
 
-test "twins pay within a cent of each other" (bill: u16, prices: [u16; 32]) {
+test "twins pay within a cent of each other" (bill: u16, prices: PriceList) {
   // The price depends on how many of diners 1 and 3 there are, and not on which.
   shares = split(5, bill, Options {}, group => {
     listed_price(prices, [
@@ -458,12 +400,10 @@ test "twins pay within a cent of each other" (bill: u16, prices: [u16; 32]) {
 
 test "a diner who always adds the same pays just that, however few orders are sampled" (
   meal: u16,
-  prices: [u16; 32],
-  is_exact: Bool,
-  orders: FewOrders,
-  seed: u64,
+  prices: PriceList,
+  mode: Mode,
 ) {
-  options = Options { exact_up_to: if is_exact { 20 } else { 0 }, orders, seed }
+  options = mode.options()
   bill = Int(meal) + listed_price(prices, [true, true, true, true])
   shares = split(5, bill, options, group => {
     others = if group[1..].has(true) { listed_price(prices, group[1..]) } else { 0 }
@@ -473,42 +413,29 @@ test "a diner who always adds the same pays just that, however few orders are sa
   expect shares[0] == meal
 }
 
-fn subgroup(diners: Int, members: [Int]) -> List<Bool> {
-  List.filled_by(diners, diner => members.has(diner))
-}
-
 test "alike diners needn't be numbered together, and only which labels are equal matters" {
   (a, b) = each((7, -2), (Int.max_value(), Int.min_value()))
-  var asked = List<List<Bool>>()
-  result = split(3, 3300, Options { labels: [a, b, a] }, group => {
-    asked.push(group)
-    with_delivery([1500, 300, 1500], group)
-  })
-
+  options = Options { labels: [a, b, a] }
+  (result, asked) = record_split(3, 3300, options, group => with_delivery([1500, 300, 1500], group))
   expect result == Split { shares: [1400, 500, 1400], method: :exact, examined: 4, breakaways: [] }
   expect asked == [subgroup(3, [0]), subgroup(3, [0, 2]), subgroup(3, [1]), subgroup(3, [0, 1])]
 }
 
 test "a mix is listed once, as its first subgroup" {
   meals = [1600, 400, 1600, 400, 1600]
-  result = split(5, 5600, Options { labels: meals }, group => with_delivery(meals, group))
+  result = split_meals(meals, Options { labels: meals })
   expect result.shares == [1520, 520, 1520, 520, 1520] and result.examined == 10
   expect result.breakaways
     == [Breakaway { members: subgroup(5, [0, 1, 2, 3]), price: 4000, saving: 80 }]
 
-  apart = split(5, 5600, Options { labels: [4, 3, 2, 1, 0] }, group => with_delivery(meals, group))
+  apart = split_meals(meals, Options { labels: [4, 3, 2, 1, 0] })
   expect apart.shares == result.shares and apart.examined == 30 and apart.breakaways.size == 3
   expect apart == split_meals(meals)
 }
 
-fn split_three_dishes(exact_up_to: Int) -> Split {
-  meals = List.filled_by(30, diner => [1200, 900, 500][diner % 3])
-  options = Options { exact_up_to, tip: 5200, labels: meals }
-  split(30, 31200, options, group => with_delivery(meals, group))
-}
-
 test "thirty diners with three dishes are split exactly" {
-  result = split_three_dishes(each(16, 11))
+  options = Options { exact_up_to: each(16, 11), tip: 5200, labels: thirty_meals }
+  result = split_meals(thirty_meals, options)
   expect result.method == :exact and result.examined == 1329 and result.breakaways.size == 636
   expect result.shares == List.filled_by(30, diner => [1431, 1077, 612][diner % 3])
 
@@ -517,7 +444,7 @@ test "thirty diners with three dishes are split exactly" {
 }
 
 test "with too many mixes they're sampled, and alike diners pool their averages" {
-  result = split_three_dishes(10)
+  result = split_meals(thirty_meals, Options { exact_up_to: 10, tip: 5200, labels: thirty_meals })
   expect result.method == :sampled and result.examined == 961 and result.breakaways.size == 463
   expect result.shares == List.filled_by(30, diner => [1432, 1077, 611][diner % 3])
 }
@@ -525,12 +452,8 @@ test "with too many mixes they're sampled, and alike diners pool their averages"
 test "up to 40 diners are split exactly" {
   (diners, method) = each((17, Method.exact), (40, Method.exact), (41, Method.sampled))
   meals = List.filled(diners, 1200)
-  expect split(
-    diners,
-    1200 * diners,
-    Options { labels: meals },
-    group => with_delivery(meals, group),
-  ) == Split { shares: meals, method, examined: diners - 1, breakaways: [] }
+  expect split_meals(meals, Options { labels: meals })
+    == Split { shares: meals, method, examined: diners - 1, breakaways: [] }
 }
 
 test "sampling begins just above 2^exact_up_to mixes" {
@@ -548,7 +471,7 @@ test "a group is sampled even if its mixes are too many to count" {
 test "a spare cent goes to the first of those who are alike, so a first subgroup saves most" {
   (least_saving, listed) = each((0, 2), (2, 0))
   options = Options { least_saving, labels: [5, 5, 5] }
-  result = split(3, 2851, options, group => food_of([950, 950, 950], group))
+  result = split(3, 2851, options, group => total_for([950, 950, 950], group))
   expect result.shares == [951, 950, 950]
   expect result.breakaways
     == [
@@ -578,19 +501,9 @@ test "there has to be a label for each diner, which is checked after the least s
 test "with labels, a refusal or a tipped price that's too large still ends the split at once" {
   (answer, problem) = each((-1, Problem.unpriced), (Int.max_value(), Problem.too_large))
   options = Options { exact_up_to: each(16, 0), tip: each(1, 500), labels: [5, 5, 5] }
-  var asked = 0
-  _ = split(3, 1000, options, _ => {
-    asked += 1
-    answer
-  }) catch failure {
-    expect failure == problem and asked == 1
-    return
-  }
-
-  panic("the split should have failed")
+  (failure, asked) = record_failure(3, 1000, options, _ => answer)
+  expect failure == problem and asked.size == 1
 }
-
-type FewLabels = Int where 0 <= it <= 3
 
 // The subgroup that has the same mix, with the lowest-numbered diners of each label.
 fn first_like(labels: [Int], group: [Bool]) -> List<Bool> {
@@ -611,19 +524,14 @@ test "any labelled split keeps the rules" (
   untipped: u16,
   tip: u8,
   least_saving: u8,
-  prices: [u16; 32],
-  is_exact: Bool,
-  orders: FewOrders,
-  seed: u64,
+  prices: PriceList,
+  mode: Mode,
 ) {
-  labels = List.filled_by(diners, diner => Int(drawn_labels[diner]))
+  labels = labels_from(diners, drawn_labels)
   bill = Int(untipped) + tip
-  options = Options { exact_up_to: if is_exact { 20 } else { 0 }, orders, seed, tip, least_saving }
-  var asked = List<List<Bool>>()
-  result = split(diners, bill, Options { ..options, labels }, group => {
-    asked.push(group)
-    listed_price(prices, group)
-  })
+  options = Options { ..mode.options(), tip, least_saving }
+  (result, asked) =
+    record_split(diners, bill, Options { ..options, labels }, group => listed_price(prices, group))
 
   expect result.shares.sum() == bill and result.examined == asked.size
   for a in 0..diners {
@@ -633,14 +541,12 @@ test "any labelled split keeps the rules" (
   }
 
   // Without the labels, a tool that keeps their promise is asked about the same mixes.
-  var mixes = List<List<Bool>>()
-  unlabelled = split(diners, bill, options, group => {
-    mixes.push_unique(first_like(labels, group))
-    listed_price(prices, first_like(labels, group))
-  })
+  (unlabelled, groups_asked) =
+    record_split(diners, bill, options, group => listed_price(prices, first_like(labels, group)))
 
-  expect asked.sorted() == mixes.sorted()
-  if is_exact { expect result.shares == unlabelled.shares }
+  mixes = Set.of(groups_asked.map(group => first_like(labels, group)))
+  expect asked.sorted() == mixes.keys().sorted()
+  if mode.is_exact { expect result.shares == unlabelled.shares }
 
   // A mix is listed with the most that any of its subgroups would save.
   groups = List.filled_by(1 << diners, mask => List.filled_by(diners, i => (mask >> i) & 1 == 1))
@@ -648,7 +554,7 @@ test "any labelled split keeps the rules" (
   for members in asked {
     price = with_tip(listed_price(prices, members), tip, bill)
     same_mix = groups.filter(group => first_like(labels, group) == members)
-    paid = same_mix.map(group => food_of(result.shares, group)).max() else panic("it has one")
+    paid = same_mix.map(group => total_for(result.shares, group)).max() else panic("it has one")
     if paid - price >= max(Int(least_saving), 1) {
       expected.push(Breakaway { members, price, saving: paid - price })
     }
@@ -657,35 +563,28 @@ test "any labelled split keeps the rules" (
   expect result.breakaways == expected.sorted_by(breakaway => -breakaway.saving)
 }
 
+// With a few diners, some splits are within this limit and some aren't.
+type SmallLimit = Int where 1 <= it <= 5
+
 test "labels that are all different change no result and no question" (
   diners: FewDiners,
   first_label: i32,
   bill: u16,
-  prices: [u16; 32],
-  exact_up_to: FewDiners,
+  prices: PriceList,
+  exact_up_to: SmallLimit,
   orders: FewOrders,
   seed: u64,
 ) {
   outcomes = [[], List.filled_by(diners, diner => Int(first_label) ^ diner)].map(labels => {
-    var asked = List<List<Bool>>()
-    result = split(diners, bill, Options { exact_up_to, orders, seed, labels }, group => {
-      asked.push(group)
-      listed_price(prices, group)
-    })
-
-    (result, asked)
+    options = Options { exact_up_to, orders, seed, labels }
+    record_split(diners, bill, options, group => listed_price(prices, group))
   })
 
   expect outcomes[0] == outcomes[1]
 }
 
 test "with no labels, exact mode asks in the order of counting in binary" {
-  var asked = List<List<Bool>>()
-  _ = split(5, 1000, Options {}, group => {
-    asked.push(group)
-    500
-  })
-
+  (_, asked) = record_split(5, 1000, Options {}, _ => 500)
   expect asked == List.filled_by(30, at => List.filled_by(5, diner => ((at + 1) >> diner) & 1 == 1))
 }
 
@@ -722,48 +621,37 @@ test "there has to be a team number for each diner, which is checked after the l
   expect split(3, 1000, both_bad, _ => panic("priced")) fails :bad_labels
 }
 
-fn split_thirty(options: Options) -> Split {
-  meals = List.filled_by(30, diner => [1200, 900, 500][diner % 3])
-  split(30, 26000 + options.tip, options, group => with_delivery(meals, group))
-}
-
 const three_teams: List<Int> = List.filled_by(30, diner => diner % 3)
 const team_two: List<Bool> = three_teams.map(team => team == 2)
 
 test "a team that the sample misses is listed, and nobody's share changes" {
-  without = split_thirty(Options {})
+  without = split_meals(thirty_meals)
   expect without.examined == 49_927 and without.breakaways.size == 22_881
   expect without.breakaways[0].saving == 73
 
   breakaways = [Breakaway { members: team_two, price: 5000, saving: 90 }] + without.breakaways
-  expect split_thirty(Options { teams: three_teams })
+  expect split_meals(thirty_meals, Options { teams: three_teams })
     == Split { ..without, examined: 49_930, breakaways }
 }
 
 test "a team is only listed if it would save the least saving, but is examined anyway" {
   (least_saving, listed) = each((90, 1), (91, 0))
-  result = split_thirty(Options { least_saving, teams: three_teams })
+  result = split_meals(thirty_meals, Options { least_saving, teams: three_teams })
   expect result.examined == 49_930
   expect result.breakaways == [Breakaway { members: team_two, price: 5000, saving: 90 }][..listed]
 }
 
 test "a team's price is tipped" {
-  expect split_thirty(Options { tip: 5200, teams: three_teams }).breakaways[0]
+  expect split_meals(thirty_meals, Options { tip: 5200, teams: three_teams }).breakaways[0]
     == Breakaway { members: team_two, price: 6000, saving: 108 }
 }
 
 const team_meals: List<Int> = [1500, 1500, 1000, 1000, 1000, 1000]
-const two_teams: List<Int> = [9, -4, -4, 9, 9, -4]
 
 // Returns a split of `team_meals` over two orders, and the questions that it asked.
-fn split_six(options: Options) -> (Split, List<List<Bool>>) {
-  var asked = List<List<Bool>>()
-  result = split(6, 7000, Options { ..options, exact_up_to: 0, orders: 2 }, group => {
-    asked.push(group)
-    with_delivery(team_meals, group)
-  })
-
-  (result, asked)
+fn split_six(options: Options) -> (Split, Questions) {
+  two_orders = Options { ..options, exact_up_to: 0, orders: 2 }
+  record_split(6, 7000, two_orders, group => with_delivery(team_meals, group))
 }
 
 test "teams are asked about last, by their lowest diners, whatever their numbers are" {
@@ -791,16 +679,12 @@ test "a team that's refused, or too dear to tip, ends the split at once" {
 
   expect without.examined == 7
 
-  var asked = 0
-  _ = split(6, 7000 + tip, Options { ..options, teams: two_teams }, group => {
-    asked += 1
+  with_teams = Options { ..options, teams: [9, -4, -4, 9, 9, -4] }
+  (failure, asked) = record_failure(6, 7000 + tip, with_teams, group => {
     if group[3] { answer } else { with_delivery(team_meals, group) }
-  }) catch failure {
-    expect failure == problem and asked == 8
-    return
-  }
+  })
 
-  panic("the split should have failed")
+  expect failure == problem and asked.size == 8
 }
 
 test "a team of everyone isn't asked about" {
@@ -827,6 +711,10 @@ test "teams with the same mix take one question, about its first subgroup" {
 
 type FewTeams = Int where 0 <= it <= 4
 
+// These are low so that many splits are sampled, and their samples miss a team.
+type LowLimit = Int where 0 <= it <= 3
+type VeryFewOrders = Int where 1 <= it <= 5
+
 test "teams only add their own questions and breakaways, and none that would save is missed" (
   diners: FewDiners,
   drawn_teams: [FewTeams; 5],
@@ -834,40 +722,34 @@ test "teams only add their own questions and breakaways, and none that would sav
   untipped: u16,
   tip: u8,
   least_saving: u8,
-  prices: [u16; 32],
-  exact_up_to: FewLabels,
-  orders: FewDiners,
+  prices: PriceList,
+  exact_up_to: LowLimit,
+  orders: VeryFewOrders,
   seed: u64,
 ) {
   numbers = List.filled_by(diners, diner => Int(drawn_teams[diner]))
-  labels = List.filled_by(diners, i => if drawn_labels is some(drawn) { Int(drawn[i]) } else { i })
+  labels = labels_from(diners, drawn_labels)
   bill = Int(untipped) + tip
   var options = Options { exact_up_to, orders, seed, tip, least_saving, labels }
-  var questions = List<List<Bool>>(), asked = List<List<Bool>>()
-  var expected = split(diners, bill, options, group => {
-    questions.push(group)
-    listed_price(prices, group)
-  })
+  (without, usual) = record_split(diners, bill, options, group => listed_price(prices, group))
 
   options.teams = numbers
-  result = split(diners, bill, options, group => {
-    asked.push(group)
-    listed_price(prices, group)
-  })
+  (result, asked) = record_split(diners, bill, options, group => listed_price(prices, group))
 
+  var expected = without, questions = usual
   for own in numbers {
     team = numbers.map(number => number == own)
     if not team.has(false) { continue }
     members = first_like(labels, team)
     price = with_tip(listed_price(prices, members), tip, bill)
     least = max(Int(least_saving), 1)
-    if food_of(result.shares, team) - price >= least {
+    if total_for(result.shares, team) - price >= least {
       expect result.breakaways.any(breakaway => breakaway.members == members)
     }
 
     if questions.has(members) { continue }
     questions.push(members)
-    saving = food_of(expected.shares, members) - price
+    saving = total_for(expected.shares, members) - price
     if saving >= least {
       expected.breakaways.push(Breakaway { members, price, saving })
     }
