@@ -3,6 +3,7 @@ import ./tests/helpers {
   record_failure, record_split, six_meals, split_meals, subgroup, thirty_meals, total_for,
   with_delivery,
 }
+import ./tests/model { expected_breakaways, first_like, with_tip }
 
 test "a delivery fee is shared evenly" {
   expect split_meals([500, 700, 900]).shares == [700, 900, 1100]
@@ -305,33 +306,17 @@ test "a negative least saving is refused, once the tip has been checked" {
   expect split(2, 1000, both_bad, _ => panic("priced")) fails :bad_tip
 }
 
-fn with_tip(answer: Int, tip: Int, bill: Int) -> Int {
-  subtotal = bill - tip
-  if answer >= subtotal { return answer + tip }
-  scaled = answer * bill
-  scaled / subtotal + if 2 * (scaled % subtotal) >= subtotal { 1 } else { 0 }
-}
-
 test "any menu's split keeps the rules" (
   diners: FewDiners,
   bill: u16,
   prices: PriceList,
   mode: Mode,
 ) {
-  (result, asked) = record_split(diners, bill, mode.options(), group => listed_price(prices, group))
+  options = mode.options()
+  (result, asked) = record_split(diners, bill, options, group => listed_price(prices, group))
   expect result.shares.size == diners and result.shares.sum() == bill
   expect Set.of(asked).size == asked.size and result.examined == asked.size
-
-  var expected = List<Breakaway>()
-  for members in asked {
-    price = listed_price(prices, members)
-    paid = List.filled_by(diners, i => if members[i] { result.shares[i] } else { 0 }).sum()
-    if price < paid {
-      expected.push(Breakaway { members, price, saving: paid - price })
-    }
-  }
-
-  expect result.breakaways == expected.sorted_by(breakaway => -breakaway.saving)
+  expect result.breakaways == expected_breakaways(asked, result.shares, bill, options, prices)
 }
 
 test "a split with a tip is that of a tool that adds the tip itself" (
@@ -505,19 +490,6 @@ test "with labels, a refusal or a tipped price that's too large still ends the s
   expect failure == problem and asked.size == 1
 }
 
-// The subgroup that has the same mix, with the lowest-numbered diners of each label.
-fn first_like(labels: [Int], group: [Bool]) -> List<Bool> {
-  var first = List.filled(group.size, false)
-  for diner, is_in in group {
-    if not is_in { continue }
-    var stand_in = 0
-    while first[stand_in] or labels[stand_in] != labels[diner] { stand_in += 1 }
-    first[stand_in] = true
-  }
-
-  first
-}
-
 test "any labelled split keeps the rules" (
   diners: FewDiners,
   drawn_labels: [FewLabels; 5],
@@ -529,11 +501,11 @@ test "any labelled split keeps the rules" (
 ) {
   labels = labels_from(diners, drawn_labels)
   bill = Int(untipped) + tip
-  options = Options { ..mode.options(), tip, least_saving }
-  (result, asked) =
-    record_split(diners, bill, Options { ..options, labels }, group => listed_price(prices, group))
+  options = Options { ..mode.options(), tip, least_saving, labels }
+  (result, asked) = record_split(diners, bill, options, group => listed_price(prices, group))
 
   expect result.shares.sum() == bill and result.examined == asked.size
+  expect result.breakaways == expected_breakaways(asked, result.shares, bill, options, prices)
   for a in 0..diners {
     for b in a..diners {
       if labels[a] == labels[b] { expect 0 <= result.shares[a] - result.shares[b] <= 1 }
@@ -541,26 +513,16 @@ test "any labelled split keeps the rules" (
   }
 
   // Without the labels, a tool that keeps their promise is asked about the same mixes.
-  (unlabelled, groups_asked) =
-    record_split(diners, bill, options, group => listed_price(prices, first_like(labels, group)))
+  (unlabelled, groups_asked) = record_split(
+    diners,
+    bill,
+    Options { ..options, labels: [] },
+    group => { listed_price(prices, first_like(labels, group)) },
+  )
 
   mixes = Set.of(groups_asked.map(group => first_like(labels, group)))
   expect asked.sorted() == mixes.keys().sorted()
   if mode.is_exact { expect result.shares == unlabelled.shares }
-
-  // A mix is listed with the most that any of its subgroups would save.
-  groups = List.filled_by(1 << diners, mask => List.filled_by(diners, i => (mask >> i) & 1 == 1))
-  var expected = List<Breakaway>()
-  for members in asked {
-    price = with_tip(listed_price(prices, members), tip, bill)
-    same_mix = groups.filter(group => first_like(labels, group) == members)
-    paid = same_mix.map(group => total_for(result.shares, group)).max() else panic("it has one")
-    if paid - price >= max(Int(least_saving), 1) {
-      expected.push(Breakaway { members, price, saving: paid - price })
-    }
-  }
-
-  expect result.breakaways == expected.sorted_by(breakaway => -breakaway.saving)
 }
 
 // With a few diners, some splits are within this limit and some aren't.
@@ -736,25 +698,20 @@ test "teams only add their own questions and breakaways, and none that would sav
   options.teams = numbers
   (result, asked) = record_split(diners, bill, options, group => listed_price(prices, group))
 
-  var expected = without, questions = usual
+  var questions = copy usual
   for own in numbers {
     team = numbers.map(number => number == own)
     if not team.has(false) { continue }
     members = first_like(labels, team)
-    price = with_tip(listed_price(prices, members), tip, bill)
-    least = max(Int(least_saving), 1)
-    if total_for(result.shares, team) - price >= least {
-      expect result.breakaways.any(breakaway => breakaway.members == members)
-    }
+    questions.push_unique(members)
 
-    if questions.has(members) { continue }
-    questions.push(members)
-    saving = total_for(expected.shares, members) - price
-    if saving >= least {
-      expected.breakaways.push(Breakaway { members, price, saving })
+    price = with_tip(listed_price(prices, members), tip, bill)
+    if total_for(result.shares, team) - price >= max(Int(least_saving), 1) {
+      expect result.breakaways.any(breakaway => breakaway.members == members)
     }
   }
 
-  expected.breakaways.sort_by(breakaway => -breakaway.saving)
-  expect asked == questions and result == Split { ..expected, examined: questions.size }
+  expect without.breakaways == expected_breakaways(usual, without.shares, bill, options, prices)
+  breakaways = expected_breakaways(questions, without.shares, bill, options, prices)
+  expect asked == questions and result == Split { ..without, examined: questions.size, breakaways }
 }
