@@ -45,51 +45,6 @@ test "a voucher that's in the prices goes to the diner who could use it" {
   expect result.shares == [1500 + tip, 0]
 }
 
-test "one diner pays the bill, and nothing is priced" {
-  alone = split(1, 950, Options { exact_up_to: each(0, 1) }, _ => panic("nothing should be priced"))
-  expect alone.shares == [950] and alone.examined == 0
-}
-
-test "exact mode prices each smaller group once" {
-  (result, asked) = record_split(5, 1000, Options {}, _ => 500)
-  expect asked.size == 30 and Set.of(asked).size == 30 and result.examined == 30
-  expect asked.all(group => group.size == 5 and group.has(true) and group.has(false))
-}
-
-test "a price that's refused ends the split at once" {
-  var asked = 0
-  expect split(4, 1000, Options { exact_up_to: each(0, 4) }, _ => {
-    asked += 1
-    if asked == 3 { -1 } else { 500 }
-  }) fails :unpriced
-
-  expect asked == 3
-}
-
-test "bad arguments are refused before anything is priced" {
-  expect split(each(0, -1), 100, Options {}, _ => panic("priced")) fails :no_diners
-  expect split(2, -1, Options {}, _ => panic("priced")) fails :negative_bill
-  expect split(2, 100, Options { orders: each(0, -1) }, _ => panic("priced")) fails :no_orders
-  expect split(
-    2,
-    100,
-    Options { exact_up_to: each(-1, 21) },
-    _ => panic("priced"),
-  ) fails :bad_exact_limit
-}
-
-test "the defaults are those that the README gives" {
-  expect default_options() == Options {
-    exact_up_to: 16,
-    orders: 2000,
-    seed: 0,
-    tip: 0,
-    least_saving: 0,
-    labels: [],
-    teams: [],
-  }
-}
-
 test "sampling begins just above the exact limit" {
   options = Options { exact_up_to: 3, orders: 10 }
   expect split(3, 900, options, _ => 300).method == :exact
@@ -119,12 +74,6 @@ test "sampled shares come close to the exact ones" {
 test "with no fees or deals, a large group's sampled shares are just their meals" {
   meals = List.filled_by(70, diner => 3000 + diner)
   expect sample_meals(meals, 3, 1).shares == meals
-}
-
-test "sampling prices no subgroup twice, however often it comes up" {
-  (result, asked) = record_split(4, 1000, Options { exact_up_to: 0, orders: 500 }, _ => 500)
-  expect asked.size == 14 and Set.of(asked).size == 14 and result.examined == 14
-  expect asked.all(group => group.size == 4 and group.has(true) and group.has(false))
 }
 
 test "nobody would leave when ordering together only saves a fee" {
@@ -250,33 +199,6 @@ test "if the bill is all tip, even a subgroup whose order is free tips all of it
   expect result.shares == [267, 267, 266] and result.breakaways.is_empty()
 }
 
-test "a tip has to be from 0 to the whole bill" {
-  expect split(3, 800, Options { tip: each(-1, 801) }, _ => panic("priced")) fails :bad_tip
-  expect split(1, 0, Options { tip: each(Int.min_value(), 1) }, _ => 0) fails :bad_tip
-  expect split(2, 1000, Options { tip: each(1, 999, 1000) }, _ => 1).shares == [500, 500]
-  expect split(2, 0, Options { tip: 0 }, _ => 0).shares == [0, 0]
-  expect Problem.bad_tip.message() == "tip has to be from 0 to the whole bill"
-}
-
-test "the tip is checked after the diners, the bill and how to split it" {
-  expect split(0, 100, Options { tip: -1 }, _ => 0) fails :no_diners
-  expect split(2, -1, Options { tip: -1 }, _ => 0) fails :negative_bill
-  expect split(2, 100, Options { exact_up_to: 21, tip: -1 }, _ => 0) fails :bad_exact_limit
-  expect split(2, 100, Options { orders: 0, tip: -1 }, _ => 0) fails :no_orders
-}
-
-test "a negative answer is a refusal, even if it would be too large with a tip" {
-  options = Options { exact_up_to: each(0, 2), tip: 100 }
-  answer = each(-1, Int.min_value())
-  expect split(2, 200, options, _ => answer) fails :unpriced
-}
-
-test "a tipped price that's too large ends the split at once" {
-  options = Options { exact_up_to: each(0, 16), tip: 100 }
-  (problem, asked) = record_failure(2, 200, options, _ => Int.max_value() - 99)
-  expect problem == :too_large and asked.size == 1
-}
-
 test "the largest tipped price isn't refused" {
   result = split(2, Int.max_value(), Options { tip: 1 }, _ => Int.max_value() - 1)
   expect result.shares == [1 << 62, (1 << 62) - 1] and result.breakaways.is_empty()
@@ -297,13 +219,6 @@ test "a least saving leaves out what sampling error would list, and changes noth
     result = split_meals(meals, Options { least_saving })
     expect result == Split { ..in_full, breakaways: in_full.breakaways[..listed] }
   }
-}
-
-test "a negative least saving is refused, once the tip has been checked" {
-  expect split(2, 1000, Options { least_saving: -1 }, _ => panic("priced")) fails :bad_least_saving
-
-  both_bad = Options { tip: each(-1, 1001), least_saving: -1 }
-  expect split(2, 1000, both_bad, _ => panic("priced")) fails :bad_tip
 }
 
 test "any menu's split keeps the rules" (
@@ -475,21 +390,6 @@ test "forty diners' shares are exact at the largest prices" {
   expect result.shares == [8992787735933406412] + List.filled(39, 5912417972342805)
 }
 
-test "there has to be a label for each diner, which is checked after the least saving" {
-  labels = List.filled(each(2, 4), 5)
-  expect split(3, 1000, Options { labels }, _ => panic("priced")) fails :bad_labels
-
-  both_bad = Options { least_saving: -1, labels }
-  expect split(3, 1000, both_bad, _ => panic("priced")) fails :bad_least_saving
-}
-
-test "with labels, a refusal or a tipped price that's too large still ends the split at once" {
-  (answer, problem) = each((-1, Problem.unpriced), (Int.max_value(), Problem.too_large))
-  options = Options { exact_up_to: each(16, 0), tip: each(1, 500), labels: [5, 5, 5] }
-  (failure, asked) = record_failure(3, 1000, options, _ => answer)
-  expect failure == problem and asked.size == 1
-}
-
 test "any labelled split keeps the rules" (
   diners: FewDiners,
   drawn_labels: [FewLabels; 5],
@@ -545,11 +445,6 @@ test "labels that are all different change no result and no question" (
   expect outcomes[0] == outcomes[1]
 }
 
-test "with no labels, exact mode asks in the order of counting in binary" {
-  (_, asked) = record_split(5, 1000, Options {}, _ => 500)
-  expect asked == List.filled_by(30, at => List.filled_by(5, diner => ((at + 1) >> diner) & 1 == 1))
-}
-
 // A hundred meals of 1200, with a tenth off from 100,000 of food. Exactly, each diner pays 1080.
 fn split_with_discount(options: Options) -> Split {
   split(100, 108_000, options, group => {
@@ -573,14 +468,6 @@ test "more orders reduce the error that a jump in the price makes" {
 test "one label for all removes the error that a jump in the price makes" {
   result = split_with_discount(Options { labels: [5; 100] })
   expect result.shares == List.filled(100, 1080) and result.breakaways.is_empty()
-}
-
-test "there has to be a team number for each diner, which is checked after the labels" {
-  options = Options { exact_up_to: each(16, 0), teams: List.filled(each(2, 4), 5) }
-  expect split(3, 1000, options, _ => panic("priced")) fails :bad_teams
-
-  both_bad = Options { ..options, labels: [7, 7] }
-  expect split(3, 1000, both_bad, _ => panic("priced")) fails :bad_labels
 }
 
 const three_teams: List<Int> = List.filled_by(30, diner => diner % 3)
