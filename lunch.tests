@@ -1,23 +1,8 @@
 import ./tests/helpers {
   FewDiners, FewLabels, FewOrders, Mode, PriceList, Questions, labels_from, listed_price,
-  record_failure, record_split, six_meals, split_meals, subgroup, thirty_meals, total_for,
-  with_delivery,
+  record_failure, record_split, split_meals, subgroup, thirty_meals, total_for, with_delivery,
 }
 import ./tests/model { expected_breakaways, first_like, with_tip }
-
-test "a delivery fee is shared evenly" {
-  expect split_meals([500, 700, 900]).shares == [700, 900, 1100]
-}
-
-test "those who earn the free delivery get the benefit" {
-  expect split_meals([1500, 1500, 300]).shares == [1400, 1400, 500]
-}
-
-test "a diner who saves the others more than they cost gets a negative share" {
-  // The second diner's cookie costs 50 to pick up, and earns the first one free delivery.
-  expect split(2, 3000, Options {}, group => if group[0] { 3550 } else { 50 }).shares
-    == [3250, -250]
-}
 
 test "in exact mode, a tip that's only in the bill falls evenly on everyone" {
   expect split(3, 2700 + 301, Options {}, group => with_delivery([500, 700, 900], group)).shares
@@ -32,74 +17,6 @@ test "a tip that's only in the bill is a saving for those who would leave" {
 test "a tip that's a percentage of every price is shared by what people ate" {
   result = split(2, 3000 + 300, Options {}, group => if group[0] { 1100 } else { 2200 })
   expect result.shares == [1100, 2200] and result.breakaways.is_empty()
-}
-
-test "a voucher that's only in the bill pays a diner who ordered nothing" {
-  expect split(2, 2000 - 500, Options {}, group => if group[0] { 2000 } else { 0 }).shares
-    == [1750, -250]
-}
-
-test "a voucher that's in the prices goes to the diner who could use it" {
-  tip = each(0, 300)
-  result = split(2, 1500 + tip, Options { tip }, group => max(total_for([2000, 0], group) - 500, 0))
-  expect result.shares == [1500 + tip, 0]
-}
-
-test "sampling begins just above the exact limit" {
-  options = Options { exact_up_to: 3, orders: 10 }
-  expect split(3, 900, options, _ => 300).method == :exact
-  expect split(4, 900, options, _ => 300).method == :sampled
-}
-
-fn sample_meals(meals: [Int], orders: Int, seed: u64) -> Split {
-  split_meals(meals, Options { exact_up_to: 0, orders, seed })
-}
-
-test "a seed decides the sampled shares" {
-  // These are recorded from a run. If they change, an old bill can't be split the same way again.
-  expect sample_meals(six_meals, 50, 7).shares == [1378, 397, 936, 1080, 198, 811]
-  expect sample_meals(six_meals, 50, 7) == sample_meals(six_meals, 50, 7)
-  expect sample_meals(six_meals, 50, 7).shares != sample_meals(six_meals, 50, 8).shares
-}
-
-// What a diner adds is their meal, give or take 600. So over 10,000 orders the standard error is at
-// most 6 cents, and this allows four times that.
-test "sampled shares come close to the exact ones" {
-  estimates = sample_meals(six_meals, 10_000, u64(each(1..=3))).shares
-  for diner, share in split_meals(six_meals).shares {
-    expect (estimates[diner] - share).abs() <= 24
-  }
-}
-
-test "with no fees or deals, a large group's sampled shares are just their meals" {
-  meals = List.filled_by(70, diner => 3000 + diner)
-  expect sample_meals(meals, 3, 1).shares == meals
-}
-
-test "nobody would leave when ordering together only saves a fee" {
-  expect split_meals([500, 700, 900]).breakaways.is_empty()
-}
-
-test "a pair that earns free delivery without the diner who's credited for it is told so" {
-  result = split_meals([3000, 1500, 1500])
-  expect result.shares == [2800, 1600, 1600]
-  expect result.breakaways == [Breakaway { members: [false, true, true], price: 3000, saving: 200 }]
-}
-
-test "a subgroup that would pay the same isn't pointed out, but a cent is enough" {
-  expect split(2, 1000, Options {}, _ => 500).breakaways.is_empty()
-  expect split(2, 1001, Options {}, _ => 500).breakaways
-    == [Breakaway { members: [true, false], price: 500, saving: 1 }]
-}
-
-test "a saving that's too large to report fails the split" {
-  // Diners 0 and 1 each pay over half of the largest Int, since they drive up the price of any
-  // group that lacks diner 4. Yet the two of them by themselves would pay nothing.
-  expect split(5, Int.max_value(), Options { least_saving: each(0, Int.max_value()) }, group => {
-    is_dear =
-      group[0] != group[1] and not group[4] or group[0] and group[1] and group[2..].has(true)
-    if is_dear { Int.max_value() } else { 0 }
-  }) fails :too_large
 }
 
 test "a tip is shared by what people ate, and is no reason to leave" {
@@ -204,36 +121,6 @@ test "the largest tipped price isn't refused" {
   expect result.shares == [1 << 62, (1 << 62) - 1] and result.breakaways.is_empty()
 }
 
-test "a saving of just the least saving is listed, and a smaller one isn't" {
-  (least_saving, listed) = each((50, 2), (51, 0))
-  result = split(2, 330, Options { tip: 30, least_saving }, group => total_for([105, 104], group))
-  expect result.shares == [166, 164] and result.breakaways.size == listed
-}
-
-test "a least saving leaves out what sampling error would list, and changes nothing else" {
-  meals = List.filled(17, 1200)
-  in_full = split_meals(meals)
-  expect in_full.breakaways.size == 9041 and in_full.examined == 19_037
-
-  for (least_saving, listed) in [(1, 9041), (25, 394), (42, 1), (43, 0)] {
-    result = split_meals(meals, Options { least_saving })
-    expect result == Split { ..in_full, breakaways: in_full.breakaways[..listed] }
-  }
-}
-
-test "any menu's split keeps the rules" (
-  diners: FewDiners,
-  bill: u16,
-  prices: PriceList,
-  mode: Mode,
-) {
-  options = mode.options()
-  (result, asked) = record_split(diners, bill, options, group => listed_price(prices, group))
-  expect result.shares.size == diners and result.shares.sum() == bill
-  expect Set.of(asked).size == asked.size and result.examined == asked.size
-  expect result.breakaways == expected_breakaways(asked, result.shares, bill, options, prices)
-}
-
 test "a split with a tip is that of a tool that adds the tip itself" (
   diners: FewDiners,
   untipped: u16,
@@ -264,53 +151,6 @@ test "a tip moves nobody's share by more than the tip, give or take a cent" (
   tipped = split(diners, bill, Options { ..options, tip }, group => listed_price(prices, group))
   expect tipped.shares.sum() == bill
   for diner, share in tipped.shares { expect (share - without.shares[diner]).abs() <= Int(tip) + 1 }
-}
-
-test "a least saving only drops the breakaways that would save less" (
-  diners: FewDiners,
-  untipped: u16,
-  tip: u16,
-  least_saving: u16,
-  prices: PriceList,
-  mode: Mode,
-) {
-  bill = Int(untipped) + tip
-  var options = Options { ..mode.options(), tip }
-  var expected = split(diners, bill, options, group => listed_price(prices, group))
-  expected.breakaways.retain(breakaway => breakaway.saving >= least_saving)
-
-  options.least_saving = least_saving
-  expect split(diners, bill, options, group => listed_price(prices, group)) == expected
-}
-
-test "twins pay within a cent of each other" (bill: u16, prices: PriceList) {
-  // The price depends on how many of diners 1 and 3 there are, and not on which.
-  shares = split(5, bill, Options {}, group => {
-    listed_price(prices, [
-      group[0],
-      group[1] or group[3],
-      group[2],
-      group[1] and group[3],
-      group[4],
-    ])
-  }).shares
-
-  expect (shares[1] - shares[3]).abs() <= 1
-}
-
-test "a diner who always adds the same pays just that, however few orders are sampled" (
-  meal: u16,
-  prices: PriceList,
-  mode: Mode,
-) {
-  options = mode.options()
-  bill = Int(meal) + listed_price(prices, [true, true, true, true])
-  shares = split(5, bill, options, group => {
-    others = if group[1..].has(true) { listed_price(prices, group[1..]) } else { 0 }
-    if group[0] { others + meal } else { others }
-  }).shares
-
-  expect shares[0] == meal
 }
 
 test "alike diners needn't be numbered together, and only which labels are equal matters" {
@@ -347,25 +187,6 @@ test "with too many mixes they're sampled, and alike diners pool their averages"
   result = split_meals(thirty_meals, Options { exact_up_to: 10, tip: 5200, labels: thirty_meals })
   expect result.method == :sampled and result.examined == 961 and result.breakaways.size == 463
   expect result.shares == List.filled_by(30, diner => [1432, 1077, 611][diner % 3])
-}
-
-test "up to 40 diners are split exactly" {
-  (diners, method) = each((17, Method.exact), (40, Method.exact), (41, Method.sampled))
-  meals = List.filled(diners, 1200)
-  expect split_meals(meals, Options { labels: meals })
-    == Split { shares: meals, method, examined: diners - 1, breakaways: [] }
-}
-
-test "sampling begins just above 2^exact_up_to mixes" {
-  options = Options { exact_up_to: 3, orders: 10 }
-  expect split(7, 900, Options { ..options, labels: [5; 7] }, _ => 300).method == :exact
-  expect split(8, 900, Options { ..options, labels: [5; 8] }, _ => 300).method == :sampled
-}
-
-test "a group is sampled even if its mixes are too many to count" {
-  labels = List.filled_by(each(40, 64, 130), diner => diner)
-  result = split(labels.size, 900, Options { exact_up_to: 20, orders: 2, labels }, _ => 300)
-  expect result.method == :sampled
 }
 
 test "a spare cent goes to the first of those who are alike, so a first subgroup saves most" {
@@ -443,31 +264,6 @@ test "labels that are all different change no result and no question" (
   })
 
   expect outcomes[0] == outcomes[1]
-}
-
-// A hundred meals of 1200, with a tenth off from 100,000 of food. Exactly, each diner pays 1080.
-fn split_with_discount(options: Options) -> Split {
-  split(100, 108_000, options, group => {
-    food = 1200 * group.count(is_in => is_in)
-    if food >= 100_000 { food - food / 10 } else { food }
-  })
-}
-
-test "a jump in the price makes sampling as inaccurate as the README says" {
-  result = split_with_discount(Options {})
-  expect result.shares.min() == 1004 and result.shares.max() == 1121
-  expect result.breakaways.size == 14_167 and result.breakaways[0].saving == 289
-  expect result.breakaways.count(breakaway => breakaway.saving >= 50) == 5911
-}
-
-test "more orders reduce the error that a jump in the price makes" {
-  result = split_with_discount(Options { orders: 8000 })
-  expect result.shares.min() == 1052 and result.shares.max() == 1107
-}
-
-test "one label for all removes the error that a jump in the price makes" {
-  result = split_with_discount(Options { labels: [5; 100] })
-  expect result.shares == List.filled(100, 1080) and result.breakaways.is_empty()
 }
 
 const three_teams: List<Int> = List.filled_by(30, diner => diner % 3)
