@@ -2,6 +2,7 @@
 
 import ../lunch { Options, default_options, split }
 import ../problem { Problem }
+import ./helpers { record_failure }
 
 test "the defaults are those that the README gives" {
   expect default_options() == Options {
@@ -25,6 +26,17 @@ test "bad arguments are refused before anything is priced" {
     Options { exact_up_to: each(-1, 21) },
     _ => panic("priced"),
   ) fails :bad_exact_limit
+}
+
+test "the diners are checked first, then the bill, and then the exact limit" {
+  (diners, bill, problem) = each(
+    (0, -1, Problem.no_diners),
+    (2, -1, Problem.negative_bill),
+    (2, 100, Problem.bad_exact_limit),
+  )
+
+  (failure, asked) = record_failure(diners, bill, Options { exact_up_to: 21, orders: 0 }, _ => 0)
+  expect failure == problem and asked.is_empty()
 }
 
 test "a tip has to be from 0 to the whole bill" {
@@ -63,4 +75,13 @@ test "there has to be a team number for each diner, which is checked after the l
 
   both_bad = Options { ..options, labels: [7, 7] }
   expect split(3, 1000, both_bad, _ => panic("priced")) fails :bad_labels
+}
+
+test "each problem has a message of its own" {
+  expect Problem.unpriced.message() == "a subgroup couldn't be priced"
+  expect Problem.too_large.message()
+    == "a subgroup's tipped price or saving doesn't fit in a signed 64-bit number"
+
+  messages = Set<Text>.of(Problem.all.map(problem => "{problem.message()}"))
+  expect Problem.all.size == 10 and messages.size == 10
 }

@@ -7,6 +7,10 @@ pub fn subgroup(diners: Int, members: [Int]) -> List<Bool> {
   List.filled_by(diners, diner => members.has(diner))
 }
 
+pub fn subgroups(diners: Int, member_lists: [List<Int>]) -> List<List<Bool>> {
+  member_lists.map(members => subgroup(diners, members))
+}
+
 // Adds up the members' amounts, which may be their meals or their shares.
 pub fn total_for(amounts: [Int], group: [Bool]) -> Int {
   var total = 0

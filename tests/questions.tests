@@ -2,7 +2,7 @@
 
 import ../lunch { Options, split }
 import ../problem { Problem }
-import ./helpers { record_failure, record_split }
+import ./helpers { record_failure, record_split, six_meals, subgroups, with_delivery }
 
 test "one diner pays the bill, and nothing is priced" {
   alone = split(1, 950, Options { exact_up_to: each(0, 1) }, _ => panic("nothing should be priced"))
@@ -24,6 +24,13 @@ test "sampling prices no subgroup twice, however often it comes up" {
 test "with no labels, exact mode asks in the order of counting in binary" {
   (_, asked) = record_split(5, 1000, Options {}, _ => 500)
   expect asked == List.filled_by(30, at => List.filled_by(5, diner => ((at + 1) >> diner) & 1 == 1))
+}
+
+test "a sample asks about each subgroup that forms as the diners join" {
+  options = Options { exact_up_to: 0, orders: 1, seed: u64.max_value() }
+  (result, asked) = record_split(6, 4800, options, group => with_delivery(six_meals, group))
+  expect asked == subgroups(6, [[0], [0, 1], [0, 1, 4], [0, 1, 2, 4], [0, 1, 2, 4, 5]])
+  expect result.shares == [2050, 325, 900, 1200, 150, 175] and result.breakaways.is_empty()
 }
 
 test "a price that's refused ends the split at once" {

@@ -5,12 +5,11 @@ import ../lunch { Options, Split, split }
 import ../problem { Problem }
 import ./helpers {
   FewDiners, FewLabels, PriceList, Questions, labels_from, listed_price, record_failure,
-  record_split, split_meals, subgroup, thirty_meals, total_for, with_delivery,
+  record_split, six_meals, split_meals, subgroup, subgroups, thirty_meals, total_for, with_delivery,
 }
 import ./model { expected_breakaways, first_like, with_tip }
 
 const three_teams: List<Int> = List.filled_by(30, diner => diner % 3)
-
 const team_two: List<Bool> = three_teams.map(team => team == 2)
 
 test "a team that the sample misses is listed, and nobody's share changes" {
@@ -76,11 +75,31 @@ test "a team that's refused, or too dear to tip, ends the split at once" {
   expect failure == problem and asked.size == 8
 }
 
+test "a team's saving that's too large to report fails the split" {
+  most = Int.max_value()
+  dear = subgroups(4, [[1], [0, 1, 3]])
+  options = Options { exact_up_to: 0, orders: 1 }
+  without = split(4, 0, options, group => if dear.has(group) { most } else { 0 })
+  expect without.shares == [-most, most, -most, most] and without.breakaways.is_empty()
+
+  with_teams = Options { ..options, teams: [0, 1, 0, 1] }
+  (problem, asked) =
+    record_failure(4, 0, with_teams, group => if dear.has(group) { most } else { 0 })
+  expect problem == :too_large and asked.size == 5
+}
+
 test "a team of everyone isn't asked about" {
   expect split_six(Options { teams: [5; 6] }) == split_six(Options {})
 
   alone = Options { exact_up_to: each(0, 1), teams: [5] }
   expect split(1, 950, alone, _ => panic("priced")).shares == [950]
+}
+
+test "a team of one is asked about like any other" {
+  options = Options { exact_up_to: 0, orders: 1, seed: u64.max_value(), teams: [0, 1, 2, 3, 4, 5] }
+  (result, asked) = record_split(6, 4800, options, group => with_delivery(six_meals, group))
+  expect asked[5..] == subgroups(6, [[1], [2], [3], [4], [5]]) and result.examined == 10
+  expect result.shares == [2050, 325, 900, 1200, 150, 175] and result.breakaways.is_empty()
 }
 
 test "a team that the sample has met isn't asked about or listed again" {
@@ -96,6 +115,34 @@ test "teams with the same mix take one question, about its first subgroup" {
 
   // {0, 4} and {1, 3} have the mix of {0, 2}, and the sample has met that of {2, 5}.
   expect usual.has(subgroup(6, [2, 3])) and asked == usual + [subgroup(6, [0, 2])]
+}
+
+test "the labels can be the teams too" {
+  meals = [1600, 400, 1600, 400, 1600]
+  numbers = [7, 2, 7, 2, 7]
+  options = Options { exact_up_to: 0, orders: 1, labels: numbers, teams: numbers }
+  (result, asked) = record_split(5, 5600, options, group => with_delivery(meals, group))
+  expect asked == subgroups(5, [[1], [0, 1], [0, 1, 2], [0, 1, 2, 4], [0, 2, 4], [1, 3]])
+  expect result.shares == [1400, 700, 1400, 700, 1400] and result.breakaways.is_empty()
+}
+
+// Diner 0's voucher covers all the food, so the bill is all tip.
+fn split_with_voucher(options: Options) -> (Split, Questions) {
+  all = Options { ..options, tip: 1000, labels: [1, 2, 3, 2, 3, 3], teams: [4, 8, 4, 8, 4, 8] }
+  record_split(6, 1000, all, group => {
+    food = total_for([1400, 1400, 900, 1400, 900, 900], group)
+    if group[0] { max(food - 6900, 0) } else { food }
+  })
+}
+
+test "teams, labels, a voucher and a tip work together in either mode" {
+  (exact, _) = split_with_voucher(Options {})
+  expect exact.method == :exact and exact.examined == 22 and exact.breakaways.is_empty()
+  expect exact.shares == [-2583, 867, 617, 867, 616, 616]
+
+  (sampled, asked) = split_with_voucher(Options { exact_up_to: 0, orders: 2 })
+  expect sampled.examined == 8 and asked.last() == subgroup(6, [1, 2, 3])
+  expect sampled.shares == [-2500, 350, 934, 350, 933, 933] and sampled.breakaways.is_empty()
 }
 
 type FewTeams = Int where 0 <= it <= 4
