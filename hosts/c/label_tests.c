@@ -3,6 +3,8 @@
 #include "expect.h"
 #include "lunch.h"
 #include "menu.h"
+#include "splits.h"
+#include "textbook.h"
 
 enum { DINERS = 40, MIXES = 1 << 20 };
 
@@ -57,7 +59,7 @@ static void work_out_shares(int64_t shares[DINERS], int64_t bill) {
     for (int64_t step = common; common % n;) common += step;
   }
 
-  __int128 added[DINERS] = {0}, remainders[DINERS], missing = bill;
+  __int128 by_label[DINERS] = {0}, added[DINERS];
   for (int mix = 1; mix < strides[label_count]; mix++) {
     int size = 0;
     int64_t subgroups = 1;
@@ -70,24 +72,13 @@ static void work_out_shares(int64_t shares[DINERS], int64_t bill) {
     for (int label = 0; label < label_count; label++) {
       int64_t with_me = subgroups * count_in(mix, label) / sizes[label];
       if (with_me == 0) continue;
-      added[label] += (__int128)(with_me * weight) * (prices[mix] - prices[mix - strides[label]]);
+      by_label[label] +=
+          (__int128)(with_me * weight) * (prices[mix] - prices[mix - strides[label]]);
     }
   }
 
-  for (int diner = 0; diner < DINERS; diner++) {
-    remainders[diner] = (added[labels[diner]] % common + common) % common;
-    shares[diner] = (int64_t)((added[labels[diner]] - remainders[diner]) / common);
-    missing -= shares[diner];
-  }
-
-  for (int diner = 0; diner < DINERS; diner++) {
-    int ahead = 0;  // How many are given a spare cent before this diner.
-    for (int other = 0; other < DINERS; other++) {
-      ahead += remainders[other] > remainders[diner] ||
-               (remainders[other] == remainders[diner] && other < diner);
-    }
-    shares[diner] += ahead < missing;
-  }
+  for (int diner = 0; diner < DINERS; diner++) added[diner] = by_label[labels[diner]];
+  round_to_cents(DINERS, added, common, bill, shares);
 }
 
 static int64_t the_largest(int mix) { return mix ? INT64_MAX : 0; }
@@ -104,19 +95,18 @@ static void test_exactly(const int *wanted, int64_t price_of(int mix), int64_t b
     was_asked[mix] = false;
   }
 
-  lunch_Options options = lunch_default_options();
-  options.exact_up_to = 20;
+  lunch_Options options = exact_up_to(20);
   options.labels = (lunch_IntSlice){labels, DINERS};
-  lunch_SplitOrProblem result = lunch_split(DINERS, bill, &options, price_once, NULL);
-  EXPECT(result.kind == lunch_SplitOrProblem_ok && result.ok.method == lunch_Method_exact);
-  EXPECT(result.ok.examined == mixes - 2);
+  lunch_Split result = split(DINERS, bill, options, price_once, NULL);
+  EXPECT(result.method == lunch_Method_exact);
+  EXPECT(result.examined == mixes - 2);
 
   int64_t shares[DINERS];
   work_out_shares(shares, bill);
   for (int diner = 0; diner < DINERS; diner++) {
-    EXPECT(result.ok.shares.data[diner] == shares[diner]);
+    EXPECT(result.shares.data[diner] == shares[diner]);
   }
-  lunch_drop_Split(&result.ok);
+  lunch_drop_Split(&result);
 }
 
 // The labels' sizes are the primes up to 59, whose least common multiple is over 2^70.
@@ -131,22 +121,21 @@ static void test_a_sampled_office(void) {
     }
   }
 
-  int64_t dishes[OFFICE], bill = menu_bill(orders, OFFICE), total = 0;
+  int64_t dishes[OFFICE], bill = menu_bill(orders, OFFICE);
   menu_label(orders, OFFICE, dishes);
   lunch_Options options = lunch_default_options();
   options.orders = 200;
   options.labels = (lunch_IntSlice){dishes, OFFICE};
-  lunch_SplitOrProblem result = lunch_split(OFFICE, bill, &options, menu_price, orders);
-  EXPECT(result.kind == lunch_SplitOrProblem_ok && result.ok.method == lunch_Method_sampled);
+  lunch_Split result = split(OFFICE, bill, options, menu_price, orders);
+  EXPECT(result.method == lunch_Method_sampled);
 
-  const int64_t *shares = result.ok.shares.data;
+  const int64_t *shares = result.shares.data;
   for (int diner = 0; diner < OFFICE; diner++) {
     int64_t less = shares[dishes[diner]] - shares[diner];  // Than the first with this dish.
     EXPECT(less == 0 || less == 1);
-    total += shares[diner];
   }
-  EXPECT(total == bill && shares[0] == 0);
-  lunch_drop_Split(&result.ok);
+  EXPECT(shares[0] == 0);
+  lunch_drop_Split(&result);
 }
 
 int main(void) {

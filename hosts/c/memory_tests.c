@@ -2,9 +2,13 @@
 #include "blocks.h"
 #include "expect.h"
 #include "lunch.h"
+#include "splits.h"
 
-static lunch_Options exact_up_to(int diners) {
-  return (lunch_Options){.exact_up_to = diners, .orders = 40, .seed = 1};
+// A sample has few orders here, since the split is made again for each of its questions.
+static lunch_Options with_few_orders(lunch_Options options) {
+  options.orders = 40;
+  options.seed = 1;
+  return options;
 }
 
 // Gives as many answers as are left, and then refuses. At 100 cents, many subgroups would leave.
@@ -17,17 +21,16 @@ static int64_t price_until_refusal(void *answers_left, lunch_BoolSlice group) {
 // Splits the bill once in full, and then again with a refusal at each question in turn.
 static void test_dropping_and_refusing(int diners, lunch_Options options) {
   int64_t left = INT64_MAX;
-  lunch_SplitOrProblem result = lunch_split(diners, 1000, &options, price_until_refusal, &left);
-  EXPECT(result.kind == lunch_SplitOrProblem_ok && blocks_held > 0);
-  EXPECT(diners == 1 || result.ok.breakaways.size > 0);
-  int64_t questions = (int64_t)result.ok.examined;
-  lunch_drop_Split(&result.ok);
+  lunch_Split result = split(diners, 1000, options, price_until_refusal, &left);
+  EXPECT(blocks_held > 0);
+  EXPECT(diners == 1 || result.breakaways.size > 0);
+  int64_t questions = result.examined;
+  lunch_drop_Split(&result);
   EXPECT(blocks_held == 0);
 
   for (int64_t answers = 0; answers < questions; answers++) {
     left = answers;
-    result = lunch_split(diners, 1000, &options, price_until_refusal, &left);
-    EXPECT(result.kind == lunch_SplitOrProblem_failed && result.failed == lunch_Problem_unpriced);
+    EXPECT(fails_as(lunch_Problem_unpriced, diners, 1000, options, price_until_refusal, &left));
     EXPECT(left == -1 && blocks_held == 0);
   }
 }
@@ -43,8 +46,7 @@ static int64_t price_too_large_a_saving(void *unused, lunch_BoolSlice group) {
 
 static void test_too_large_a_saving(lunch_Options options) {
   options.orders = 2000;
-  lunch_SplitOrProblem result = lunch_split(5, INT64_MAX, &options, price_too_large_a_saving, NULL);
-  EXPECT(result.kind == lunch_SplitOrProblem_failed && result.failed == lunch_Problem_too_large);
+  EXPECT(fails_as(lunch_Problem_too_large, 5, INT64_MAX, options, price_too_large_a_saving, NULL));
   EXPECT(blocks_held == 0);
 }
 
@@ -57,49 +59,48 @@ static int64_t price_until_too_large(void *answers_left, lunch_BoolSlice group) 
 static void test_too_large_a_tipped_price(lunch_Options options) {
   int64_t left = 20;
   options.tip = 100;
-  lunch_SplitOrProblem result = lunch_split(9, 1000, &options, price_until_too_large, &left);
-  EXPECT(result.kind == lunch_SplitOrProblem_failed && result.failed == lunch_Problem_too_large);
+  EXPECT(fails_as(lunch_Problem_too_large, 9, 1000, options, price_until_too_large, &left));
   EXPECT(left == -1 && blocks_held == 0);
 }
 
-static bool fits_in(size_t limit, const lunch_Options *options) {
+static bool fits_in(size_t limit, lunch_Options options) {
   int64_t left = INT64_MAX;
   lunch_Heap heap = {.limit = limit};
-  static lunch_SplitOrProblem result;
+  static lunch_Split result;
   lunch_TryStatus status =
-      lunch_TRY(&heap, result = lunch_split(6, 1000, options, price_until_refusal, &left));
+      lunch_TRY(&heap, result = split(6, 1000, options, price_until_refusal, &left));
   if (status == lunch_OUT_OF_MEMORY) return false;
 
-  EXPECT(status == lunch_RETURNED && result.kind == lunch_SplitOrProblem_ok);
-  EXPECT(lunch_TRY(&heap, lunch_drop_Split(&result.ok)) == lunch_RETURNED);
+  EXPECT(status == lunch_RETURNED);
+  EXPECT(lunch_TRY(&heap, lunch_drop_Split(&result)) == lunch_RETURNED);
   return true;
 }
 
 // Raises a heap's limit until the split fits, so that it runs out at many places on the way.
 static void test_running_out(lunch_Options options) {
   size_t limit = 64;
-  for (; !fits_in(limit, &options); limit += 64) EXPECT(blocks_held == 0);
+  for (; !fits_in(limit, options); limit += 64) EXPECT(blocks_held == 0);
   EXPECT(limit > 64 && blocks_held == 0);
 }
 
-static void test_refusing_inside_a_heap(const lunch_Options *options) {
+static void test_refusing_inside_a_heap(lunch_Options options) {
   int64_t left = 20;
   lunch_Heap heap = {.limit = 64 << 20};
-  lunch_SplitOrProblem result;
-  EXPECT(lunch_TRY(&heap, result = lunch_split(9, 1000, options, price_until_refusal, &left)) ==
-         lunch_RETURNED);
-  EXPECT(result.kind == lunch_SplitOrProblem_failed && result.failed == lunch_Problem_unpriced);
-  EXPECT(blocks_held == 0);
+  static bool was_refused;
+  lunch_TryStatus status = lunch_TRY(
+      &heap,
+      was_refused = fails_as(lunch_Problem_unpriced, 9, 1000, options, price_until_refusal, &left));
+  EXPECT(status == lunch_RETURNED && was_refused && blocks_held == 0);
 }
 
 int main(void) {
-  lunch_Options modes[] = {exact_up_to(20), exact_up_to(0)};
+  lunch_Options modes[] = {with_few_orders(exact_up_to(20)), with_few_orders(exact_up_to(0))};
   for (int mode = 0; mode < 2; mode++) {
     test_dropping_and_refusing(1, modes[mode]);
     test_dropping_and_refusing(9, modes[mode]);
     test_too_large_a_saving(modes[mode]);
     test_too_large_a_tipped_price(modes[mode]);
-    test_refusing_inside_a_heap(&modes[mode]);
+    test_refusing_inside_a_heap(modes[mode]);
     test_running_out(modes[mode]);
 
     static const int64_t labels[] = {7, 9, 7, 5, 9, 7};

@@ -2,6 +2,8 @@
 // result with the textbook's formula, which has nothing in common with the library's potentials.
 #include "expect.h"
 #include "lunch.h"
+#include "splits.h"
+#include "textbook.h"
 
 enum { DINERS = 20, EVERYONE = (1 << DINERS) - 1 };
 
@@ -40,30 +42,17 @@ static int64_t listed_price(void *unused, lunch_BoolSlice group) {
 
 // A diner joins a given subgroup of size k in k! * (19 - k)! of the 20! orders.
 static void work_out_shares(int64_t shares[DINERS]) {
-  __int128 factorials[DINERS + 1] = {1}, remainders[DINERS], missing = prices[EVERYONE];
+  __int128 factorials[DINERS + 1] = {1}, added[DINERS] = {0};
   for (int n = 1; n <= DINERS; n++) factorials[n] = n * factorials[n - 1];
 
-  __int128 orders = factorials[DINERS];
   for (int diner = 0; diner < DINERS; diner++) {
-    __int128 added = 0;
     for (uint32_t group = 0; group < EVERYONE; group++) {
       int size = __builtin_popcount(group);
-      added += factorials[size] * factorials[DINERS - 1 - size] *
-               (prices[group | 1 << diner] - prices[group]);
+      added[diner] += factorials[size] * factorials[DINERS - 1 - size] *
+                      (prices[group | 1 << diner] - prices[group]);
     }
-    remainders[diner] = (added % orders + orders) % orders;
-    shares[diner] = (int64_t)((added - remainders[diner]) / orders);
-    missing -= shares[diner];
   }
-
-  for (int diner = 0; diner < DINERS; diner++) {
-    int ahead = 0;  // How many are given a spare cent before this diner.
-    for (int other = 0; other < DINERS; other++) {
-      ahead += remainders[other] > remainders[diner] ||
-               (remainders[other] == remainders[diner] && other < diner);
-    }
-    shares[diner] += ahead < missing;
-  }
+  round_to_cents(DINERS, added, factorials[DINERS], prices[EVERYONE], shares);
 }
 
 static __int128 saving_of(uint32_t group, const int64_t shares[DINERS]) {
@@ -72,29 +61,22 @@ static __int128 saving_of(uint32_t group, const int64_t shares[DINERS]) {
   return paid - prices[group];
 }
 
-static lunch_SplitOrProblem split(int exact_up_to) {
-  lunch_Options options = lunch_default_options();
-  options.exact_up_to = exact_up_to;
-  return lunch_split(DINERS, prices[EVERYONE], &options, listed_price, NULL);
-}
-
 static void test_exactly(IsDear *is_dear, int64_t bill) {
   int64_t shares[DINERS];
   write_prices(is_dear, bill);
   work_out_shares(shares);
 
-  lunch_SplitOrProblem result = split(DINERS);
-  EXPECT(result.kind == lunch_SplitOrProblem_ok);
-  for (int diner = 0; diner < DINERS; diner++) EXPECT(result.ok.shares.data[diner] == shares[diner]);
+  lunch_Split result = split(DINERS, bill, exact_up_to(DINERS), listed_price, NULL);
+  for (int diner = 0; diner < DINERS; diner++) EXPECT(result.shares.data[diner] == shares[diner]);
 
   size_t would_leave = 0;
   for (uint32_t group = 1; group < EVERYONE; group++) would_leave += saving_of(group, shares) > 0;
-  EXPECT(result.ok.breakaways.size == would_leave);
+  EXPECT(result.breakaways.size == would_leave);
   for (size_t i = 0; i < would_leave; i++) {
-    const lunch_Breakaway *breakaway = &result.ok.breakaways.data[i];
+    const lunch_Breakaway *breakaway = &result.breakaways.data[i];
     EXPECT(breakaway->saving == saving_of(mask_of(breakaway->members.data), shares));
   }
-  lunch_drop_Split(&result.ok);
+  lunch_drop_Split(&result);
 }
 
 static void test_a_saving_that_is_too_large(void) {
@@ -102,20 +84,19 @@ static void test_a_saving_that_is_too_large(void) {
   write_prices(with_0_or_1_but_not_just_both, INT64_MAX);
   work_out_shares(shares);
   EXPECT(saving_of(3, shares) > INT64_MAX);
-
-  lunch_SplitOrProblem result = split(DINERS);
-  EXPECT(result.kind == lunch_SplitOrProblem_failed && result.failed == lunch_Problem_too_large);
+  EXPECT(fails_as(lunch_Problem_too_large, DINERS, INT64_MAX, exact_up_to(DINERS), listed_price,
+                  NULL));
 }
 
 // Diner 0 adds INT64_MAX in every order, so a sample's totals are as large as they can be.
 static void test_sampling(void) {
   write_prices(with_diner_0, INT64_MAX);
-  lunch_SplitOrProblem result = split(0);
-  EXPECT(result.kind == lunch_SplitOrProblem_ok && result.ok.breakaways.size == 0);
+  lunch_Split result = split(DINERS, INT64_MAX, exact_up_to(0), listed_price, NULL);
+  EXPECT(result.breakaways.size == 0);
   for (int diner = 0; diner < DINERS; diner++) {
-    EXPECT(result.ok.shares.data[diner] == (diner == 0 ? INT64_MAX : 0));
+    EXPECT(result.shares.data[diner] == (diner == 0 ? INT64_MAX : 0));
   }
-  lunch_drop_Split(&result.ok);
+  lunch_drop_Split(&result);
 }
 
 int main(void) {

@@ -5,6 +5,7 @@
 #include "expect.h"
 #include "lunch.h"
 #include "menu.h"
+#include "splits.h"
 
 enum { MOST_DINERS = 200 };
 
@@ -17,25 +18,6 @@ static void take_orders(void) {
     int kind = diner % KINDS;
     orders[diner] = (Order){"", .sandwiches = kind & 1, .soups = kind >> 1 & 1, .drinks = kind >> 2};
   }
-}
-
-// Splits a bill, and checks what has to hold of every split.
-static lunch_Split split(int diners, int64_t bill, lunch_Options options, lunch_split_price price,
-                         void *context) {
-  lunch_SplitOrProblem result = lunch_split(diners, bill, &options, price, context);
-  EXPECT(result.kind == lunch_SplitOrProblem_ok);
-  EXPECT(result.ok.shares.size == (size_t)diners);
-
-  __int128 total = 0;
-  for (int diner = 0; diner < diners; diner++) total += result.ok.shares.data[diner];
-  EXPECT(total == bill);
-  return result.ok;
-}
-
-static lunch_Options exact_up_to(int diners) {
-  lunch_Options options = lunch_default_options();
-  options.exact_up_to = diners;
-  return options;
 }
 
 static lunch_Options with_tip(int64_t tip) {
@@ -118,8 +100,7 @@ static void test_the_largest_tipped_prices(void) {
   lunch_drop_Split(&result);
 
   answer++;
-  lunch_SplitOrProblem over = lunch_split(20, INT64_MAX, &options, fixed_price, &answer);
-  EXPECT(over.kind == lunch_SplitOrProblem_failed && over.failed == lunch_Problem_too_large);
+  EXPECT(fails_as(lunch_Problem_too_large, 20, INT64_MAX, options, fixed_price, &answer));
 }
 
 static void test_sampling_against_the_exact_shares(void) {
@@ -195,11 +176,10 @@ static void test_a_least_saving(int64_t least_saving, size_t listed) {
   lunch_drop_Split(&result);
 }
 
+// Any question is refused, so good arguments fail too.
 static bool fails(lunch_Problem problem, int diners, int64_t bill, lunch_Options options) {
   int64_t refusal = -1;
-  lunch_SplitOrProblem result = lunch_split(diners, bill, &options, fixed_price, &refusal);
-  return result.kind == lunch_SplitOrProblem_failed && result.failed == problem &&
-         lunch_Problem_message(problem).size > 0;
+  return fails_as(problem, diners, bill, options, fixed_price, &refusal);
 }
 
 static void test_that_problems_do_not_abort(void) {
