@@ -176,6 +176,39 @@ static void test_a_least_saving(int64_t least_saving, size_t listed) {
   lunch_drop_Split(&result);
 }
 
+// Delivery costs 600, and is free from 3000 of food.
+static int64_t price_with_delivery(void *meals, lunch_BoolSlice group) {
+  int64_t food = 0;
+  for (size_t diner = 0; diner < group.size; diner++) {
+    if (group.data[diner]) food += ((int64_t *)meals)[diner];
+  }
+  return food < 3000 ? food + 600 : food;
+}
+
+// Splits another bill before each answer, and counts those splits.
+static int64_t price_after_another_split(void *splits, lunch_BoolSlice group) {
+  int64_t meals[] = {1500, 1500, 300}, shares[] = {1400, 1400, 500};
+  lunch_Split inner = split(3, 3300, lunch_default_options(), price_with_delivery, meals);
+  EXPECT(memcmp(inner.shares.data, shares, sizeof shares) == 0);
+  lunch_drop_Split(&inner);
+
+  ++*(int *)splits;
+  return price_with_delivery((int64_t[]){3000, 1500, 1500}, group);
+}
+
+static void test_a_tool_that_splits_another_bill(void) {
+  int splits = 0;
+  int64_t shares[] = {2800, 1600, 1600};
+  lunch_Split outer = split(3, 6000, lunch_default_options(), price_after_another_split, &splits);
+  EXPECT(splits == 6 && memcmp(outer.shares.data, shares, sizeof shares) == 0);
+  EXPECT(outer.breakaways.size == 1);
+
+  const lunch_Breakaway *pair = &outer.breakaways.data[0];
+  EXPECT(!pair->members.data[0] && pair->members.data[1] && pair->members.data[2]);
+  EXPECT(pair->price == 3000 && pair->saving == 200);
+  lunch_drop_Split(&outer);
+}
+
 // Any question is refused, so good arguments fail too.
 static bool fails(lunch_Problem problem, int diners, int64_t bill, lunch_Options options) {
   int64_t refusal = -1;
@@ -221,6 +254,7 @@ int main(void) {
   test_the_teams_of_a_whole_office();
   test_a_least_saving(49, 2);
   test_a_least_saving(50, 0);
+  test_a_tool_that_splits_another_bill();
   test_that_problems_do_not_abort();
   test_that_problems_keep_their_numbers();
   return 0;
