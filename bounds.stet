@@ -2,7 +2,7 @@
 // this is built into the library.
 
 import ./alike
-import ./book { Menu }
+import ./pricing { Menu }
 
 // True if nobody pays more than the most that they add to a group's price, or less than the least.
 pub spec fn are_kept(shares: [Int], menu: Menu, kinds: [Int], bill: Int) -> Bool {

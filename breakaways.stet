@@ -1,7 +1,7 @@
 // Finds the subgroups that would do better by ordering separately.
 
 import ./alike
-import ./book { Book }
+import ./pricing { Book }
 import ./problem { Problem }
 
 // A subgroup whose shares come to more than it would pay by itself.

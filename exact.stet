@@ -9,7 +9,7 @@
 part fairness, proofs/exact, proofs/exact_tips, proofs/table, proofs/whole
 
 import ./alike { Kinds, Mix }
-import ./book { Book, Cents, Menu }
+import ./pricing { Book, Cents, Menu }
 import ./bounds
 import ./pooling
 import ./problem { Problem }
@@ -58,30 +58,33 @@ fn count_mixes(kinds: Kinds, end: Int) -> Int {
 pub fn price_every_mix(
   kinds: Kinds,
   bill: Cents,
-  edit answers: Book,
+  edit book: Book,
   price: fn([Bool]) -> Int,
 ) -> List<Int> fails Problem {
   spec diners = kinds.of.size
-  proved require answers.prices.is_empty(), diners <= max_diners
+  proved require book.prices.is_empty(), diners <= max_diners
 
-  claim before book.ask(group, _) { book.ask(group) never called }
-  claim before book.ask(group, _) { book.is_subgroup(group, diners) and not book.was_refused() }
-  claim before book.ask(group, _) { group == alike.first_like(kinds.of, group) }
-  claim before book.ask(_, _) { not book.was_too_large(old answers.rate) }
-  claim if succeeds { answers.is_up_to_date() and answers.is_for(diners) }
-  claim if succeeds { answers.prices.size == alike.mix_count(kinds.of) - 2 }
+  claim before pricing.ask(group, _) { pricing.ask(group) never called }
+  claim before pricing.ask(group, _) {
+    pricing.is_subgroup(group, diners) and not pricing.was_refused()
+  }
+
+  claim before pricing.ask(group, _) { group == alike.first_like(kinds.of, group) }
+  claim before pricing.ask(_, _) { not pricing.was_too_large(old book.rate) }
+  claim if succeeds { book.is_up_to_date() and book.is_for(diners) }
+  claim if succeeds { book.prices.size == alike.mix_count(kinds.of) - 2 }
   claim if succeeds {
-    is_price_table(result, kinds.of, bill, answers.rate) and is_table(result, kinds.of)
+    is_price_table(result, kinds.of, bill, book.rate) and is_table(result, kinds.of)
   }
 
   claim if succeeds {
-    result.last() == bill and is_table_of(result, kinds.of, answers.prices)
+    result.last() == bill and is_table_of(result, kinds.of, book.prices)
   }
 
-  claim answers.rate == old answers.rate
+  claim book.rate == old book.rate
   claim succeeds or fails :unpriced or fails :too_large
-  claim (fails :unpriced) == book.was_refused()
-  claim (fails :too_large) == book.was_too_large(answers.rate)
+  claim (fails :unpriced) == pricing.was_refused()
+  claim (fails :too_large) == pricing.was_too_large(book.rate)
 
   var prices: List<Int> = [0], mix = Mix.empty(kinds)
   proof alike.group_has_a_place(kinds.of, everyone(kinds.of))
@@ -89,22 +92,20 @@ pub fn price_every_mix(
   for place in 1..count_mixes(kinds, kinds.of.size) - 1 {
     invariant prices.size == place and prices[0] == 0 and are_cents(prices)
     invariant mix.is_for(kinds.of) and alike.place_of(kinds.of, mix.counts) == place - 1
-    invariant answers.is_up_to_date()
-      and answers.is_for(diners)
-      and answers.prices.size == place - 1
-    invariant every group, _ in answers.prices { alike.place_of_group(kinds.of, group) < place }
-    invariant are_from(prices, kinds.of, answers.prices)
+    invariant book.is_up_to_date() and book.is_for(diners) and book.prices.size == place - 1
+    invariant every group, _ in book.prices { alike.place_of_group(kinds.of, group) < place }
+    invariant are_from(prices, kinds.of, book.prices)
 
     mix.advance(kinds)
     proof first_has_the_place(kinds.of, mix.counts)
-    prove not answers.prices.has(mix.first)
-    spec earlier = answers.prices
-    cents = answers.look_up(mix.first, price)
-    proof prices_grow(prices, kinds.of, earlier, answers.prices, mix.counts, cents)
+    prove not book.prices.has(mix.first)
+    spec earlier = book.prices
+    cents = book.look_up(mix.first, price)
+    proof prices_grow(prices, kinds.of, earlier, book.prices, mix.counts, cents)
     prices.push(cents)
   }
 
-  proof table_is_complete(prices, kinds.of, answers.prices, bill)
+  proof table_is_complete(prices, kinds.of, book.prices, bill)
   prices.push(bill)
   prices
 }

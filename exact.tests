@@ -80,8 +80,8 @@ test "with labels, the values still match a walk through all the orders" (
 
   kinds = Kinds.new(diners, labels)
   bill = by_mask[by_mask.size - 1]
-  var answers = Book.new(TipRate { tip: 0, bill })
-  prices = price_every_mix(kinds, bill, edit answers, group => {
+  var book = Book.new(TipRate { tip: 0, bill })
+  prices = price_every_mix(kinds, bill, edit book, group => {
     by_mask[List.filled_by(diners, diner => if group[diner] { 1 << diner } else { 0 }).sum()]
   })
 

@@ -96,7 +96,7 @@ pub spec fn is_price_table(prices: [Int], kinds: [Int], bill: Int, rate: TipRate
       } else if not group.has(false) {
         cents == bill
       } else {
-        book.was_priced_at(alike.first_like(kinds, group), cents, rate)
+        pricing.was_priced_at(alike.first_like(kinds, group), cents, rate)
       }
     }
   }
@@ -105,7 +105,7 @@ pub spec fn is_price_table(prices: [Int], kinds: [Int], bill: Int, rate: TipRate
 // True if the table has the menu's price for each group but the empty one and the whole one.
 spec fn is_table_of(prices: [Int], kinds: [Int], menu: Menu) -> Bool {
   every group: List<Bool> {
-    if book.is_subgroup(group, kinds.size) {
+    if pricing.is_subgroup(group, kinds.size) {
       menu.get(alike.first_like(kinds, group)) == price_of(prices, kinds, group)
     }
   }

@@ -2,7 +2,7 @@
 // over the orders in which the diners could have joined.
 
 import ./alike { Kinds }
-import ./book { Book, Menu }
+import ./pricing { Book, Menu }
 import ./bounds
 import ./breakaways { Breakaway }
 import ./exact
@@ -102,7 +102,7 @@ export fn split(diners: Int, bill: Int, options: Options, price: fn([Bool]) -> I
   // answers.
   claim if succeeds and result.method is :sampled {
     every menu: Menu {
-      if book.has_every_answer(menu, tip_rate) {
+      if pricing.has_every_answer(menu, tip_rate) {
         sampled.are_averages(result.shares, menu, kind_of, bill, options.orders, options.seed)
       }
     }
@@ -110,13 +110,13 @@ export fn split(diners: Int, bill: Int, options: Options, price: fn([Bool]) -> I
 
   // There is such a menu, so a claim about all of them says something.
   claim if succeeds {
-    any menu: Menu { book.has_every_answer(menu, tip_rate) }
+    any menu: Menu { pricing.has_every_answer(menu, tip_rate) }
   }
 
   // In either mode, nobody pays more than the most that they add, or less than the least.
   claim if succeeds {
     every menu: Menu {
-      if book.has_every_answer(menu, tip_rate) {
+      if pricing.has_every_answer(menu, tip_rate) {
         bounds.are_kept(result.shares, menu, kind_of, bill)
       }
     }
@@ -140,7 +140,7 @@ export fn split(diners: Int, bill: Int, options: Options, price: fn([Bool]) -> I
   claim if succeeds and result.method is :sampled {
     every menu: Menu {
       every untipped: List<Int> {
-        if book.has_every_answer(menu, no_tip)
+        if pricing.has_every_answer(menu, no_tip)
             and sampled.are_averages(
               untipped, menu, kind_of, subtotal, options.orders, options.seed,
             ) {
@@ -160,23 +160,23 @@ export fn split(diners: Int, bill: Int, options: Options, price: fn([Bool]) -> I
   }
 
   // No subgroup is priced twice. Each is the first with its mix, so no mix is priced twice either.
-  claim before book.ask(group, _) { book.ask(group) never called }
-  claim before book.ask(group, _) { group == alike.first_like(kind_of, group) }
+  claim before pricing.ask(group, _) { pricing.ask(group) never called }
+  claim before pricing.ask(group, _) { group == alike.first_like(kind_of, group) }
 
   // Nor is the whole group or the empty one ever priced.
-  claim before book.ask(group, _) { book.is_subgroup(group, diners) }
+  claim before pricing.ask(group, _) { pricing.is_subgroup(group, diners) }
 
   // A refusal is the last thing that's asked, and it's the one way to fail as `unpriced`.
-  claim before book.ask(_, _) { not book.was_refused() }
-  claim (fails :unpriced) == book.was_refused()
+  claim before pricing.ask(_, _) { not pricing.was_refused() }
+  claim (fails :unpriced) == pricing.was_refused()
 
   // A tipped price that doesn't fit is the last thing that's asked too, and fails as `too_large`.
-  claim before book.ask(_, _) { not book.was_too_large(tip_rate) }
-  claim if book.was_too_large(tip_rate) { fails :too_large }
+  claim before pricing.ask(_, _) { not pricing.was_too_large(tip_rate) }
+  claim if pricing.was_too_large(tip_rate) { fails :too_large }
 
   // `examined` counts the questions. An exact split asks them all, and a sample no more than it
   // needs.
-  claim if succeeds { result.examined == book.ask.calls.size }
+  claim if succeeds { result.examined == pricing.ask.calls.size }
   claim if succeeds and result.method is :exact { result.examined == alike.mix_count(kind_of) - 2 }
   claim if succeeds and result.method is :sampled {
     result.examined <= options.orders * (diners - 1) + teams.count(options.teams)
@@ -186,14 +186,14 @@ export fn split(diners: Int, bill: Int, options: Options, price: fn([Bool]) -> I
   // least saving.
   claim if succeeds {
     every breakaway in result.breakaways {
-      book.was_priced_at(breakaway.members, breakaway.price, tip_rate)
+      pricing.was_priced_at(breakaway.members, breakaway.price, tip_rate)
         and breakaways.is_true_of(breakaway, result.shares)
         and breakaway.saving >= options.least_saving
     }
   }
 
   claim if succeeds {
-    every book.ask(group, _) returned answer {
+    every pricing.ask(group, _) returned answer {
       saving = breakaways.total_of(group, result.shares) - tip_rate.tipped(answer)
       if saving > 0 and saving >= options.least_saving {
         any breakaway in result.breakaways { breakaway.members == group }
@@ -218,7 +218,7 @@ export fn split(diners: Int, bill: Int, options: Options, price: fn([Bool]) -> I
   claim if succeeds {
     every number in options.teams {
       spec team = teams.team_of(options.teams, number)
-      if team.has(false) { book.ask(alike.first_like(kind_of, team)) returned _ }
+      if team.has(false) { pricing.ask(alike.first_like(kind_of, team)) returned _ }
     }
   }
 
@@ -226,7 +226,7 @@ export fn split(diners: Int, bill: Int, options: Options, price: fn([Bool]) -> I
   claim if succeeds {
     every number in options.teams {
       spec team = teams.team_of(options.teams, number)
-      every book.ask(group, _) returned answer {
+      every pricing.ask(group, _) returned answer {
         saving = breakaways.total_of(team, result.shares) - tip_rate.tipped(answer)
         if group == alike.first_like(kind_of, team) and saving >= max(options.least_saving, 1) {
           any breakaway in result.breakaways {
@@ -247,7 +247,7 @@ export fn split(diners: Int, bill: Int, options: Options, price: fn([Bool]) -> I
   spec teams_are_good = options.teams.size == 0 or options.teams.size == diners
   spec are_good = numbers_are_good and labels_are_good and teams_are_good
   claim are_good == (succeeds or fails :unpriced or fails :too_large)
-  claim if not are_good { book.ask never called }
+  claim if not are_good { pricing.ask never called }
 
   // A failure names something that really is wrong.
   claim if fails :no_diners { diners < 1 }
@@ -258,7 +258,7 @@ export fn split(diners: Int, bill: Int, options: Options, price: fn([Bool]) -> I
   claim (fails :bad_least_saving) == (basics_are_good and tip_is_good and options.least_saving < 0)
   claim (fails :bad_labels) == (numbers_are_good and not labels_are_good)
   claim (fails :bad_teams) == (numbers_are_good and labels_are_good and not teams_are_good)
-  claim if fails :too_large { book.was_too_large(tip_rate) or breakaways.find failed _ }
+  claim if fails :too_large { pricing.was_too_large(tip_rate) or breakaways.find failed _ }
 
   // These are failures and not rules on the types, because a broken rule would abort a C program.
   if diners < 1 { fail :no_diners }
@@ -271,12 +271,12 @@ export fn split(diners: Int, bill: Int, options: Options, price: fn([Bool]) -> I
   if not options.labels.is_empty() and options.labels.size != diners { fail :bad_labels }
   if not options.teams.is_empty() and options.teams.size != diners { fail :bad_teams }
 
-  var answers = Book.new(rate)
+  var book = Book.new(rate)
   kinds = Kinds.new(diners, options.labels)
   method: Method = if exact.can_split(kinds, options.exact_up_to) { :exact } else { :sampled }
   shares = match method {
     :exact => {
-      prices = exact.price_every_mix(kinds, bill, edit answers, price)
+      prices = exact.price_every_mix(kinds, bill, edit book, price)
       fair = exact.fair_shares(prices, kinds)
       prove every plain: List<Int> {
         every untipped: List<Int> {
@@ -292,12 +292,11 @@ export fn split(diners: Int, bill: Int, options: Options, price: fn([Bool]) -> I
       fair
     }
     :sampled => {
-      values =
-        sampled.shapley_values(kinds, bill, options.orders, options.seed, edit answers, price)
+      values = sampled.shapley_values(kinds, bill, options.orders, options.seed, edit book, price)
 
       averages = rounding.to_cents(values, kinds, bill)
       prove every menu: Menu {
-        if book.has_every_answer(menu, rate) {
+        if pricing.has_every_answer(menu, rate) {
           sampled.are_averages(averages, menu, kinds.of, bill, options.orders, options.seed)
         }
       } by {
@@ -310,19 +309,19 @@ export fn split(diners: Int, bill: Int, options: Options, price: fn([Bool]) -> I
 
       // An exact split has no need of this, since it has priced every team's mix already.
       groups = teams.subgroups(options.teams, kinds)
-      spec usual = answers.prices
+      spec usual = book.prices
       for done, group in groups {
-        invariant answers.is_up_to_date() and answers.is_for(diners) and answers.rate == rate
-        invariant answers.prices.size <= usual.size + done
-        invariant every earlier in groups[..done] { answers.prices.has(earlier) }
-        invariant every earlier, cents in usual { answers.prices.get(earlier) == cents }
+        invariant book.is_up_to_date() and book.is_for(diners) and book.rate == rate
+        invariant book.prices.size <= usual.size + done
+        invariant every earlier in groups[..done] { book.prices.has(earlier) }
+        invariant every earlier, cents in usual { book.prices.get(earlier) == cents }
 
-        _ = answers.look_up(group, price)
+        _ = book.look_up(group, price)
       }
 
       prove every menu: Menu {
         every untipped: List<Int> {
-          if book.has_every_answer(menu, no_tip)
+          if pricing.has_every_answer(menu, no_tip)
               and sampled.are_averages(
                 untipped, menu, kinds.of, subtotal, options.orders, options.seed,
               ) {
@@ -331,7 +330,7 @@ export fn split(diners: Int, bill: Int, options: Options, price: fn([Bool]) -> I
         }
       } by {
         sampled.averages_move_little(
-          averages, answers.prices, untipped, menu, kinds.of, bill, options.tip, options.orders,
+          averages, book.prices, untipped, menu, kinds.of, bill, options.tip, options.orders,
           options.seed,
         )
       }
@@ -340,9 +339,9 @@ export fn split(diners: Int, bill: Int, options: Options, price: fn([Bool]) -> I
     }
   }
 
-  prove answers.is_up_to_date()
+  prove book.is_up_to_date()
   prove every number in options.teams {
-    teams.is_priced(answers.prices, kind_of, teams.team_of(options.teams, number))
+    teams.is_priced(book.prices, kind_of, teams.team_of(options.teams, number))
   } by {
     prove teams.team_of(options.teams, number).has(true)
   }
@@ -352,7 +351,7 @@ export fn split(diners: Int, bill: Int, options: Options, price: fn([Bool]) -> I
   Split {
     shares,
     method,
-    examined: answers.prices.size,
-    breakaways: breakaways.find(answers, shares, options.least_saving),
+    examined: book.prices.size,
+    breakaways: breakaways.find(book, shares, options.least_saving),
   }
 }

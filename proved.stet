@@ -1,7 +1,7 @@
-// A claim can't name a callback's calls, so the claims on `split` are about those of `book.ask`.
+// A claim can't name a callback's calls, so the claims on `split` are about those of `pricing.ask`.
 // This file ties those to the callback itself. None of it is built into the library.
 
-import ./book
+import ./pricing
 import ./lunch { Options, Split }
 import ./tipping { TipRate }
 
@@ -12,17 +12,17 @@ pub port Tool {
 
 pub fn split_with_tool(diners: Int, bill: Int, options: Options) -> Split {
   // The tool gets just the questions that `ask` was given, and `ask` returns just what it said.
-  claim Tool.price.calls.size == book.ask.calls.size
-  claim every group: List<Bool> { Tool.price(group) never called or book.ask(group) called }
+  claim Tool.price.calls.size == pricing.ask.calls.size
+  claim every group: List<Bool> { Tool.price(group) never called or pricing.ask(group) called }
   claim every group: List<Bool> {
     every cents: Int {
-      (book.ask(group) returned cents) == (Tool.price(group) returned cents)
+      (pricing.ask(group) returned cents) == (Tool.price(group) returned cents)
     }
   }
 
   // It's never asked about a subgroup twice, about everyone or no one, or after it has refused.
   claim before Tool.price(group) { Tool.price(group) never called }
-  claim before Tool.price(group) { book.is_subgroup(group, diners) }
+  claim before Tool.price(group) { pricing.is_subgroup(group, diners) }
   claim before Tool.price(_) {
     every Tool.price(_) returned cents { cents >= 0 }
   }

@@ -4,7 +4,7 @@ part averages, proofs/sampled, proofs/sampled_tips
 
 import random
 import ./alike { Kinds, Mix }
-import ./book { Book, Cents, Menu }
+import ./pricing { Book, Cents, Menu }
 import ./bounds
 import ./pooling
 import ./problem { Problem }
@@ -16,21 +16,21 @@ pub fn shapley_values(
   bill: Cents,
   orders: Int,
   seed: u64,
-  edit answers: Book,
+  edit book: Book,
   price: fn([Bool]) -> Int,
 ) -> Fractions fails Problem {
   require orders >= 1
-  proved require answers.prices.is_empty()
+  proved require book.prices.is_empty()
 
   claim never panics
-  claim before book.ask(group, _) { book.ask(group) never called }
-  claim before book.ask(group, _) {
-    book.is_subgroup(group, kinds.of.size) and not book.was_refused()
+  claim before pricing.ask(group, _) { pricing.ask(group) never called }
+  claim before pricing.ask(group, _) {
+    pricing.is_subgroup(group, kinds.of.size) and not pricing.was_refused()
   }
 
-  claim before book.ask(group, _) { group == alike.first_like(kinds.of, group) }
-  claim before book.ask(_, _) { not book.was_too_large(old answers.rate) }
-  claim if succeeds { answers.is_up_to_date() and answers.is_for(kinds.of.size) }
+  claim before pricing.ask(group, _) { group == alike.first_like(kinds.of, group) }
+  claim before pricing.ask(_, _) { not pricing.was_too_large(old book.rate) }
+  claim if succeeds { book.is_up_to_date() and book.is_for(kinds.of.size) }
   claim if succeeds {
     result.numerators.size == kinds.of.size and result.denominator == orders
   }
@@ -41,7 +41,7 @@ pub fn shapley_values(
 
   claim if succeeds {
     every menu: Menu {
-      if book.has_every_answer(menu, answers.rate) {
+      if pricing.has_every_answer(menu, book.rate) {
         are_priced(menu, kinds.of, seed, result.numerators.size, orders)
           and every diner, total in result.numerators {
             total == total_added(menu, kinds.of, bill, seed, result.numerators.size, orders, diner)
@@ -50,11 +50,11 @@ pub fn shapley_values(
     }
   }
 
-  claim if succeeds { answers.prices.size <= orders * (kinds.of.size - 1) }
-  claim answers.rate == old answers.rate
+  claim if succeeds { book.prices.size <= orders * (kinds.of.size - 1) }
+  claim book.rate == old book.rate
   claim succeeds or fails :unpriced or fails :too_large
-  claim (fails :unpriced) == book.was_refused()
-  claim (fails :too_large) == book.was_too_large(answers.rate)
+  claim (fails :unpriced) == pricing.was_refused()
+  claim (fails :too_large) == pricing.was_too_large(book.rate)
 
   diners = kinds.of.size
   var rng = random.new(seed)
@@ -62,15 +62,15 @@ pub fn shapley_values(
   var totals = List.filled(diners, i128(0)), mix = Mix.empty(kinds)
   for done in 0..orders {
     invariant order.size == diners and totals.size == diners and totals.sum() == bill * done
-    invariant answers.is_up_to_date() and answers.is_for(diners)
-    invariant answers.prices.size <= done * (diners - 1)
+    invariant book.is_up_to_date() and book.is_for(diners)
+    invariant book.prices.size <= done * (diners - 1)
     invariant mix.counts.size == diners and mix.first.size == diners
     invariant every total in totals { -Int.max_value() * done <= total <= Int.max_value() * done }
 
     // The totals are what each diner has added in the orders that are done.
     invariant rng == draw(seed, diners, done).rng and order == draw(seed, diners, done).order
     invariant every menu: Menu {
-      if book.has_every_answer(menu, answers.rate) {
+      if pricing.has_every_answer(menu, book.rate) {
         are_priced(menu, kinds.of, seed, diners, done) and every diner in 0..diners {
           totals[diner] == total_added(menu, kinds.of, bill, seed, diners, done, diner)
         }
@@ -88,8 +88,8 @@ pub fn shapley_values(
     for place, diner in order {
       invariant totals.size == diners and totals.sum() == bill * done + so_far
       invariant if place == diners { so_far == bill }
-      invariant answers.is_up_to_date() and answers.is_for(diners)
-      invariant answers.prices.size <= done * (diners - 1) + min(place, diners - 1)
+      invariant book.is_up_to_date() and book.is_for(diners)
+      invariant book.prices.size <= done * (diners - 1) + min(place, diners - 1)
       invariant group.size == diners and group.count_of(false) >= diners - place
       invariant mix.is_for(kinds.of) and mix.counts == alike.mix_of(kinds.of, group)
 
@@ -102,7 +102,7 @@ pub fn shapley_values(
       // `group` is those who have joined, and `so_far` is their price.
       invariant group == first_to_join(order, place)
       invariant every menu: Menu {
-        if book.has_every_answer(menu, answers.rate) {
+        if pricing.has_every_answer(menu, book.rate) {
           so_far == cost(menu, kinds.of, bill, order, place)
             and are_priced(menu, kinds.of, seed, diners, done)
             and every count in 1..min(place + 1, diners) {
@@ -113,7 +113,7 @@ pub fn shapley_values(
 
       // Only their totals count this order yet.
       invariant every menu: Menu {
-        if book.has_every_answer(menu, answers.rate) {
+        if pricing.has_every_answer(menu, book.rate) {
           every other in 0..diners {
             totals[other]
               == total_added(menu, kinds.of, bill, seed, diners, done, other)
@@ -129,12 +129,12 @@ pub fn shapley_values(
       prove group == first_to_join(order, place + 1)
       prove mix.first == alike.first_like(kinds.of, group)
       proof alike.first_is_like(kinds.of, group)
-      prove place == diners - 1 or book.is_subgroup(group, diners)
-      cents = if place == diners - 1 { bill } else { answers.look_up(mix.first, price) }
+      prove place == diners - 1 or pricing.is_subgroup(group, diners)
+      cents = if place == diners - 1 { bill } else { book.look_up(mix.first, price) }
 
       // The proof only just finds this by itself.
       prove every menu: Menu {
-        if book.has_every_answer(menu, answers.rate) {
+        if pricing.has_every_answer(menu, book.rate) {
           cents == cost(menu, kinds.of, bill, order, place + 1)
             and cents - so_far == added(menu, kinds.of, bill, order, diner)
         }

@@ -1,7 +1,7 @@
 // Finds the subgroups that stand for the caller's teams, which a sample would hardly ever meet.
 
 import ./alike { Kinds, Mix }
-import ./book
+import ./pricing
 
 // Returns the first subgroup of each team's mix, in the order of the teams' lowest-numbered diners.
 pub fn subgroups(numbers: [Int], kinds: Kinds) -> List<List<Bool>> {
@@ -11,7 +11,7 @@ pub fn subgroups(numbers: [Int], kinds: Kinds) -> List<List<Bool>> {
   claim never panics
   claim result.size <= count(numbers)
   claim every group in result {
-    book.is_subgroup(group, diners) and group == alike.first_like(kinds.of, group)
+    pricing.is_subgroup(group, diners) and group == alike.first_like(kinds.of, group)
   }
 
   claim every number in numbers { is_among(result, kinds.of, team_of(numbers, number)) }
@@ -25,7 +25,7 @@ pub fn subgroups(numbers: [Int], kinds: Kinds) -> List<List<Bool>> {
   for lowest, members in teams.members {
     invariant found.size <= count_below(numbers, lowest)
     invariant every group in found {
-      book.is_subgroup(group, diners) and group == alike.first_like(kinds.of, group)
+      pricing.is_subgroup(group, diners) and group == alike.first_like(kinds.of, group)
     }
 
     invariant every number in numbers {
@@ -56,7 +56,7 @@ pub spec fn is_among(groups: [List<Bool>], kinds: [Int], team: [Bool]) -> Bool {
 }
 
 // True if the menu has the team's mix, or the team is everyone.
-pub spec fn is_priced(menu: book.Menu, kinds: [Int], team: [Bool]) -> Bool {
+pub spec fn is_priced(menu: pricing.Menu, kinds: [Int], team: [Bool]) -> Bool {
   not team.has(false) or menu.has(alike.first_like(kinds, team))
 }
 
