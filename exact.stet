@@ -8,7 +8,7 @@
 
 part fairness, proofs/exact, proofs/exact_tips, proofs/table, proofs/whole
 
-import ./alike { Kinds, Mix }
+import ./alike { Roster, Mix }
 import ./pricing { Book, Cents, Menu }
 import ./bounds
 import ./pooling
@@ -25,30 +25,31 @@ pub const max_limit = 20
 // number of these parts of a cent, as proofs/whole.stet shows.
 const parts_per_cent = 5_342_931_457_063_200
 
-pub fn can_split(kinds: Kinds, exact_up_to: Int) -> Bool {
+pub fn can_split(roster: Roster, exact_up_to: Int) -> Bool {
   proved require 0 <= exact_up_to <= max_limit
 
   claim never panics
-  claim result == (kinds.of.size <= max_diners and alike.mix_count(kinds.of) <= 1 << exact_up_to)
+  claim result
+    == (roster.kinds.size <= max_diners and alike.mix_count(roster.kinds) <= 1 << exact_up_to)
 
-  diners = kinds.of.size
-  diners <= max_diners and count_mixes(kinds, diners) <= 1 << exact_up_to
+  diners = roster.kinds.size
+  diners <= max_diners and count_mixes(roster, diners) <= 1 << exact_up_to
 }
 
 // Counts the mixes of the kinds below `end`. That's also how far apart two mixes are in the table,
 // if one has one more diner of the kind `end`.
-fn count_mixes(kinds: Kinds, end: Int) -> Int {
-  proved require 0 <= end <= kinds.of.size <= max_diners
+fn count_mixes(roster: Roster, end: Int) -> Int {
+  proved require 0 <= end <= roster.kinds.size <= max_diners
 
   claim never panics
-  claim result == alike.mixes_below(kinds.of, end)
+  claim result == alike.mixes_below(roster.kinds, end)
 
   var count = 1
   for kind in 0..end {
-    invariant count == alike.mixes_below(kinds.of, kind)
+    invariant count == alike.mixes_below(roster.kinds, kind)
 
-    proof mixes_are_few(kinds.of, kind + 1)
-    count *= kinds.members[kind].size + 1
+    proof mixes_are_few(roster.kinds, kind + 1)
+    count *= roster.members[kind].size + 1
   }
 
   count
@@ -56,12 +57,12 @@ fn count_mixes(kinds: Kinds, end: Int) -> Int {
 
 // Returns the table that `fair_shares` needs.
 pub fn price_every_mix(
-  kinds: Kinds,
+  roster: Roster,
   bill: Cents,
   edit book: Book,
   price: fn([Bool]) -> Int,
 ) -> List<Int> fails Problem {
-  spec diners = kinds.of.size
+  spec diners = roster.kinds.size
   proved require book.prices.is_empty(), diners <= max_diners
 
   claim before pricing.ask(group, _) { pricing.ask(group) never called }
@@ -69,16 +70,16 @@ pub fn price_every_mix(
     pricing.is_subgroup(group, diners) and not pricing.was_refused()
   }
 
-  claim before pricing.ask(group, _) { group == alike.first_like(kinds.of, group) }
+  claim before pricing.ask(group, _) { group == alike.first_like(roster.kinds, group) }
   claim before pricing.ask(_, _) { not pricing.was_too_large(old book.rate) }
   claim if succeeds { book.is_up_to_date() and book.is_for(diners) }
-  claim if succeeds { book.prices.size == alike.mix_count(kinds.of) - 2 }
+  claim if succeeds { book.prices.size == alike.mix_count(roster.kinds) - 2 }
   claim if succeeds {
-    is_price_table(result, kinds.of, bill, book.rate) and is_table(result, kinds.of)
+    is_price_table(result, roster.kinds, bill, book.rate) and is_table(result, roster.kinds)
   }
 
   claim if succeeds {
-    result.last() == bill and is_table_of(result, kinds.of, book.prices)
+    result.last() == bill and is_table_of(result, roster.kinds, book.prices)
   }
 
   claim book.rate == old book.rate
@@ -86,115 +87,120 @@ pub fn price_every_mix(
   claim (fails :unpriced) == pricing.was_refused()
   claim (fails :too_large) == pricing.was_too_large(book.rate)
 
-  var prices: List<Int> = [0], mix = Mix.empty(kinds)
-  proof alike.group_has_a_place(kinds.of, everyone(kinds.of))
-  prove everyone(kinds.of)[0] and alike.mix_count(kinds.of) >= 2
-  for place in 1..count_mixes(kinds, kinds.of.size) - 1 {
+  var prices: List<Int> = [0], mix = Mix.empty(roster)
+  proof alike.group_has_a_place(roster.kinds, everyone(roster.kinds))
+  prove everyone(roster.kinds)[0] and alike.mix_count(roster.kinds) >= 2
+  for place in 1..count_mixes(roster, roster.kinds.size) - 1 {
     invariant prices.size == place and prices[0] == 0 and are_cents(prices)
-    invariant mix.is_for(kinds.of) and alike.place_of(kinds.of, mix.counts) == place - 1
+    invariant mix.is_for(roster.kinds) and alike.place_of(roster.kinds, mix.counts) == place - 1
     invariant book.is_up_to_date() and book.is_for(diners) and book.prices.size == place - 1
-    invariant every group, _ in book.prices { alike.place_of_group(kinds.of, group) < place }
-    invariant are_from(prices, kinds.of, book.prices)
+    invariant every group, _ in book.prices { alike.place_of_group(roster.kinds, group) < place }
+    invariant are_from(prices, roster.kinds, book.prices)
 
-    mix.advance(kinds)
-    proof first_has_the_place(kinds.of, mix.counts)
+    mix.advance(roster)
+    proof first_has_the_place(roster.kinds, mix.counts)
     prove not book.prices.has(mix.first)
     spec earlier = book.prices
     cents = book.look_up(mix.first, price)
-    proof prices_grow(prices, kinds.of, earlier, book.prices, mix.counts, cents)
+    proof prices_grow(prices, roster.kinds, earlier, book.prices, mix.counts, cents)
     prices.push(cents)
   }
 
-  proof table_is_complete(prices, kinds.of, book.prices, bill)
+  proof table_is_complete(prices, roster.kinds, book.prices, bill)
   prices.push(bill)
   prices
 }
 
 // `prices` has the price of each mix, in the order that `Mix.advance` follows.
-pub fn fair_shares(prices: [Int], kinds: Kinds) -> List<Int> {
-  proved require is_table(prices, kinds.of)
+pub fn fair_shares(prices: [Int], roster: Roster) -> List<Int> {
+  proved require is_table(prices, roster.kinds)
 
   spec bill = prices[prices.size - 1]
   claim never panics
-  claim result.size == kinds.of.size and result.sum() == bill
-  claim are_fair(result, prices, kinds.of) and alike.are_even(kinds.of, result)
+  claim result.size == roster.kinds.size and result.sum() == bill
+  claim are_fair(result, prices, roster.kinds) and alike.are_even(roster.kinds, result)
   claim every menu: Menu {
-    if is_table_of(prices, kinds.of, menu) { bounds.are_kept(result, menu, kinds.of, bill) }
+    if is_table_of(prices, roster.kinds, menu) { bounds.are_kept(result, menu, roster.kinds, bill) }
   } by {
-    fair_shares_keep_the_bounds(result, prices, kinds.of, menu)
+    fair_shares_keep_the_bounds(result, prices, roster.kinds, menu)
   }
 
-  values = shapley_values(prices, kinds)
-  shares = rounding.to_cents(values, kinds, prices[prices.size - 1])
-  proof rounded_averages_are_fair(shares, pooling.unbounded(values.numerators), prices, kinds.of)
+  values = shapley_values(prices, roster)
+  shares = rounding.to_cents(values, roster, prices[prices.size - 1])
+  proof rounded_averages_are_fair(
+    shares,
+    pooling.unbounded(values.numerators),
+    prices,
+    roster.kinds,
+  )
   shares
 }
 
-fn shapley_values(prices: [Int], kinds: Kinds) -> Fractions {
-  proved require is_table(prices, kinds.of)
+fn shapley_values(prices: [Int], roster: Roster) -> Fractions {
+  proved require is_table(prices, roster.kinds)
 
   claim never panics
   claim result.fit_in_ints()
-  claim result.numerators.size == kinds.of.size and result.denominator == parts_per_cent
-  claim are_averages(pooling.unbounded(result.numerators), prices, kinds.of)
+  claim result.numerators.size == roster.kinds.size and result.denominator == parts_per_cent
+  claim are_averages(pooling.unbounded(result.numerators), prices, roster.kinds)
   claim result.numerators.sum() == prices[prices.size - 1] * result.denominator
 
   // How far back in the table a mix is without each diner.
-  strides = kinds.of.map(kind => count_mixes(kinds, kind))
-  potentials = scaled_potentials(prices, kinds, strides)
+  strides = roster.kinds.map(kind => count_mixes(roster, kind))
+  potentials = scaled_potentials(prices, roster, strides)
   all = prices.size - 1
-  spec group = everyone(kinds.of)
-  proof everyone_is_in(prices, kinds.of)
+  spec group = everyone(roster.kinds)
+  proof everyone_is_in(prices, roster.kinds)
   prove every diner, stride in strides {
     0 <= all - stride < all
-      and potentials[all] - potentials[all - stride] == fall_of(prices, kinds.of, group, diner)
-      and -most_each() <= fall_of(prices, kinds.of, group, diner) <= most_each()
+      and potentials[all] - potentials[all - stride] == fall_of(prices, roster.kinds, group, diner)
+      and -most_each() <= fall_of(prices, roster.kinds, group, diner) <= most_each()
   } by {
-    table_has_one_short(potentials, prices, kinds.of, strides, group, diner)
-    fall_fits(prices, kinds.of, diner)
+    table_has_one_short(potentials, prices, roster.kinds, strides, group, diner)
+    fall_fits(prices, roster.kinds, diner)
   }
 
   numerators = strides.map(stride => potentials[all] - potentials[all - stride])
-  proof falls_add_up(prices, kinds.of, numerators)
-  proof falls_are_averages(pooling.unbounded(numerators), prices, kinds.of)
+  proof falls_add_up(prices, roster.kinds, numerators)
+  proof falls_are_averages(pooling.unbounded(numerators), prices, roster.kinds)
   Fractions { numerators, denominator: parts_per_cent }
 }
 
 // Returns each mix's potential, in parts of a cent. Even if every price is the largest Int, no sum
 // here reaches 2^126.
-fn scaled_potentials(prices: [Int], kinds: Kinds, strides: [Int]) -> List<i128> {
-  proved require is_table(prices, kinds.of), are_strides(strides, kinds.of)
+fn scaled_potentials(prices: [Int], roster: Roster, strides: [Int]) -> List<i128> {
+  proved require is_table(prices, roster.kinds), are_strides(strides, roster.kinds)
 
   claim never panics
-  claim result.size == prices.size and are_potentials(result, prices, kinds.of)
+  claim result.size == prices.size and are_potentials(result, prices, roster.kinds)
 
-  var potentials: List<i128> = [0], mix = Mix.empty(kinds)
-  proof table_begins(prices, kinds.of)
+  var potentials: List<i128> = [0], mix = Mix.empty(roster)
+  proof table_begins(prices, roster.kinds)
   for place in 1..prices.size {
-    invariant potentials.size == place and are_potentials(potentials, prices, kinds.of)
-    invariant mix.is_for(kinds.of) and alike.place_of(kinds.of, mix.counts) == place - 1
+    invariant potentials.size == place and are_potentials(potentials, prices, roster.kinds)
+    invariant mix.is_for(roster.kinds) and alike.place_of(roster.kinds, mix.counts) == place - 1
 
-    mix.advance(kinds)
-    proof first_has_the_place(kinds.of, mix.counts)
+    mix.advance(roster)
+    proof first_has_the_place(roster.kinds, mix.counts)
     var size = 0, total = i128(parts_per_cent) * prices[place]
     for diner, is_in in mix.first {
       invariant size == members_below(mix.first, diner) and size <= diner
       invariant total
-        == parts_per_cent * prices[place] + one_short(prices, kinds.of, mix.first, diner)
+        == parts_per_cent * prices[place] + one_short(prices, roster.kinds, mix.first, diner)
       invariant 0 <= total <= (1 + diner * (max_diners - 1)) * most_each()
 
       if is_in {
-        proof table_has_one_short(potentials, prices, kinds.of, strides, mix.first, diner)
+        proof table_has_one_short(potentials, prices, roster.kinds, strides, mix.first, diner)
         size += 1
         total += potentials[place - strides[diner]]
       }
     }
 
     proof all_are_below(mix.first)
-    proof potential_divides(prices, kinds.of, mix.first)
-    prove size > 0 and total == size * potential(prices, kinds.of, mix.first)
+    proof potential_divides(prices, roster.kinds, mix.first)
+    prove size > 0 and total == size * potential(prices, roster.kinds, mix.first)
     next = total / size
-    proof table_grows(potentials, prices, kinds.of, strides, mix.counts, next)
+    proof table_grows(potentials, prices, roster.kinds, strides, mix.counts, next)
     potentials.push(next)
   }
 

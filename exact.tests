@@ -1,5 +1,5 @@
 fn values_of(prices: [Int], labels: [Int]) -> Fractions {
-  shapley_values(prices, Kinds.new(labels.size, labels))
+  shapley_values(prices, Roster.new(labels.size, labels))
 }
 
 // Puts fractions over the denominator that `shapley_values` uses.
@@ -55,7 +55,7 @@ test "the values match a walk through all the orders" (diners: FewDiners, drawn:
   prices = List.filled_by(1 << diners, mask => if mask == 0 { 0 } else { Int(drawn[mask]) })
   var walked = Fractions { numerators: List.filled(diners, i128(0)), denominator: 0 }
   walk_orders(prices, [], edit walked)
-  expect shapley_values(prices, Kinds.new(diners, []))
+  expect shapley_values(prices, Roster.new(diners, []))
     == in_parts(walked.numerators, walked.denominator)
 }
 
@@ -78,13 +78,13 @@ test "with labels, the values still match a walk through all the orders" (
   var walked = Fractions { numerators: List.filled(diners, i128(0)), denominator: 0 }
   walk_orders(by_mask, [], edit walked)
 
-  kinds = Kinds.new(diners, labels)
+  roster = Roster.new(diners, labels)
   bill = by_mask[by_mask.size - 1]
   var book = Book.new(TipRate { tip: 0, bill })
-  prices = price_every_mix(kinds, bill, edit book, group => {
+  prices = price_every_mix(roster, bill, edit book, group => {
     by_mask[List.filled_by(diners, diner => if group[diner] { 1 << diner } else { 0 }).sum()]
   })
 
   expect prices.size == price_by_mix.size
-  expect shapley_values(prices, kinds) == in_parts(walked.numerators, walked.denominator)
+  expect shapley_values(prices, roster) == in_parts(walked.numerators, walked.denominator)
 }

@@ -1,7 +1,7 @@
 // Splits a group order's bill by Shapley value: each diner pays what they add to the bill, averaged
 // over the orders in which the diners could have joined.
 
-import ./alike { Kinds }
+import ./alike { Roster }
 import ./pricing { Book, Menu }
 import ./bounds
 import ./breakaways { Breakaway }
@@ -83,18 +83,18 @@ export fn split(diners: Int, bill: Int, options: Options, price: fn([Bool]) -> I
   spec tip_rate = TipRate { tip: options.tip, bill }
 
   // They know the labels by this, which is equal for two diners just when they're alike.
-  spec kind_of = alike.kinds_for(diners, options.labels)
+  spec kinds = alike.kinds_for(diners, options.labels)
 
   claim if succeeds { result.shares.size == diners and result.shares.sum() == bill }
   claim if succeeds {
     (result.method is :exact)
-      == (diners <= 40 and alike.mix_count(kind_of) <= 1 << options.exact_up_to)
+      == (diners <= 40 and alike.mix_count(kinds) <= 1 << options.exact_up_to)
   }
 
   claim if succeeds and result.method is :exact {
     any exact.price_every_mix returned prices {
-      exact.is_price_table(prices, kind_of, bill, tip_rate)
-        and exact.are_fair(result.shares, prices, kind_of)
+      exact.is_price_table(prices, kinds, bill, tip_rate)
+        and exact.are_fair(result.shares, prices, kinds)
     }
   }
 
@@ -103,7 +103,7 @@ export fn split(diners: Int, bill: Int, options: Options, price: fn([Bool]) -> I
   claim if succeeds and result.method is :sampled {
     every menu: Menu {
       if pricing.has_every_answer(menu, tip_rate) {
-        sampled.are_averages(result.shares, menu, kind_of, bill, options.orders, options.seed)
+        sampled.are_averages(result.shares, menu, kinds, bill, options.orders, options.seed)
       }
     }
   }
@@ -117,7 +117,7 @@ export fn split(diners: Int, bill: Int, options: Options, price: fn([Bool]) -> I
   claim if succeeds {
     every menu: Menu {
       if pricing.has_every_answer(menu, tip_rate) {
-        bounds.are_kept(result.shares, menu, kind_of, bill)
+        bounds.are_kept(result.shares, menu, kinds, bill)
       }
     }
   }
@@ -129,8 +129,8 @@ export fn split(diners: Int, bill: Int, options: Options, price: fn([Bool]) -> I
   claim if succeeds and result.method is :exact {
     every prices: List<Int> {
       every untipped: List<Int> {
-        if exact.is_price_table(prices, kind_of, subtotal, no_tip)
-            and exact.are_fair(untipped, prices, kind_of) {
+        if exact.is_price_table(prices, kinds, subtotal, no_tip)
+            and exact.are_fair(untipped, prices, kinds) {
           bounds.are_near(result.shares, untipped, options.tip + 1)
         }
       }
@@ -142,7 +142,7 @@ export fn split(diners: Int, bill: Int, options: Options, price: fn([Bool]) -> I
       every untipped: List<Int> {
         if pricing.has_every_answer(menu, no_tip)
             and sampled.are_averages(
-              untipped, menu, kind_of, subtotal, options.orders, options.seed,
+              untipped, menu, kinds, subtotal, options.orders, options.seed,
             ) {
           bounds.are_near(result.shares, untipped, options.tip + 1)
         }
@@ -161,7 +161,7 @@ export fn split(diners: Int, bill: Int, options: Options, price: fn([Bool]) -> I
 
   // No subgroup is priced twice. Each is the first with its mix, so no mix is priced twice either.
   claim before pricing.ask(group, _) { pricing.ask(group) never called }
-  claim before pricing.ask(group, _) { group == alike.first_like(kind_of, group) }
+  claim before pricing.ask(group, _) { group == alike.first_like(kinds, group) }
 
   // Nor is the whole group or the empty one ever priced.
   claim before pricing.ask(group, _) { pricing.is_subgroup(group, diners) }
@@ -177,7 +177,7 @@ export fn split(diners: Int, bill: Int, options: Options, price: fn([Bool]) -> I
   // `examined` counts the questions. An exact split asks them all, and a sample no more than it
   // needs.
   claim if succeeds { result.examined == pricing.ask.calls.size }
-  claim if succeeds and result.method is :exact { result.examined == alike.mix_count(kind_of) - 2 }
+  claim if succeeds and result.method is :exact { result.examined == alike.mix_count(kinds) - 2 }
   claim if succeeds and result.method is :sampled {
     result.examined <= options.orders * (diners - 1) + teams.count(options.teams)
   }
@@ -207,7 +207,7 @@ export fn split(diners: Int, bill: Int, options: Options, price: fn([Bool]) -> I
     every group: List<Bool> {
       if group.size == diners {
         breakaways.total_of(group, result.shares)
-          <= breakaways.total_of(alike.first_like(kind_of, group), result.shares)
+          <= breakaways.total_of(alike.first_like(kinds, group), result.shares)
       }
     }
   }
@@ -218,7 +218,7 @@ export fn split(diners: Int, bill: Int, options: Options, price: fn([Bool]) -> I
   claim if succeeds {
     every number in options.teams {
       spec team = teams.team_of(options.teams, number)
-      if team.has(false) { pricing.ask(alike.first_like(kind_of, team)) returned _ }
+      if team.has(false) { pricing.ask(alike.first_like(kinds, team)) returned _ }
     }
   }
 
@@ -228,7 +228,7 @@ export fn split(diners: Int, bill: Int, options: Options, price: fn([Bool]) -> I
       spec team = teams.team_of(options.teams, number)
       every pricing.ask(group, _) returned answer {
         saving = breakaways.total_of(team, result.shares) - tip_rate.tipped(answer)
-        if group == alike.first_like(kind_of, team) and saving >= max(options.least_saving, 1) {
+        if group == alike.first_like(kinds, team) and saving >= max(options.least_saving, 1) {
           any breakaway in result.breakaways {
             breakaway.members == group and breakaway.saving >= saving
           }
@@ -272,43 +272,45 @@ export fn split(diners: Int, bill: Int, options: Options, price: fn([Bool]) -> I
   if not options.teams.is_empty() and options.teams.size != diners { fail :bad_teams }
 
   var book = Book.new(rate)
-  kinds = Kinds.new(diners, options.labels)
-  method: Method = if exact.can_split(kinds, options.exact_up_to) { :exact } else { :sampled }
+  roster = Roster.new(diners, options.labels)
+  method: Method = if exact.can_split(roster, options.exact_up_to) { :exact } else { :sampled }
   shares = match method {
     :exact => {
-      prices = exact.price_every_mix(kinds, bill, edit book, price)
-      fair = exact.fair_shares(prices, kinds)
+      prices = exact.price_every_mix(roster, bill, edit book, price)
+      fair = exact.fair_shares(prices, roster)
       prove every plain: List<Int> {
         every untipped: List<Int> {
-          if exact.is_price_table(plain, kinds.of, subtotal, no_tip)
-              and exact.are_fair(untipped, plain, kinds.of) {
+          if exact.is_price_table(plain, roster.kinds, subtotal, no_tip)
+              and exact.are_fair(untipped, plain, roster.kinds) {
             bounds.are_near(fair, untipped, options.tip + 1)
           }
         }
       } by {
-        exact.fair_shares_move_little(fair, prices, untipped, plain, kinds.of, options.tip)
+        exact.fair_shares_move_little(fair, prices, untipped, plain, roster.kinds, options.tip)
       }
 
       fair
     }
     :sampled => {
-      values = sampled.shapley_values(kinds, bill, options.orders, options.seed, edit book, price)
+      values = sampled.shapley_values(roster, bill, options.orders, options.seed, edit book, price)
 
-      averages = rounding.to_cents(values, kinds, bill)
+      averages = rounding.to_cents(values, roster, bill)
       prove every menu: Menu {
         if pricing.has_every_answer(menu, rate) {
-          sampled.are_averages(averages, menu, kinds.of, bill, options.orders, options.seed)
+          sampled.are_averages(averages, menu, roster.kinds, bill, options.orders, options.seed)
         }
       } by {
         sampled.rounded_totals_are_averages(
-          averages, values.numerators, menu, kinds.of, bill, options.orders, options.seed,
+          averages, values.numerators, menu, roster.kinds, bill, options.orders, options.seed,
         )
       }
 
-      proof sampled.averages_keep_the_bounds(averages, kinds.of, bill, options.orders, options.seed)
+      proof sampled.averages_keep_the_bounds(
+        averages, roster.kinds, bill, options.orders, options.seed,
+      )
 
       // An exact split has no need of this, since it has priced every team's mix already.
-      groups = teams.subgroups(options.teams, kinds)
+      groups = teams.subgroups(options.teams, roster)
       spec usual = book.prices
       for done, group in groups {
         invariant book.is_up_to_date() and book.is_for(diners) and book.rate == rate
@@ -323,14 +325,14 @@ export fn split(diners: Int, bill: Int, options: Options, price: fn([Bool]) -> I
         every untipped: List<Int> {
           if pricing.has_every_answer(menu, no_tip)
               and sampled.are_averages(
-                untipped, menu, kinds.of, subtotal, options.orders, options.seed,
+                untipped, menu, roster.kinds, subtotal, options.orders, options.seed,
               ) {
             bounds.are_near(averages, untipped, options.tip + 1)
           }
         }
       } by {
         sampled.averages_move_little(
-          averages, book.prices, untipped, menu, kinds.of, bill, options.tip, options.orders,
+          averages, book.prices, untipped, menu, roster.kinds, bill, options.tip, options.orders,
           options.seed,
         )
       }
@@ -341,13 +343,13 @@ export fn split(diners: Int, bill: Int, options: Options, price: fn([Bool]) -> I
 
   prove book.is_up_to_date()
   prove every number in options.teams {
-    teams.is_priced(book.prices, kind_of, teams.team_of(options.teams, number))
+    teams.is_priced(book.prices, kinds, teams.team_of(options.teams, number))
   } by {
     prove teams.team_of(options.teams, number).has(true)
   }
 
   proof alike.labels_give_kinds(diners, options.labels)
-  proof breakaways.first_subgroups_pay_most(kinds.of, shares)
+  proof breakaways.first_subgroups_pay_most(roster.kinds, shares)
   Split {
     shares,
     method,

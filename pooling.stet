@@ -2,7 +2,7 @@
 
 part proofs/pooling
 
-import ./alike { Kinds }
+import ./alike { Roster }
 
 // The number whole + part / parts. Each mean has its own `parts`, because a denominator that suits
 // every label's size may not fit in any integer type.
@@ -34,17 +34,23 @@ pub spec fn are_in_range(values: [i128]) -> Bool {
 }
 
 // Returns each diner's mean.
-pub fn pool(values: [i128], kinds: Kinds) -> List<Mean> {
-  proved require values.size == kinds.of.size, are_in_range(values)
+pub fn pool(values: [i128], roster: Roster) -> List<Mean> {
+  proved require values.size == roster.kinds.size, are_in_range(values)
 
   claim never panics
   claim result.size == values.size
-  claim every diner, mean in result { is_mean_for(mean, kinds.of, unbounded(values), diner) }
+  claim every diner, mean in result { is_mean_for(mean, roster.kinds, unbounded(values), diner) }
 
   var means = List<Mean>()
-  for diner, kind in kinds.of {
-    proof members_have_the_total(values, kinds.of, kinds.members[kind], kind, kinds.of.size)
-    means.push(if kind == diner { mean_of(values, kinds.members[kind]) } else { means[kind] })
+  for diner, kind in roster.kinds {
+    proof members_have_the_total(
+      values,
+      roster.kinds,
+      roster.members[kind],
+      kind,
+      roster.kinds.size,
+    )
+    means.push(if kind == diner { mean_of(values, roster.members[kind]) } else { means[kind] })
   }
 
   means

@@ -2,7 +2,7 @@
 
 part proofs/rounding
 
-import ./alike { Kinds }
+import ./alike { Roster }
 import ./pooling { Mean, ceilings, floors }
 
 // Each diner's share in cents is their numerator over the denominator.
@@ -17,26 +17,36 @@ pub spec fn Fractions.fit_in_ints(self) -> Bool {
 // Alike diners first get the mean of their shares. Every share is rounded down, and then each cent
 // that's missing goes to whoever is furthest below their exact share. This is the largest remainder
 // method.
-pub fn to_cents(exact: Fractions, kinds: Kinds, bill: Int) -> List<Int> {
+pub fn to_cents(exact: Fractions, roster: Roster, bill: Int) -> List<Int> {
   proved require exact.denominator > 0, exact.numerators.sum() == bill * exact.denominator
-  proved require exact.fit_in_ints(), exact.numerators.size == kinds.of.size
+  proved require exact.fit_in_ints(), exact.numerators.size == roster.kinds.size
 
   claim never panics
   claim result.size == exact.numerators.size
   claim result.sum() == bill
-  claim are_rounded_means(result, kinds.of, pooling.unbounded(exact.numerators), exact.denominator)
-  claim alike.are_even(kinds.of, result) by {
-    rounded_means_are_even(result, kinds.of, pooling.unbounded(exact.numerators), exact.denominator)
+  claim are_rounded_means(
+    result,
+    roster.kinds,
+    pooling.unbounded(exact.numerators),
+    exact.denominator,
+  )
+  claim alike.are_even(roster.kinds, result) by {
+    rounded_means_are_even(
+      result,
+      roster.kinds,
+      pooling.unbounded(exact.numerators),
+      exact.denominator,
+    )
   }
 
   one_cent = i128(exact.denominator)
   prove Int.max_value() * exact.denominator <= 1 << 126
-  means = pooling.pool(exact.numerators, kinds)
-  proof pooling.means_keep_the_total(means, exact.numerators, kinds.of)
+  means = pooling.pool(exact.numerators, roster)
+  proof pooling.means_keep_the_total(means, exact.numerators, roster.kinds)
   proof pooling.means_keep_the_range(
     means,
     exact.numerators,
-    kinds.of,
+    roster.kinds,
     Int.max_value() * exact.denominator,
   )
 
@@ -84,7 +94,7 @@ pub fn to_cents(exact: Fractions, kinds: Kinds, bill: Int) -> List<Int> {
     shares,
     shortfalls,
     means,
-    kinds.of,
+    roster.kinds,
     pooling.unbounded(exact.numerators),
     exact.denominator,
   )

@@ -1,5 +1,5 @@
 fn rounded(numerators: [i128], denominator: Int, bill: Int, labels: [Int] = []) -> List<Int> {
-  to_cents(Fractions { numerators, denominator }, Kinds.new(numerators.size, labels), bill)
+  to_cents(Fractions { numerators, denominator }, Roster.new(numerators.size, labels), bill)
 }
 
 test "whole shares are left alone" {

@@ -3,7 +3,7 @@
 part averages, proofs/sampled, proofs/sampled_tips
 
 import random
-import ./alike { Kinds, Mix }
+import ./alike { Roster, Mix }
 import ./pricing { Book, Cents, Menu }
 import ./bounds
 import ./pooling
@@ -12,7 +12,7 @@ import ./rounding { Fractions }
 
 // In any one order, what the diners add comes to the bill. So the estimates do too.
 pub fn shapley_values(
-  kinds: Kinds,
+  roster: Roster,
   bill: Cents,
   orders: Int,
   seed: u64,
@@ -25,14 +25,14 @@ pub fn shapley_values(
   claim never panics
   claim before pricing.ask(group, _) { pricing.ask(group) never called }
   claim before pricing.ask(group, _) {
-    pricing.is_subgroup(group, kinds.of.size) and not pricing.was_refused()
+    pricing.is_subgroup(group, roster.kinds.size) and not pricing.was_refused()
   }
 
-  claim before pricing.ask(group, _) { group == alike.first_like(kinds.of, group) }
+  claim before pricing.ask(group, _) { group == alike.first_like(roster.kinds, group) }
   claim before pricing.ask(_, _) { not pricing.was_too_large(old book.rate) }
-  claim if succeeds { book.is_up_to_date() and book.is_for(kinds.of.size) }
+  claim if succeeds { book.is_up_to_date() and book.is_for(roster.kinds.size) }
   claim if succeeds {
-    result.numerators.size == kinds.of.size and result.denominator == orders
+    result.numerators.size == roster.kinds.size and result.denominator == orders
   }
 
   claim if succeeds {
@@ -42,24 +42,25 @@ pub fn shapley_values(
   claim if succeeds {
     every menu: Menu {
       if pricing.has_every_answer(menu, book.rate) {
-        are_priced(menu, kinds.of, seed, result.numerators.size, orders)
+        are_priced(menu, roster.kinds, seed, result.numerators.size, orders)
           and every diner, total in result.numerators {
-            total == total_added(menu, kinds.of, bill, seed, result.numerators.size, orders, diner)
+            total
+              == total_added(menu, roster.kinds, bill, seed, result.numerators.size, orders, diner)
           }
       }
     }
   }
 
-  claim if succeeds { book.prices.size <= orders * (kinds.of.size - 1) }
+  claim if succeeds { book.prices.size <= orders * (roster.kinds.size - 1) }
   claim book.rate == old book.rate
   claim succeeds or fails :unpriced or fails :too_large
   claim (fails :unpriced) == pricing.was_refused()
   claim (fails :too_large) == pricing.was_too_large(book.rate)
 
-  diners = kinds.of.size
+  diners = roster.kinds.size
   var rng = random.new(seed)
   var order = List.filled_by(diners, diner => diner)
-  var totals = List.filled(diners, i128(0)), mix = Mix.empty(kinds)
+  var totals = List.filled(diners, i128(0)), mix = Mix.empty(roster)
   for done in 0..orders {
     invariant order.size == diners and totals.size == diners and totals.sum() == bill * done
     invariant book.is_up_to_date() and book.is_for(diners)
@@ -71,8 +72,8 @@ pub fn shapley_values(
     invariant rng == draw(seed, diners, done).rng and order == draw(seed, diners, done).order
     invariant every menu: Menu {
       if pricing.has_every_answer(menu, book.rate) {
-        are_priced(menu, kinds.of, seed, diners, done) and every diner in 0..diners {
-          totals[diner] == total_added(menu, kinds.of, bill, seed, diners, done, diner)
+        are_priced(menu, roster.kinds, seed, diners, done) and every diner in 0..diners {
+          totals[diner] == total_added(menu, roster.kinds, bill, seed, diners, done, diner)
         }
       }
     }
@@ -84,14 +85,14 @@ pub fn shapley_values(
     mix.clear()
     var so_far = 0
     spec var group = List.filled(diners, false)
-    proof alike.nobody_comes_first(kinds.of, mix.counts, group)
+    proof alike.nobody_comes_first(roster.kinds, mix.counts, group)
     for place, diner in order {
       invariant totals.size == diners and totals.sum() == bill * done + so_far
       invariant if place == diners { so_far == bill }
       invariant book.is_up_to_date() and book.is_for(diners)
       invariant book.prices.size <= done * (diners - 1) + min(place, diners - 1)
       invariant group.size == diners and group.count_of(false) >= diners - place
-      invariant mix.is_for(kinds.of) and mix.counts == alike.mix_of(kinds.of, group)
+      invariant mix.is_for(roster.kinds) and mix.counts == alike.mix_of(roster.kinds, group)
 
       // An order moves each total by at most the largest price, so none overflows.
       invariant so_far >= 0 and every other, total in totals {
@@ -103,10 +104,10 @@ pub fn shapley_values(
       invariant group == first_to_join(order, place)
       invariant every menu: Menu {
         if pricing.has_every_answer(menu, book.rate) {
-          so_far == cost(menu, kinds.of, bill, order, place)
-            and are_priced(menu, kinds.of, seed, diners, done)
+          so_far == cost(menu, roster.kinds, bill, order, place)
+            and are_priced(menu, roster.kinds, seed, diners, done)
             and every count in 1..min(place + 1, diners) {
-              menu.has(alike.first_like(kinds.of, first_to_join(order, count)))
+              menu.has(alike.first_like(roster.kinds, first_to_join(order, count)))
             }
         }
       }
@@ -116,27 +117,27 @@ pub fn shapley_values(
         if pricing.has_every_answer(menu, book.rate) {
           every other in 0..diners {
             totals[other]
-              == total_added(menu, kinds.of, bill, seed, diners, done, other)
-                + if group[other] { added(menu, kinds.of, bill, order, other) } else { 0 }
+              == total_added(menu, roster.kinds, bill, seed, diners, done, other)
+                + if group[other] { added(menu, roster.kinds, bill, order, other) } else { 0 }
           }
         }
       }
 
       prove order.find(diner) == place and not group[diner]
-      proof alike.joining(kinds.of, group, diner)
-      mix.add(kinds, kinds.of[diner])
+      proof alike.joining(roster.kinds, group, diner)
+      mix.add(roster, roster.kinds[diner])
       spec group = group.with_item_at(diner, true)
       prove group == first_to_join(order, place + 1)
-      prove mix.first == alike.first_like(kinds.of, group)
-      proof alike.first_is_like(kinds.of, group)
+      prove mix.first == alike.first_like(roster.kinds, group)
+      proof alike.first_is_like(roster.kinds, group)
       prove place == diners - 1 or pricing.is_subgroup(group, diners)
       cents = if place == diners - 1 { bill } else { book.look_up(mix.first, price) }
 
       // The proof only just finds this by itself.
       prove every menu: Menu {
         if pricing.has_every_answer(menu, book.rate) {
-          cents == cost(menu, kinds.of, bill, order, place + 1)
-            and cents - so_far == added(menu, kinds.of, bill, order, diner)
+          cents == cost(menu, roster.kinds, bill, order, place + 1)
+            and cents - so_far == added(menu, roster.kinds, bill, order, diner)
         }
       }
 

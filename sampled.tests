@@ -23,7 +23,7 @@ test "the estimates average what each diner adds in the seed's orders" (
   }
 
   var book = Book.new(TipRate { tip: 0, bill })
-  estimates = shapley_values(Kinds.new(diners, []), bill, orders, seed, edit book, group => {
+  estimates = shapley_values(Roster.new(diners, []), bill, orders, seed, edit book, group => {
     Int(prices[List.filled_by(diners, diner => if group[diner] { 1 << diner } else { 0 }).sum()])
   })
 
@@ -38,7 +38,7 @@ test "with labels, the estimates are the same, from one question for each mix" (
 ) {
   estimates = [[], [7, 9, 7, 7, 9]].map(labels => {
     var book = Book.new(TipRate { tip: 0, bill })
-    values = shapley_values(Kinds.new(5, labels), bill, orders, seed, edit book, group => {
+    values = shapley_values(Roster.new(5, labels), bill, orders, seed, edit book, group => {
       if not labels.is_empty() {
         expect group[0] >= group[2] and group[2] >= group[3] and group[1] >= group[4]
       }

@@ -1,36 +1,36 @@
 // Finds the subgroups that stand for the caller's teams, which a sample would hardly ever meet.
 
-import ./alike { Kinds, Mix }
+import ./alike { Roster, Mix }
 import ./pricing
 
 // Returns the first subgroup of each team's mix, in the order of the teams' lowest-numbered diners.
-pub fn subgroups(numbers: [Int], kinds: Kinds) -> List<List<Bool>> {
-  spec diners = kinds.of.size
+pub fn subgroups(numbers: [Int], roster: Roster) -> List<List<Bool>> {
+  spec diners = roster.kinds.size
   proved require numbers.is_empty() or numbers.size == diners
 
   claim never panics
   claim result.size <= count(numbers)
   claim every group in result {
-    pricing.is_subgroup(group, diners) and group == alike.first_like(kinds.of, group)
+    pricing.is_subgroup(group, diners) and group == alike.first_like(roster.kinds, group)
   }
 
-  claim every number in numbers { is_among(result, kinds.of, team_of(numbers, number)) }
+  claim every number in numbers { is_among(result, roster.kinds, team_of(numbers, number)) }
 
-  // `Kinds` would make each diner a team of their own.
+  // `Roster` would make each diner a team of their own.
   if numbers.is_empty() { return [] }
 
   // Team numbers sort the diners just as labels do.
-  teams = Kinds.new(numbers.size, numbers)
-  var found = List<List<Bool>>(), mix = Mix.empty(kinds)
+  teams = Roster.new(numbers.size, numbers)
+  var found = List<List<Bool>>(), mix = Mix.empty(roster)
   for lowest, members in teams.members {
     invariant found.size <= count_below(numbers, lowest)
     invariant every group in found {
-      pricing.is_subgroup(group, diners) and group == alike.first_like(kinds.of, group)
+      pricing.is_subgroup(group, diners) and group == alike.first_like(roster.kinds, group)
     }
 
     invariant every number in numbers {
       if numbers.find(number) is some(first) and first < lowest {
-        is_among(found, kinds.of, team_of(numbers, number))
+        is_among(found, roster.kinds, team_of(numbers, number))
       }
     }
 
@@ -39,8 +39,8 @@ pub fn subgroups(numbers: [Int], kinds: Kinds) -> List<List<Bool>> {
     // A team of everyone pays the bill, so it has nothing to ask or to save.
     if members.is_empty() or members.size == numbers.size { continue }
 
-    mix.set_to(kinds, members)
-    proof alike.first_is_like(kinds.of, team_of(numbers, numbers[lowest]))
+    mix.set_to(roster, members)
+    proof alike.first_is_like(roster.kinds, team_of(numbers, numbers[lowest]))
     found.push(mix.first)
   }
 
