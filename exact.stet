@@ -75,11 +75,11 @@ pub fn price_every_mix(
   claim if succeeds { book.is_up_to_date() and book.is_for(diners) }
   claim if succeeds { book.prices.size == alike.mix_count(roster.kinds) - 2 }
   claim if succeeds {
-    is_price_table(result, roster.kinds, bill, book.rate) and is_table(result, roster.kinds)
+    matches_answers(result, roster.kinds, bill, book.rate) and is_valid_table(result, roster.kinds)
   }
 
   claim if succeeds {
-    result.last() == bill and is_table_of(result, roster.kinds, book.prices)
+    result.last() == bill and matches_menu(result, roster.kinds, book.prices)
   }
 
   claim book.rate == old book.rate
@@ -113,14 +113,16 @@ pub fn price_every_mix(
 
 // `prices` has the price of each mix, in the order that `Mix.advance` follows.
 pub fn fair_shares(prices: [Int], roster: Roster) -> List<Int> {
-  proved require is_table(prices, roster.kinds)
+  proved require is_valid_table(prices, roster.kinds)
 
   spec bill = prices[prices.size - 1]
   claim never panics
   claim result.size == roster.kinds.size and result.sum() == bill
   claim are_fair(result, prices, roster.kinds) and alike.are_even(roster.kinds, result)
   claim every menu: Menu {
-    if is_table_of(prices, roster.kinds, menu) { bounds.are_kept(result, menu, roster.kinds, bill) }
+    if matches_menu(prices, roster.kinds, menu) {
+      bounds.are_kept(result, menu, roster.kinds, bill)
+    }
   } by {
     fair_shares_keep_the_bounds(result, prices, roster.kinds, menu)
   }
@@ -137,12 +139,12 @@ pub fn fair_shares(prices: [Int], roster: Roster) -> List<Int> {
 }
 
 fn shapley_values(prices: [Int], roster: Roster) -> Fractions {
-  proved require is_table(prices, roster.kinds)
+  proved require is_valid_table(prices, roster.kinds)
 
   claim never panics
   claim result.fit_in_ints()
   claim result.numerators.size == roster.kinds.size and result.denominator == parts_per_cent
-  claim are_averages(pooling.unbounded(result.numerators), prices, roster.kinds)
+  claim are_shapley_values(pooling.unbounded(result.numerators), prices, roster.kinds)
   claim result.numerators.sum() == prices[prices.size - 1] * result.denominator
 
   // How far back in the table a mix is without each diner.
@@ -169,7 +171,7 @@ fn shapley_values(prices: [Int], roster: Roster) -> Fractions {
 // Returns each mix's potential, in parts of a cent. Even if every price is the largest Int, no sum
 // here reaches 2^126.
 fn scaled_potentials(prices: [Int], roster: Roster, strides: [Int]) -> List<i128> {
-  proved require is_table(prices, roster.kinds), are_strides(strides, roster.kinds)
+  proved require is_valid_table(prices, roster.kinds), are_strides(strides, roster.kinds)
 
   claim never panics
   claim result.size == prices.size and are_potentials(result, prices, roster.kinds)

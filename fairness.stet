@@ -77,7 +77,7 @@ spec fn are_cents(prices: [Int]) -> Bool {
   every cents in prices { 0 <= cents <= Int.max_value() }
 }
 
-spec fn is_table(prices: [Int], kinds: [Int]) -> Bool {
+spec fn is_valid_table(prices: [Int], kinds: [Int]) -> Bool {
   alike.are_kinds(kinds)
     and kinds.size <= max_diners
     and prices.size == alike.mix_count(kinds)
@@ -87,7 +87,7 @@ spec fn is_table(prices: [Int], kinds: [Int]) -> Bool {
 
 // True if the table has nothing for no one, the bill for everyone, and for each other group the
 // ordering tool's answer about the first with its mix, with its tip.
-pub spec fn is_price_table(prices: [Int], kinds: [Int], bill: Int, rate: TipRate) -> Bool {
+pub spec fn matches_answers(prices: [Int], kinds: [Int], bill: Int, rate: TipRate) -> Bool {
   every group: List<Bool> {
     if group.size == kinds.size {
       spec cents = price_of(prices, kinds, group)
@@ -103,7 +103,7 @@ pub spec fn is_price_table(prices: [Int], kinds: [Int], bill: Int, rate: TipRate
 }
 
 // True if the table has the menu's price for each group but the empty one and the whole one.
-spec fn is_table_of(prices: [Int], kinds: [Int], menu: Menu) -> Bool {
+spec fn matches_menu(prices: [Int], kinds: [Int], menu: Menu) -> Bool {
   every group: List<Bool> {
     if pricing.is_subgroup(group, kinds.size) {
       menu.get(alike.first_like(kinds, group)) == price_of(prices, kinds, group)

@@ -93,7 +93,7 @@ export fn split(diners: Int, bill: Int, options: Options, price: fn([Bool]) -> I
 
   claim if succeeds and result.method is :exact {
     any exact.price_every_mix returned prices {
-      exact.is_price_table(prices, kinds, bill, tip_rate)
+      exact.matches_answers(prices, kinds, bill, tip_rate)
         and exact.are_fair(result.shares, prices, kinds)
     }
   }
@@ -128,10 +128,10 @@ export fn split(diners: Int, bill: Int, options: Options, price: fn([Bool]) -> I
   spec subtotal = bill - options.tip
   claim if succeeds and result.method is :exact {
     every prices: List<Int> {
-      every untipped: List<Int> {
-        if exact.is_price_table(prices, kinds, subtotal, no_tip)
-            and exact.are_fair(untipped, prices, kinds) {
-          bounds.are_near(result.shares, untipped, options.tip + 1)
+      every untipped_shares: List<Int> {
+        if exact.matches_answers(prices, kinds, subtotal, no_tip)
+            and exact.are_fair(untipped_shares, prices, kinds) {
+          bounds.are_near(result.shares, untipped_shares, options.tip + 1)
         }
       }
     }
@@ -139,12 +139,12 @@ export fn split(diners: Int, bill: Int, options: Options, price: fn([Bool]) -> I
 
   claim if succeeds and result.method is :sampled {
     every menu: Menu {
-      every untipped: List<Int> {
+      every untipped_shares: List<Int> {
         if pricing.has_every_answer(menu, no_tip)
             and sampled.are_averages(
-              untipped, menu, kinds, subtotal, options.orders, options.seed,
+              untipped_shares, menu, kinds, subtotal, options.orders, options.seed,
             ) {
-          bounds.are_near(result.shares, untipped, options.tip + 1)
+          bounds.are_near(result.shares, untipped_shares, options.tip + 1)
         }
       }
     }
@@ -279,14 +279,16 @@ export fn split(diners: Int, bill: Int, options: Options, price: fn([Bool]) -> I
       prices = exact.price_every_mix(roster, bill, edit book, price)
       fair = exact.fair_shares(prices, roster)
       prove every plain: List<Int> {
-        every untipped: List<Int> {
-          if exact.is_price_table(plain, roster.kinds, subtotal, no_tip)
-              and exact.are_fair(untipped, plain, roster.kinds) {
-            bounds.are_near(fair, untipped, options.tip + 1)
+        every untipped_shares: List<Int> {
+          if exact.matches_answers(plain, roster.kinds, subtotal, no_tip)
+              and exact.are_fair(untipped_shares, plain, roster.kinds) {
+            bounds.are_near(fair, untipped_shares, options.tip + 1)
           }
         }
       } by {
-        exact.fair_shares_move_little(fair, prices, untipped, plain, roster.kinds, options.tip)
+        exact.fair_shares_move_little(
+          fair, prices, untipped_shares, plain, roster.kinds, options.tip,
+        )
       }
 
       fair
@@ -322,18 +324,18 @@ export fn split(diners: Int, bill: Int, options: Options, price: fn([Bool]) -> I
       }
 
       prove every menu: Menu {
-        every untipped: List<Int> {
+        every untipped_shares: List<Int> {
           if pricing.has_every_answer(menu, no_tip)
               and sampled.are_averages(
-                untipped, menu, roster.kinds, subtotal, options.orders, options.seed,
+                untipped_shares, menu, roster.kinds, subtotal, options.orders, options.seed,
               ) {
-            bounds.are_near(averages, untipped, options.tip + 1)
+            bounds.are_near(averages, untipped_shares, options.tip + 1)
           }
         }
       } by {
         sampled.averages_move_little(
-          averages, book.prices, untipped, menu, roster.kinds, bill, options.tip, options.orders,
-          options.seed,
+          averages, book.prices, untipped_shares, menu, roster.kinds, bill, options.tip,
+          options.orders, options.seed,
         )
       }
 
@@ -343,7 +345,7 @@ export fn split(diners: Int, bill: Int, options: Options, price: fn([Bool]) -> I
 
   prove book.is_up_to_date()
   prove every number in options.teams {
-    teams.is_priced(book.prices, kinds, teams.team_of(options.teams, number))
+    teams.is_examined(book.prices, kinds, teams.team_of(options.teams, number))
   } by {
     prove teams.team_of(options.teams, number).has(true)
   }

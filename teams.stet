@@ -23,7 +23,7 @@ pub fn subgroups(numbers: [Int], roster: Roster) -> List<List<Bool>> {
   teams = Roster.new(numbers.size, numbers)
   var found = List<List<Bool>>(), mix = Mix.empty(roster)
   for lowest, members in teams.members {
-    invariant found.size <= count_below(numbers, lowest)
+    invariant found.size <= teams_below(numbers, lowest)
     invariant every group in found {
       pricing.is_subgroup(group, diners) and group == alike.first_like(roster.kinds, group)
     }
@@ -56,14 +56,14 @@ pub spec fn is_among(groups: [List<Bool>], kinds: [Int], team: [Bool]) -> Bool {
 }
 
 // True if the menu has the team's mix, or the team is everyone.
-pub spec fn is_priced(menu: pricing.Menu, kinds: [Int], team: [Bool]) -> Bool {
+pub spec fn is_examined(menu: pricing.Menu, kinds: [Int], team: [Bool]) -> Bool {
   not team.has(false) or menu.has(alike.first_like(kinds, team))
 }
 
 // How many teams there are, counting each at its lowest-numbered diner.
-pub spec fn count(numbers: [Int]) -> Int { count_below(numbers, numbers.size) }
+pub spec fn count(numbers: [Int]) -> Int { teams_below(numbers, numbers.size) }
 
-spec fn count_below(numbers: [Int], end: Int) -> Int {
+spec fn teams_below(numbers: [Int], end: Int) -> Int {
   range_list(0, end).count(diner => numbers.get(diner) is some(own) and numbers.find(own) == diner)
 }
 

@@ -3,7 +3,7 @@
 part of exact
 
 proof fn everyone_is_in(prices: [Int], kinds: [Int]) {
-  require is_table(prices, kinds)
+  require is_valid_table(prices, kinds)
 
   spec all = everyone(kinds)
   claim all.size == kinds.size and size_of(all) == kinds.size
@@ -16,7 +16,7 @@ proof fn everyone_is_in(prices: [Int], kinds: [Int]) {
 proof fn falls_add_up(prices: [Int], kinds: [Int], falls: [i128]) {
   spec all = everyone(kinds)
 
-  require is_table(prices, kinds), falls.size == kinds.size
+  require is_valid_table(prices, kinds), falls.size == kinds.size
   require every diner, fall in falls { fall == fall_of(prices, kinds, all, diner) }
 
   claim falls.sum() == prices[prices.size - 1] * parts_per_cent
@@ -35,7 +35,7 @@ spec fn fall_of(prices: [Int], kinds: [Int], group: [Bool], diner: Int) -> Int {
 
 // On average, a member adds to a group's orders just what its potential loses when they leave.
 proof fn fall_is_added(prices: [Int], kinds: [Int], group: [Bool], diner: Int) {
-  require is_table(prices, kinds), group.size == kinds.size, has(group, diner)
+  require is_valid_table(prices, kinds), group.size == kinds.size, has(group, diner)
   decreases (size_of(group), group.size + 1)
 
   claim added(prices, kinds, group, diner) * parts_per_cent
@@ -65,7 +65,7 @@ spec fn falls_by_last(prices: [Int], kinds: [Int], group: [Bool], diner: Int, en
 }
 
 proof fn fall_is_added_by_last(prices: [Int], kinds: [Int], group: [Bool], diner: Int, end: Int) {
-  require is_table(prices, kinds), group.size == kinds.size, has(group, diner)
+  require is_valid_table(prices, kinds), group.size == kinds.size, has(group, diner)
   require 0 <= end <= group.size
   decreases (size_of(group), end)
 
@@ -92,7 +92,7 @@ proof fn fall_is_added_by_last(prices: [Int], kinds: [Int], group: [Bool], diner
 }
 
 proof fn twins_have_equal_potentials(prices: [Int], kinds: [Int], group: [Bool], a: Int, b: Int) {
-  require is_table(prices, kinds), group.size == kinds.size, has(group, a), has(group, b)
+  require is_valid_table(prices, kinds), group.size == kinds.size, has(group, a), has(group, b)
   require are_twins(prices, kinds, a, b)
   decreases (size_of(group), group.size + 1)
 
@@ -109,7 +109,7 @@ proof fn twins_have_equal_potentials(prices: [Int], kinds: [Int], group: [Bool],
 // The group without `a` can lose `b`, where the one without `b` can lose `a`. Any other member who
 // leaves both still leaves them a twin apart.
 proof fn twins_one_short(prices: [Int], kinds: [Int], group: [Bool], a: Int, b: Int, end: Int) {
-  require is_table(prices, kinds), group.size == kinds.size, has(group, a), has(group, b)
+  require is_valid_table(prices, kinds), group.size == kinds.size, has(group, a), has(group, b)
   require are_twins(prices, kinds, a, b), a != b, 0 <= end <= group.size
   decreases (size_of(group), end)
 
@@ -190,7 +190,7 @@ proof fn added_by_last_is_bounded(
 
 // One price less another always fits in an Int, so an average of those does too.
 proof fn fall_fits(prices: [Int], kinds: [Int], diner: Int) {
-  require is_table(prices, kinds), 0 <= diner < kinds.size
+  require is_valid_table(prices, kinds), 0 <= diner < kinds.size
 
   claim -most_each() <= fall_of(prices, kinds, everyone(kinds), diner) <= most_each()
 
@@ -200,7 +200,7 @@ proof fn fall_fits(prices: [Int], kinds: [Int], diner: Int) {
 
 // True if the fractions are the averages over all joining orders, which are equal for diners who
 // are alike or are twins.
-spec fn are_averages(numerators: [Int], prices: [Int], kinds: [Int]) -> Bool {
+spec fn are_shapley_values(numerators: [Int], prices: [Int], kinds: [Int]) -> Bool {
   numerators.size == kinds.size and every a, numerator in numerators {
     added(prices, kinds, everyone(kinds), a) * parts_per_cent == numerator * order_count(kinds.size)
       and every b, other in numerators {
@@ -212,12 +212,12 @@ spec fn are_averages(numerators: [Int], prices: [Int], kinds: [Int]) -> Bool {
 proof fn falls_are_averages(falls: [Int], prices: [Int], kinds: [Int]) {
   spec all = everyone(kinds)
 
-  require is_table(prices, kinds), falls.size == kinds.size
+  require is_valid_table(prices, kinds), falls.size == kinds.size
   require every diner, fall in falls {
     fall == fall_of(prices, kinds, all, diner) and fall == falls[kinds[diner]]
   }
 
-  claim are_averages(falls, prices, kinds)
+  claim are_shapley_values(falls, prices, kinds)
 
   prove every diner, fall in falls {
     added(prices, kinds, all, diner) * parts_per_cent == fall * order_count(kinds.size)
@@ -236,7 +236,7 @@ proof fn falls_are_averages(falls: [Int], prices: [Int], kinds: [Int]) {
 
 // Pooling changes nothing here, since alike diners' averages are equal already.
 proof fn mean_is_the_average(numerators: [Int], prices: [Int], kinds: [Int], diner: Int) {
-  require are_averages(numerators, prices, kinds), 0 <= diner < kinds.size
+  require are_shapley_values(numerators, prices, kinds), 0 <= diner < kinds.size
 
   spec size = alike.pool_size(kinds, diner)
   claim size >= 1
@@ -255,7 +255,7 @@ proof fn mean_is_the_average(numerators: [Int], prices: [Int], kinds: [Int], din
 }
 
 proof fn rounded_averages_are_fair(shares: [Int], numerators: [Int], prices: [Int], kinds: [Int]) {
-  require are_averages(numerators, prices, kinds), shares.size == kinds.size
+  require are_shapley_values(numerators, prices, kinds), shares.size == kinds.size
   require rounding.are_rounded_means(shares, kinds, numerators, parts_per_cent)
 
   claim are_fair(shares, prices, kinds)
@@ -288,7 +288,7 @@ proof fn rounded_averages_are_fair(shares: [Int], numerators: [Int], prices: [In
 }
 
 proof fn price_is_known(prices: [Int], kinds: [Int], menu: Menu, group: [Bool]) {
-  require is_table(prices, kinds), is_table_of(prices, kinds, menu), group.size == kinds.size
+  require is_valid_table(prices, kinds), matches_menu(prices, kinds, menu), group.size == kinds.size
 
   claim bounds.known_price(menu, kinds, prices[prices.size - 1], group)
     == price_of(prices, kinds, group)
@@ -304,7 +304,7 @@ proof fn table_keeps_the_bounds(
   least: Int,
   most: Int,
 ) {
-  require is_table(prices, kinds), is_table_of(prices, kinds, menu)
+  require is_valid_table(prices, kinds), matches_menu(prices, kinds, menu)
   require bounds.always_adds(menu, kinds, prices[prices.size - 1], diner, least, most)
 
   claim adds_between(prices, kinds, diner, least, most)
@@ -324,7 +324,9 @@ proof fn table_keeps_the_bounds(
 }
 
 proof fn fair_shares_keep_the_bounds(shares: [Int], prices: [Int], kinds: [Int], menu: Menu) {
-  require is_table(prices, kinds), is_table_of(prices, kinds, menu), are_fair(shares, prices, kinds)
+  require is_valid_table(prices, kinds),
+    matches_menu(prices, kinds, menu),
+    are_fair(shares, prices, kinds)
 
   spec bill = prices[prices.size - 1]
   claim bounds.are_kept(shares, menu, kinds, bill)

@@ -54,23 +54,25 @@ proof fn added_moves_little(
 pub proof fn fair_shares_move_little(
   shares: [Int],
   tipped: [Int],
-  others: [Int],
+  untipped_shares: [Int],
   untipped: [Int],
   kinds: [Int],
   tip: Int,
 ) {
   require kinds.size <= max_diners, is_tipped_by(tipped, untipped, kinds, tip)
-  require are_fair(shares, tipped, kinds), are_fair(others, untipped, kinds)
+  require are_fair(shares, tipped, kinds), are_fair(untipped_shares, untipped, kinds)
 
-  claim bounds.are_near(shares, others, tip + 1)
+  claim bounds.are_near(shares, untipped_shares, tip + 1)
 
   all = everyone(kinds)
   all_are_below(all)
-  prove every diner, share in shares { -(tip + 1) <= share - others[diner] <= tip + 1 } by {
+  prove every diner, share in shares {
+    -(tip + 1) <= share - untipped_shares[diner] <= tip + 1
+  } by {
     added_moves_little(tipped, untipped, kinds, tip, all, diner, all.size)
     rounding.shares_stay_near(
       share,
-      others[diner],
+      untipped_shares[diner],
       added(tipped, kinds, all, diner),
       added(untipped, kinds, all, diner),
       order_count(kinds.size),

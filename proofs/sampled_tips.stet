@@ -37,7 +37,7 @@ proof fn total_moves_little(
 pub proof fn averages_move_little(
   shares: [Int],
   tipped: Menu,
-  others: [Int],
+  untipped_shares: [Int],
   untipped: Menu,
   kinds: [Int],
   bill: Int,
@@ -47,9 +47,9 @@ pub proof fn averages_move_little(
 ) {
   require orders >= 1, tip >= 0, is_tipped_by(tipped, untipped, tip)
   require are_averages(shares, tipped, kinds, bill, orders, seed)
-  require are_averages(others, untipped, kinds, bill - tip, orders, seed)
+  require are_averages(untipped_shares, untipped, kinds, bill - tip, orders, seed)
 
-  claim bounds.are_near(shares, others, tip + 1)
+  claim bounds.are_near(shares, untipped_shares, tip + 1)
 
   totals = totals_added(tipped, kinds, bill, orders, seed)
   other_totals = totals_added(untipped, kinds, bill - tip, orders, seed)
@@ -59,11 +59,13 @@ pub proof fn averages_move_little(
     total_moves_little(tipped, untipped, kinds, bill, tip, seed, orders, diner)
   }
 
-  prove every diner, share in shares { -(tip + 1) <= share - others[diner] <= tip + 1 } by {
+  prove every diner, share in shares {
+    -(tip + 1) <= share - untipped_shares[diner] <= tip + 1
+  } by {
     alike.totals_stay_near(kinds, totals, other_totals, kinds[diner], kinds.size, tip * orders)
     rounding.shares_stay_near(
       share,
-      others[diner],
+      untipped_shares[diner],
       alike.pooled(kinds, totals, diner),
       alike.pooled(kinds, other_totals, diner),
       alike.pool_size(kinds, diner) * orders,

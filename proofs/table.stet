@@ -55,7 +55,7 @@ proof fn table_has_one_short(
 ) {
   spec place = alike.place_of_group(kinds, group)
 
-  require is_table(prices, kinds), are_strides(strides, kinds), group.size == kinds.size
+  require is_valid_table(prices, kinds), are_strides(strides, kinds), group.size == kinds.size
   require are_potentials(potentials, prices, kinds), place <= potentials.size, has(group, diner)
 
   claim 0 <= place - strides[diner] < place
@@ -77,7 +77,7 @@ proof fn one_short_is_a_total(
 ) {
   spec place = alike.place_of_group(kinds, group)
 
-  require is_table(prices, kinds), are_strides(strides, kinds), group.size == kinds.size
+  require is_valid_table(prices, kinds), are_strides(strides, kinds), group.size == kinds.size
   require are_potentials(potentials, prices, kinds),
     place <= potentials.size,
     0 <= end <= group.size
@@ -122,7 +122,7 @@ proof fn first_has_the_potential(
 ) {
   spec place = alike.place_of_group(kinds, group)
 
-  require is_table(prices, kinds), are_strides(strides, kinds), group.size == kinds.size
+  require is_valid_table(prices, kinds), are_strides(strides, kinds), group.size == kinds.size
   require are_potentials(potentials, prices, kinds), place <= potentials.size
 
   spec first = alike.first_like(kinds, group)
@@ -146,7 +146,7 @@ proof fn table_grows(
   mix: [Int],
   next: i128,
 ) {
-  require is_table(prices, kinds),
+  require is_valid_table(prices, kinds),
     are_strides(strides, kinds),
     are_potentials(potentials, prices, kinds)
   require alike.is_mix(kinds, mix), alike.place_of(kinds, mix) == potentials.size
@@ -166,7 +166,7 @@ proof fn table_grows(
 }
 
 proof fn table_begins(prices: [Int], kinds: [Int]) {
-  require is_table(prices, kinds)
+  require is_valid_table(prices, kinds)
 
   claim are_potentials([0], prices, kinds)
 

@@ -108,7 +108,10 @@ proof fn one_short_splits(
 }
 
 proof fn spread_divides(prices: [Int], kinds: [Int], group: [Bool], end: Int, taken: Int) {
-  require is_table(prices, kinds), group.size == kinds.size, 0 <= end <= group.size, taken >= 0
+  require is_valid_table(prices, kinds),
+    group.size == kinds.size,
+    0 <= end <= group.size,
+    taken >= 0
   require size_of(group) <= members_below(group, end) + taken <= max_diners
   decreases end
 
@@ -133,7 +136,7 @@ proof fn spread_divides(prices: [Int], kinds: [Int], group: [Bool], end: Int, ta
 
 // So the division in `scaled_potentials` leaves nothing over.
 proof fn potential_divides(prices: [Int], kinds: [Int], group: [Bool]) {
-  require is_table(prices, kinds), group.size == kinds.size
+  require is_valid_table(prices, kinds), group.size == kinds.size
 
   claim size_of(group) * potential(prices, kinds, group)
     == parts_per_cent * price_of(prices, kinds, group) + one_short(prices, kinds, group, group.size)
@@ -150,7 +153,7 @@ proof fn potential_divides(prices: [Int], kinds: [Int], group: [Bool]) {
 spec fn most_each() -> Int { parts_per_cent * Int.max_value() }
 
 proof fn potential_fits(prices: [Int], kinds: [Int], group: [Bool]) {
-  require is_table(prices, kinds), group.size == kinds.size
+  require is_valid_table(prices, kinds), group.size == kinds.size
   decreases (size_of(group), group.size + 1)
 
   claim 0 <= potential(prices, kinds, group) <= size_of(group) * most_each()
@@ -164,7 +167,7 @@ proof fn potential_fits(prices: [Int], kinds: [Int], group: [Bool]) {
 }
 
 proof fn one_short_fits(prices: [Int], kinds: [Int], group: [Bool], end: Int) {
-  require is_table(prices, kinds), group.size == kinds.size, 0 <= end <= group.size
+  require is_valid_table(prices, kinds), group.size == kinds.size, 0 <= end <= group.size
   decreases (size_of(group), end)
 
   claim 0

@@ -49,13 +49,13 @@ test "a least saving leaves out what sampling error would list, and changes noth
 
 test "a least saving only drops the breakaways that would save less" (
   diners: FewDiners,
-  untipped: u16,
+  subtotal: u16,
   tip: u16,
   least_saving: u16,
   prices: PriceList,
   mode: Mode,
 ) {
-  bill = Int(untipped) + tip
+  bill = Int(subtotal) + tip
   var options = Options { ..mode.options(), tip }
   var expected = split(diners, bill, options, group => listed_price(prices, group))
   expected.breakaways.retain(breakaway => breakaway.saving >= least_saving)

@@ -69,14 +69,14 @@ test "forty diners' shares are exact at the largest prices" {
 test "any labelled split keeps the rules" (
   diners: FewDiners,
   drawn_labels: [FewLabels; 5],
-  untipped: u16,
+  subtotal: u16,
   tip: u8,
   least_saving: u8,
   prices: PriceList,
   mode: Mode,
 ) {
   labels = labels_from(diners, drawn_labels)
-  bill = Int(untipped) + tip
+  bill = Int(subtotal) + tip
   options = Options { ..mode.options(), tip, least_saving, labels }
   (result, asked) = record_split(diners, bill, options, group => listed_price(prices, group))
 

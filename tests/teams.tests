@@ -155,7 +155,7 @@ test "teams only add their own questions and breakaways, and none that would sav
   diners: FewDiners,
   drawn_teams: [FewTeams; 5],
   drawn_labels: [FewLabels; 5]?,
-  untipped: u16,
+  subtotal: u16,
   tip: u8,
   least_saving: u8,
   prices: PriceList,
@@ -165,7 +165,7 @@ test "teams only add their own questions and breakaways, and none that would sav
 ) {
   numbers = List.filled_by(diners, diner => Int(drawn_teams[diner]))
   labels = labels_from(diners, drawn_labels)
-  bill = Int(untipped) + tip
+  bill = Int(subtotal) + tip
   var options = Options { exact_up_to, orders, seed, tip, least_saving, labels }
   (without, usual) = record_split(diners, bill, options, group => listed_price(prices, group))
 

@@ -128,12 +128,12 @@ test "if the bill is all tip, even a subgroup whose order is free tips all of it
 
 test "a split with a tip is that of a tool that adds the tip itself" (
   diners: FewDiners,
-  untipped: u16,
+  subtotal: u16,
   tip: u16,
   prices: PriceList,
   mode: Mode,
 ) {
-  bill = Int(untipped) + tip
+  bill = Int(subtotal) + tip
   options = mode.options()
   by_hand = split(diners, bill, options, group => with_tip(listed_price(prices, group), tip, bill))
   expect split(diners, bill, Options { ..options, tip }, group => listed_price(prices, group))
@@ -143,16 +143,16 @@ test "a split with a tip is that of a tool that adds the tip itself" (
 test "a tip moves nobody's share by more than the tip, give or take a cent" (
   diners: FewDiners,
   drawn_labels: [FewLabels; 5]?,
-  untipped: u16,
+  subtotal: u16,
   tip: u16,
   prices: PriceList,
   mode: Mode,
 ) {
   labels = labels_from(diners, drawn_labels)
   options = Options { ..mode.options(), labels }
-  without = split(diners, untipped, options, group => listed_price(prices, group))
+  without = split(diners, subtotal, options, group => listed_price(prices, group))
 
-  bill = Int(untipped) + tip
+  bill = Int(subtotal) + tip
   tipped = split(diners, bill, Options { ..options, tip }, group => listed_price(prices, group))
   expect tipped.shares.sum() == bill
   for diner, share in tipped.shares { expect (share - without.shares[diner]).abs() <= Int(tip) + 1 }
