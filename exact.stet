@@ -65,14 +65,9 @@ pub fn price_every_mix(
   spec diners = roster.kinds.size
   proved require book.prices.is_empty(), diners <= max_diners
 
-  claim before pricing.ask(group, _) { pricing.ask(group) never called }
-  claim before pricing.ask(group, _) {
-    pricing.is_subgroup(group, diners) and not pricing.was_refused()
-  }
-
-  claim before pricing.ask(group, _) { group == alike.first_like(roster.kinds, group) }
-  claim before pricing.ask(_, _) { not pricing.was_too_large(old book.rate) }
-  claim if succeeds { book.is_up_to_date() and book.is_for(diners) }
+  claim before pricing.ask(group, _) { (old book).may_ask(group, roster.kinds) }
+  claim if succeeds { book.is_update_of(old book, diners) }
+  claim if fails problem { pricing.was_stopped_by(problem, old book.rate) }
   claim if succeeds { book.prices.size == alike.mix_count(roster.kinds) - 2 }
   claim if succeeds {
     matches_answers(result, roster.kinds, bill, book.rate) and is_valid_table(result, roster.kinds)
@@ -82,18 +77,13 @@ pub fn price_every_mix(
     result.last() == bill and matches_menu(result, roster.kinds, book.prices)
   }
 
-  claim book.rate == old book.rate
-  claim succeeds or fails :unpriced or fails :too_large
-  claim (fails :unpriced) == pricing.was_refused()
-  claim (fails :too_large) == pricing.was_too_large(book.rate)
-
   var prices: List<Int> = [0], mix = Mix.empty(roster)
   proof alike.group_has_a_place(roster.kinds, everyone(roster.kinds))
   prove everyone(roster.kinds)[0] and alike.mix_count(roster.kinds) >= 2
   for place in 1..count_mixes(roster, roster.kinds.size) - 1 {
     invariant prices.size == place and prices[0] == 0 and are_cents(prices)
     invariant mix.is_for(roster.kinds) and alike.place_of(roster.kinds, mix.counts) == place - 1
-    invariant book.is_up_to_date() and book.is_for(diners) and book.prices.size == place - 1
+    invariant book.is_update_of(old book, diners) and book.prices.size == place - 1
     invariant every group, _ in book.prices { alike.place_of_group(roster.kinds, group) < place }
     invariant are_from(prices, roster.kinds, book.prices)
 

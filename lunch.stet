@@ -315,7 +315,7 @@ export fn split(diners: Int, bill: Int, options: Options, price: fn([Bool]) -> I
       groups = teams.subgroups(options.teams, roster)
       spec usual = book.prices
       for done, group in groups {
-        invariant book.is_up_to_date() and book.is_for(diners) and book.rate == rate
+        invariant book.is_update_of(Book.new(rate), diners)
         invariant book.prices.size <= usual.size + done
         invariant every earlier in groups[..done] { book.prices.has(earlier) }
         invariant every earlier, cents in usual { book.prices.get(earlier) == cents }
@@ -343,7 +343,7 @@ export fn split(diners: Int, bill: Int, options: Options, price: fn([Bool]) -> I
     }
   }
 
-  prove book.is_up_to_date()
+  prove book.is_update_of(Book.new(rate), diners)
   prove every number in options.teams {
     teams.is_examined(book.prices, kinds, teams.team_of(options.teams, number))
   } by {

@@ -1,5 +1,6 @@
 // Remembers what the ordering tool has answered, so that no subgroup is priced twice.
 
+import ./alike
 import ./problem { Problem }
 import ./tipping { TipRate }
 
@@ -28,6 +29,46 @@ pub fn Book.look_up(edit self, group: [Bool], price: fn([Bool]) -> Int) -> Cents
   cents
 }
 
+// Each function that asks the ordering tool anything makes the same three claims, in the next three
+// terms. They're about the questions that that function has asked, and the book that it was given.
+
+// True if the group can be the next question. It's new, it's the first subgroup with its mix, and
+// every answer so far could be used.
+pub spec fn Book.may_ask(self, group: [Bool], kinds: [Int]) -> Bool {
+  not @prices.has(group)
+    and ask(group) never called
+    and is_subgroup(group, kinds.size)
+    and group == alike.first_like(kinds, group)
+    and not was_refused()
+    and not was_too_large(@rate)
+}
+
+// True if the book is the earlier one with an entry for each question, which has the answer with
+// its tip. So none has been refused.
+pub spec fn Book.is_update_of(self, earlier: Book, diners: Int) -> Bool {
+  @rate == earlier.rate
+    and @is_for(diners)
+    and has_every_answer(@prices, @rate)
+    and not was_refused()
+    and is_part_of(earlier.prices, @prices)
+    and (every group, cents in @prices {
+      earlier.prices.has(group) or was_priced_at(group, cents, @rate)
+    })
+    and @prices.size == earlier.prices.size + ask.calls.size
+}
+
+// True if the problem is that an answer couldn't be used, and it says why.
+pub spec fn was_stopped_by(problem: Problem, rate: TipRate) -> Bool {
+  (problem is :unpriced | :too_large)
+    and (problem is :unpriced) == was_refused()
+    and (problem is :too_large) == was_too_large(rate)
+}
+
+// True if each of the smaller menu's subgroups has the same price in the larger one.
+pub spec fn is_part_of(smaller: Menu, larger: Menu) -> Bool {
+  every group, cents in smaller { larger.get(group) == cents }
+}
+
 // True if the menu has the tipped price of every subgroup that the ordering tool was asked about.
 pub spec fn has_every_answer(menu: Menu, rate: TipRate) -> Bool {
   every ask(group, _) returned answer {
@@ -39,15 +80,6 @@ pub spec fn has_every_answer(menu: Menu, rate: TipRate) -> Bool {
 // tip.
 pub spec fn was_priced_at(group: [Bool], cents: Int, rate: TipRate) -> Bool {
   any ask(asked, _) returned answer { asked == group and cents == rate.tipped(answer) }
-}
-
-// True if the book has every answer that the ordering tool has given, with its tip, and nothing
-// else, with an entry for each question. So none has been refused.
-pub spec fn Book.is_up_to_date(self) -> Bool {
-  has_every_answer(@prices, @rate)
-    and not was_refused()
-    and (every group, cents in @prices { was_priced_at(group, cents, @rate) })
-    and @prices.size == ask.calls.size
 }
 
 // True if each subgroup in the book has an item for each diner.

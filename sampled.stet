@@ -23,14 +23,9 @@ pub fn shapley_values(
   proved require book.prices.is_empty()
 
   claim never panics
-  claim before pricing.ask(group, _) { pricing.ask(group) never called }
-  claim before pricing.ask(group, _) {
-    pricing.is_subgroup(group, roster.kinds.size) and not pricing.was_refused()
-  }
-
-  claim before pricing.ask(group, _) { group == alike.first_like(roster.kinds, group) }
-  claim before pricing.ask(_, _) { not pricing.was_too_large(old book.rate) }
-  claim if succeeds { book.is_up_to_date() and book.is_for(roster.kinds.size) }
+  claim before pricing.ask(group, _) { (old book).may_ask(group, roster.kinds) }
+  claim if succeeds { book.is_update_of(old book, roster.kinds.size) }
+  claim if fails problem { pricing.was_stopped_by(problem, old book.rate) }
   claim if succeeds {
     result.numerators.size == roster.kinds.size and result.denominator == orders
   }
@@ -52,10 +47,6 @@ pub fn shapley_values(
   }
 
   claim if succeeds { book.prices.size <= orders * (roster.kinds.size - 1) }
-  claim book.rate == old book.rate
-  claim succeeds or fails :unpriced or fails :too_large
-  claim (fails :unpriced) == pricing.was_refused()
-  claim (fails :too_large) == pricing.was_too_large(book.rate)
 
   diners = roster.kinds.size
   var rng = random.new(seed)
@@ -63,7 +54,7 @@ pub fn shapley_values(
   var totals = List.filled(diners, i128(0)), mix = Mix.empty(roster)
   for done in 0..orders {
     invariant order.size == diners and totals.size == diners and totals.sum() == bill * done
-    invariant book.is_up_to_date() and book.is_for(diners)
+    invariant book.is_update_of(old book, diners)
     invariant book.prices.size <= done * (diners - 1)
     invariant mix.counts.size == diners and mix.first.size == diners
     invariant every total in totals { -Int.max_value() * done <= total <= Int.max_value() * done }
@@ -89,7 +80,7 @@ pub fn shapley_values(
     for place, diner in order {
       invariant totals.size == diners and totals.sum() == bill * done + so_far
       invariant if place == diners { so_far == bill }
-      invariant book.is_up_to_date() and book.is_for(diners)
+      invariant book.is_update_of(old book, diners)
       invariant book.prices.size <= done * (diners - 1) + min(place, diners - 1)
       invariant group.size == diners and group.count_of(false) >= diners - place
       invariant mix.is_for(roster.kinds) and mix.counts == alike.mix_of(roster.kinds, group)
