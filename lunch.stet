@@ -312,16 +312,7 @@ export fn split(diners: Int, bill: Int, options: Options, price: fn([Bool]) -> I
       )
 
       // An exact split has no need of this, since it has priced every team's mix already.
-      groups = teams.subgroups(options.teams, roster)
-      spec usual = book.prices
-      for done, group in groups {
-        invariant book.is_update_of(Book.new(rate), diners)
-        invariant book.prices.size <= usual.size + done
-        invariant every earlier in groups[..done] { book.prices.has(earlier) }
-        invariant every earlier, cents in usual { book.prices.get(earlier) == cents }
-
-        _ = book.look_up(group, price)
-      }
+      teams.examine(options.teams, roster, edit book, price)
 
       prove every menu: Menu {
         every untipped_shares: List<Int> {

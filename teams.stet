@@ -1,62 +1,71 @@
-// Finds the subgroups that stand for the caller's teams, which a sample would hardly ever meet.
+// Prices the caller's teams, which a sample would hardly ever meet.
 
-import ./alike { Roster, Mix }
-import ./pricing
+import ./alike { Mix, Roster }
+import ./pricing { Book, Menu }
+import ./problem { Problem }
 
-// Returns the first subgroup of each team's mix, in the order of the teams' lowest-numbered diners.
-pub fn subgroups(numbers: [Int], roster: Roster) -> List<List<Bool>> {
+// Adds each team's mix to the book, in the order of the teams' lowest-numbered diners.
+pub fn examine(numbers: [Int], roster: Roster, edit book: Book, price: fn([Bool]) -> Int)
+    fails Problem {
   spec diners = roster.kinds.size
-  proved require numbers.is_empty() or numbers.size == diners
+  proved require numbers.is_empty() or numbers.size == diners, book.is_for(diners)
 
   claim never panics
-  claim result.size <= count(numbers)
-  claim every group in result {
-    pricing.is_subgroup(group, diners) and group == alike.first_like(roster.kinds, group)
+  claim before pricing.ask(group, _) { (old book).may_ask(group, roster.kinds) }
+  claim if succeeds { book.is_update_of(old book, diners) }
+  claim if fails problem { pricing.was_stopped_by(problem, old book.rate) }
+  claim if succeeds { book.prices.size <= old book.prices.size + count(numbers) }
+  claim if succeeds {
+    every number in numbers {
+      is_examined(book.prices, roster.kinds, team_of(numbers, number))
+    }
   }
 
-  claim every number in numbers { is_among(result, roster.kinds, team_of(numbers, number)) }
-
-  // `Roster` would make each diner a team of their own.
-  if numbers.is_empty() { return [] }
-
-  // Team numbers sort the diners just as labels do.
-  teams = Roster.new(numbers.size, numbers)
-  var found = List<List<Bool>>(), mix = Mix.empty(roster)
-  for lowest, members in teams.members {
-    invariant found.size <= teams_below(numbers, lowest)
-    invariant every group in found {
-      pricing.is_subgroup(group, diners) and group == alike.first_like(roster.kinds, group)
+  teams = members_by_number(numbers)
+  var mix = Mix.empty(roster)
+  for number, members in teams {
+    invariant book.is_update_of(old book, diners)
+    invariant book.prices.size + _rest.size() <= old book.prices.size + teams.size
+    invariant mix.is_for(roster.kinds)
+    invariant every earlier in numbers {
+      _rest.has(earlier) or is_examined(book.prices, roster.kinds, team_of(numbers, earlier))
     }
 
-    invariant every number in numbers {
-      if numbers.find(number) is some(first) and first < lowest {
-        is_among(found, roster.kinds, team_of(numbers, number))
-      }
-    }
-
-    proof members_are_the_team(numbers, lowest, members)
+    proof members_are_the_team(members, numbers, number)
 
     // A team of everyone pays the bill, so it has nothing to ask or to save.
-    if members.is_empty() or members.size == numbers.size { continue }
+    if members.size == numbers.size { continue }
 
     mix.set_to(roster, members)
-    proof alike.first_is_like(roster.kinds, team_of(numbers, numbers[lowest]))
-    found.push(mix.first)
+    proof alike.first_is_like(roster.kinds, team_of(numbers, number))
+    _ = book.look_up(mix.first, price)
+  }
+}
+
+// Returns each team's diners. The teams are in the order in which their numbers first appear.
+fn members_by_number(numbers: [Int]) -> Map<Int, List<Int>> {
+  claim never panics
+  claim result.size == count(numbers)
+  claim every number in numbers { result.has(number) }
+  claim every number, members in result { are_members(members, numbers, number, numbers.size) }
+
+  var teams = Map<Int, List<Int>>()
+  for diner, number in numbers {
+    invariant teams.size == teams_below(numbers, diner)
+    invariant every earlier in 0..diner { teams.has(numbers[earlier]) }
+    invariant every seen, members in teams { are_members(members, numbers, seen, diner) }
+
+    teams.get_or_insert(number, []).push(diner)
   }
 
-  found
+  teams
 }
 
 // The subgroup of the diners who have this team number.
 pub spec fn team_of(numbers: [Int], number: Int) -> List<Bool> { numbers.map(own => own == number) }
 
-// True if one of the groups stands for the team's mix, or the team is everyone.
-pub spec fn is_among(groups: [List<Bool>], kinds: [Int], team: [Bool]) -> Bool {
-  not team.has(false) or groups.has(alike.first_like(kinds, team))
-}
-
 // True if the menu has the team's mix, or the team is everyone.
-pub spec fn is_examined(menu: pricing.Menu, kinds: [Int], team: [Bool]) -> Bool {
+pub spec fn is_examined(menu: Menu, kinds: [Int], team: [Bool]) -> Bool {
   not team.has(false) or menu.has(alike.first_like(kinds, team))
 }
 
@@ -67,18 +76,19 @@ spec fn teams_below(numbers: [Int], end: Int) -> Int {
   range_list(0, end).count(diner => numbers.get(diner) is some(own) and numbers.find(own) == diner)
 }
 
-proof fn members_are_the_team(numbers: [Int], lowest: Int, members: [Int]) {
+// True if `members` are the diners below `end` who have this team number, and there are some.
+spec fn are_members(members: [Int], numbers: [Int], number: Int, end: Int) -> Bool {
+  members.size > 0 and members == range_list(0, end).filter(diner => numbers.get(diner) == number)
+}
+
+proof fn members_are_the_team(members: [Int], numbers: [Int], number: Int) {
   spec diners = numbers.size
 
-  require 0 <= lowest < diners <= Size.max_items()
-  require alike.lists(members, alike.kinds_for(diners, numbers), lowest, diners)
+  require are_members(members, numbers, number, diners)
 
-  spec team = team_of(numbers, numbers[lowest])
-  claim (members.size > 0) == (numbers.find(numbers[lowest]) == lowest)
+  spec team = team_of(numbers, number)
   claim members.all_distinct(diner => diner)
   claim every diner in members { 0 <= diner < diners }
-  claim if members.size > 0 { team == alike.group_of(diners, members) }
-  claim if members.size > 0 {
-    team.has(true) and team.has(false) == (members.size < diners)
-  }
+  claim team == alike.group_of(diners, members)
+  claim team.has(true) and team.has(false) == (members.size < diners)
 }
