@@ -297,15 +297,9 @@ export fn split(diners: Int, bill: Int, options: Options, price: fn([Bool]) -> I
       values = sampled.shapley_values(roster, bill, options.orders, options.seed, edit book, price)
 
       averages = rounding.to_cents(values, roster, bill)
-      prove every menu: Menu {
-        if pricing.has_every_answer(menu, rate) {
-          sampled.are_averages(averages, menu, roster.kinds, bill, options.orders, options.seed)
-        }
-      } by {
-        sampled.rounded_totals_are_averages(
-          averages, values.numerators, menu, roster.kinds, bill, options.orders, options.seed,
-        )
-      }
+      proof sampled.rounded_totals_are_averages(
+        averages, values.numerators, book.prices, roster.kinds, bill, options.orders, options.seed,
+      )
 
       proof sampled.averages_keep_the_bounds(
         averages, roster.kinds, bill, options.orders, options.seed,

@@ -1,6 +1,6 @@
 // Estimates Shapley values from a random sample of the joining orders.
 
-part averages, proofs/sampled, proofs/sampled_tips
+part averages, proofs/sampled, proofs/sampled_tips, proofs/walk
 
 import random
 import ./alike { Roster, Mix }
@@ -10,7 +10,8 @@ import ./pooling
 import ./problem { Problem }
 import ./rounding { Fractions }
 
-// In any one order, what the diners add comes to the bill. So the estimates do too.
+// Averages what each diner adds over the seed's orders. In any one order, what the diners add comes
+// to the bill, so the estimates do too.
 pub fn shapley_values(
   roster: Roster,
   bill: Cents,
@@ -19,123 +20,93 @@ pub fn shapley_values(
   edit book: Book,
   price: fn([Bool]) -> Int,
 ) -> Fractions fails Problem {
+  spec kinds = roster.kinds
   require orders >= 1
   proved require book.prices.is_empty()
 
   claim never panics
-  claim before pricing.ask(group, _) { (old book).may_ask(group, roster.kinds) }
-  claim if succeeds { book.is_update_of(old book, roster.kinds.size) }
+  claim before pricing.ask(group, _) { (old book).may_ask(group, kinds) }
+  claim if succeeds { book.is_update_of(old book, kinds.size) }
   claim if fails problem { pricing.was_stopped_by(problem, old book.rate) }
+  claim if succeeds { book.prices.size <= orders * (kinds.size - 1) }
   claim if succeeds {
-    result.numerators.size == roster.kinds.size and result.denominator == orders
+    are_totals(result.numerators, book.prices, kinds, bill, seed, orders)
   }
 
   claim if succeeds {
-    result.numerators.sum() == bill * orders and result.fit_in_ints()
+    result.denominator == orders
+      and result.numerators.sum() == bill * orders
+      and result.fit_in_ints()
   }
-
-  claim if succeeds {
-    every menu: Menu {
-      if pricing.has_every_answer(menu, book.rate) {
-        are_priced(menu, roster.kinds, seed, result.numerators.size, orders)
-          and every diner, total in result.numerators {
-            total
-              == total_added(menu, roster.kinds, bill, seed, result.numerators.size, orders, diner)
-          }
-      }
-    }
-  }
-
-  claim if succeeds { book.prices.size <= orders * (roster.kinds.size - 1) }
 
   diners = roster.kinds.size
-  var rng = random.new(seed)
-  var order = List.filled_by(diners, diner => diner)
+  var rng = random.new(seed), order = List.filled_by(diners, diner => diner)
   var totals = List.filled(diners, i128(0)), mix = Mix.empty(roster)
   for done in 0..orders {
-    invariant order.size == diners and totals.size == diners and totals.sum() == bill * done
-    invariant book.is_update_of(old book, diners)
-    invariant book.prices.size <= done * (diners - 1)
-    invariant mix.counts.size == diners and mix.first.size == diners
-    invariant every total in totals { -Int.max_value() * done <= total <= Int.max_value() * done }
-
-    // The totals are what each diner has added in the orders that are done.
     invariant rng == draw(seed, diners, done).rng and order == draw(seed, diners, done).order
-    invariant every menu: Menu {
-      if pricing.has_every_answer(menu, book.rate) {
-        are_priced(menu, roster.kinds, seed, diners, done) and every diner in 0..diners {
-          totals[diner] == total_added(menu, roster.kinds, bill, seed, diners, done, diner)
-        }
-      }
-    }
+    invariant book.is_update_of(old book, diners) and book.prices.size <= done * (diners - 1)
+    invariant are_totals(totals, book.prices, kinds, bill, seed, done) and mix.is_for(kinds)
+    invariant totals.sum() == bill * done and are_within(totals, Int.max_value() * done)
 
+    spec earlier_totals = totals
+    spec earlier_prices = book.prices
     rng.shuffle(edit order)
     prove order == draw(seed, diners, done + 1).order
-    proof has_each_diner_once(order)
-
-    mix.clear()
-    var so_far = 0
-    spec var group = List.filled(diners, false)
-    proof alike.nobody_comes_first(roster.kinds, mix.counts, group)
-    for place, diner in order {
-      invariant totals.size == diners and totals.sum() == bill * done + so_far
-      invariant if place == diners { so_far == bill }
-      invariant book.is_update_of(old book, diners)
-      invariant book.prices.size <= done * (diners - 1) + min(place, diners - 1)
-      invariant group.size == diners and group.count_of(false) >= diners - place
-      invariant mix.is_for(roster.kinds) and mix.counts == alike.mix_of(roster.kinds, group)
-
-      // An order moves each total by at most the largest price, so none overflows.
-      invariant so_far >= 0 and every other, total in totals {
-        spec most = Int.max_value() * if group[other] { done + 1 } else { done }
-        -most <= total <= most
-      }
-
-      // `group` is those who have joined, and `so_far` is their price.
-      invariant group == first_to_join(order, place)
-      invariant every menu: Menu {
-        if pricing.has_every_answer(menu, book.rate) {
-          so_far == cost(menu, roster.kinds, bill, order, place)
-            and are_priced(menu, roster.kinds, seed, diners, done)
-            and every count in 1..min(place + 1, diners) {
-              menu.has(alike.first_like(roster.kinds, first_to_join(order, count)))
-            }
-        }
-      }
-
-      // Only their totals count this order yet.
-      invariant every menu: Menu {
-        if pricing.has_every_answer(menu, book.rate) {
-          every other in 0..diners {
-            totals[other]
-              == total_added(menu, roster.kinds, bill, seed, diners, done, other)
-                + if group[other] { added(menu, roster.kinds, bill, order, other) } else { 0 }
-          }
-        }
-      }
-
-      prove order.find(diner) == place and not group[diner]
-      proof alike.joining(roster.kinds, group, diner)
-      mix.add(roster, roster.kinds[diner])
-      spec group = group.with_item_at(diner, true)
-      prove group == first_to_join(order, place + 1)
-      prove mix.first == alike.first_like(roster.kinds, group)
-      proof alike.first_is_like(roster.kinds, group)
-      prove place == diners - 1 or pricing.is_subgroup(group, diners)
-      cents = if place == diners - 1 { bill } else { book.look_up(mix.first, price) }
-
-      // The proof only just finds this by itself.
-      prove every menu: Menu {
-        if pricing.has_every_answer(menu, book.rate) {
-          cents == cost(menu, roster.kinds, bill, order, place + 1)
-            and cents - so_far == added(menu, roster.kinds, bill, order, diner)
-        }
-      }
-
-      totals[diner] += cents - so_far
-      so_far = cents
-    }
+    walk_order(order, roster, bill, edit totals, edit mix, edit book, price)
+    proof totals_stay(earlier_totals, earlier_prices, book.prices, kinds, bill, seed, done)
   }
 
   Fractions { numerators: totals, denominator: orders }
+}
+
+// Has the diners join in this order, and adds to each one's total what they add to the price. `mix`
+// is only room to work in, which saves allocating it for each order.
+fn walk_order(
+  order: [Int],
+  roster: Roster,
+  bill: Cents,
+  edit totals: List<i128>,
+  edit mix: Mix,
+  edit book: Book,
+  price: fn([Bool]) -> Int,
+) fails Problem {
+  spec kinds = roster.kinds
+  spec diners = kinds.size
+  proved require is_order(order, diners), mix.is_for(kinds), book.is_for(diners)
+  proved require totals.size == diners, pooling.are_in_range(totals)
+
+  claim never panics
+  claim before pricing.ask(group, _) { (old book).may_ask(group, kinds) }
+  claim if succeeds { book.is_update_of(old book, diners) }
+  claim if fails problem { pricing.was_stopped_by(problem, old book.rate) }
+  claim if succeeds {
+    book.prices.size < old book.prices.size + diners and mix.is_for(kinds)
+  }
+
+  claim if succeeds {
+    have_joined(totals, old totals, book.prices, kinds, bill, order, diners)
+  }
+
+  claim if succeeds { totals.sum() == (old totals).sum() + bill }
+
+  mix.clear()
+  var so_far = 0
+  proof alike.nobody_comes_first(kinds, mix.counts, first_to_join(order, 0))
+  for place, diner in order {
+    // `mix` is that of those who have joined, and `so_far` is their price.
+    invariant mix.is_for(kinds) and mix.counts == alike.mix_of(kinds, first_to_join(order, place))
+    invariant so_far == cost(book.prices, kinds, bill, order, place)
+    invariant have_joined(totals, old totals, book.prices, kinds, bill, order, place)
+    invariant totals.sum() == (old totals).sum() + so_far
+    invariant book.is_update_of(old book, diners)
+    invariant book.prices.size <= old book.prices.size + min(place, diners - 1)
+
+    spec earlier_prices = book.prices
+    proof next_joins(kinds, order, place)
+    mix.add(roster, roster.kinds[diner])
+    cents = if place == order.size - 1 { bill } else { book.look_up(mix.first, price) }
+    proof joined_stay(totals, old totals, earlier_prices, book.prices, kinds, bill, order, place)
+    totals[diner] += cents - so_far
+    so_far = cents
+  }
 }

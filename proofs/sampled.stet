@@ -166,24 +166,3 @@ proof fn alike_add_alike(
     alike.mix_moves(kinds, swapped, a, true)
   }
 }
-
-pub proof fn rounded_totals_are_averages(
-  shares: [Int],
-  totals: [i128],
-  menu: Menu,
-  kinds: [Int],
-  bill: Int,
-  orders: Int,
-  seed: u64,
-) {
-  require shares.size == totals.size, totals.size == kinds.size <= Size.max_items()
-  require rounding.are_rounded_means(shares, kinds, pooling.unbounded(totals), orders)
-  require are_priced(menu, kinds, seed, totals.size, orders)
-  require every diner, total in totals {
-    total == total_added(menu, kinds, bill, seed, totals.size, orders, diner)
-  }
-
-  claim are_averages(shares, menu, kinds, bill, orders, seed)
-
-  prove pooling.unbounded(totals) == totals_added(menu, kinds, bill, orders, seed)
-}
