@@ -80,7 +80,7 @@ export fn split(diners: Int, bill: Int, options: Options, price: fn([Bool]) -> I
   claim never panics
 
   // In every claim about shares and breakaways, the tool's answers are tipped at this rate.
-  spec tip_rate = TipRate { tip: options.tip, bill }
+  spec rate = TipRate { tip: options.tip, bill }
 
   // They know the labels by this, which is equal for two diners just when they're alike.
   spec kinds = alike.kinds_for(diners, options.labels)
@@ -93,7 +93,7 @@ export fn split(diners: Int, bill: Int, options: Options, price: fn([Bool]) -> I
 
   claim if succeeds and result.method is :exact {
     any exact.price_every_mix returned prices {
-      exact.matches_answers(prices, kinds, bill, tip_rate)
+      exact.matches_answers(prices, kinds, bill, rate)
         and exact.are_fair(result.shares, prices, kinds)
     }
   }
@@ -102,7 +102,7 @@ export fn split(diners: Int, bill: Int, options: Options, price: fn([Bool]) -> I
   // answers.
   claim if succeeds and result.method is :sampled {
     every menu: Menu {
-      if pricing.has_every_answer(menu, tip_rate) {
+      if pricing.has_every_answer(menu, rate) {
         sampled.are_averages(result.shares, menu, kinds, bill, options.orders, options.seed)
       }
     }
@@ -110,15 +110,13 @@ export fn split(diners: Int, bill: Int, options: Options, price: fn([Bool]) -> I
 
   // There is such a menu, so a claim about all of them says something.
   claim if succeeds {
-    any menu: Menu { pricing.has_every_answer(menu, tip_rate) }
+    any menu: Menu { pricing.has_every_answer(menu, rate) }
   }
 
   // In either mode, nobody pays more than the most that they add, or less than the least.
   claim if succeeds {
     every menu: Menu {
-      if pricing.has_every_answer(menu, tip_rate) {
-        bounds.are_kept(result.shares, menu, kinds, bill)
-      }
+      if pricing.has_every_answer(menu, rate) { bounds.are_kept(result.shares, menu, kinds, bill) }
     }
   }
 
@@ -171,8 +169,8 @@ export fn split(diners: Int, bill: Int, options: Options, price: fn([Bool]) -> I
   claim (fails :unpriced) == pricing.was_refused()
 
   // A tipped price that doesn't fit is the last thing that's asked too, and fails as `too_large`.
-  claim before pricing.ask(_, _) { not pricing.was_too_large(tip_rate) }
-  claim if pricing.was_too_large(tip_rate) { fails :too_large }
+  claim before pricing.ask(_, _) { not pricing.was_too_large(rate) }
+  claim if pricing.was_too_large(rate) { fails :too_large }
 
   // `examined` counts the questions. An exact split asks them all, and a sample no more than it
   // needs.
@@ -186,7 +184,7 @@ export fn split(diners: Int, bill: Int, options: Options, price: fn([Bool]) -> I
   // least saving.
   claim if succeeds {
     every breakaway in result.breakaways {
-      pricing.was_priced_at(breakaway.members, breakaway.price, tip_rate)
+      pricing.was_priced_at(breakaway.members, breakaway.price, rate)
         and breakaways.is_true_of(breakaway, result.shares)
         and breakaway.saving >= options.least_saving
     }
@@ -194,7 +192,7 @@ export fn split(diners: Int, bill: Int, options: Options, price: fn([Bool]) -> I
 
   claim if succeeds {
     every pricing.ask(group, _) returned answer {
-      saving = breakaways.total_of(group, result.shares) - tip_rate.tipped(answer)
+      saving = breakaways.total_of(group, result.shares) - rate.tipped(answer)
       if saving > 0 and saving >= options.least_saving {
         any breakaway in result.breakaways { breakaway.members == group }
       }
@@ -227,7 +225,7 @@ export fn split(diners: Int, bill: Int, options: Options, price: fn([Bool]) -> I
     every number in options.teams {
       spec team = teams.team_of(options.teams, number)
       every pricing.ask(group, _) returned answer {
-        saving = breakaways.total_of(team, result.shares) - tip_rate.tipped(answer)
+        saving = breakaways.total_of(team, result.shares) - rate.tipped(answer)
         if group == alike.first_like(kinds, team) and saving >= max(options.least_saving, 1) {
           any breakaway in result.breakaways {
             breakaway.members == group and breakaway.saving >= saving
@@ -237,41 +235,19 @@ export fn split(diners: Int, bill: Int, options: Options, price: fn([Bool]) -> I
     }
   }
 
+  // If an argument is bad, the split names the first such, and asks nothing.
+  spec bad_argument = first_bad_argument(diners, bill, options)
+  claim if bad_argument is not none { fails and pricing.ask never called }
+  claim if fails problem { bad_argument is none or bad_argument == problem }
+
   // Good arguments are only refused for want of a price, or for a tipped price or a saving that's
   // too large to report.
-  spec basics_are_good =
-    diners >= 1 and bill >= 0 and 0 <= options.exact_up_to <= 20 and options.orders >= 1
-  spec tip_is_good = 0 <= options.tip <= bill
-  spec numbers_are_good = basics_are_good and tip_is_good and options.least_saving >= 0
-  spec labels_are_good = options.labels.size == 0 or options.labels.size == diners
-  spec teams_are_good = options.teams.size == 0 or options.teams.size == diners
-  spec are_good = numbers_are_good and labels_are_good and teams_are_good
-  claim are_good == (succeeds or fails :unpriced or fails :too_large)
-  claim if not are_good { pricing.ask never called }
+  claim if bad_argument is none { succeeds or fails :unpriced or fails :too_large }
+  claim if fails :too_large { pricing.was_too_large(rate) or breakaways.find failed _ }
 
-  // A failure names something that really is wrong.
-  claim if fails :no_diners { diners < 1 }
-  claim if fails :negative_bill { bill < 0 }
-  claim if fails :bad_exact_limit { not 0 <= options.exact_up_to <= 20 }
-  claim if fails :no_orders { options.orders < 1 }
-  claim (fails :bad_tip) == (basics_are_good and not tip_is_good)
-  claim (fails :bad_least_saving) == (basics_are_good and tip_is_good and options.least_saving < 0)
-  claim (fails :bad_labels) == (numbers_are_good and not labels_are_good)
-  claim (fails :bad_teams) == (numbers_are_good and labels_are_good and not teams_are_good)
-  claim if fails :too_large { pricing.was_too_large(tip_rate) or breakaways.find failed _ }
+  check_arguments(diners, bill, options)
 
-  // These are failures and not rules on the types, because a broken rule would abort a C program.
-  if diners < 1 { fail :no_diners }
-  if bill < 0 { fail :negative_bill }
-  if not 0 <= options.exact_up_to <= exact.max_limit { fail :bad_exact_limit }
-  if options.orders < 1 { fail :no_orders }
-  rate = TipRate { tip: options.tip, bill }
-  if not rate.is_valid() { fail :bad_tip }
-  if options.least_saving < 0 { fail :bad_least_saving }
-  if not options.labels.is_empty() and options.labels.size != diners { fail :bad_labels }
-  if not options.teams.is_empty() and options.teams.size != diners { fail :bad_teams }
-
-  var book = Book.new(rate)
+  var book = Book.new(TipRate { tip: options.tip, bill })
   roster = Roster.new(diners, options.labels)
   method: Method = if exact.can_split(roster, options.exact_up_to) { :exact } else { :sampled }
   shares = match method {
@@ -343,4 +319,30 @@ export fn split(diners: Int, bill: Int, options: Options, price: fn([Bool]) -> I
     examined: book.prices.size,
     breakaways: breakaways.find(book, shares, options.least_saving),
   }
+}
+
+// These are failures and not rules on the types, because a broken rule would abort a C program.
+fn check_arguments(diners: Int, bill: Int, options: Options) fails Problem {
+  if diners < 1 { fail :no_diners }
+  if bill < 0 { fail :negative_bill }
+  if not 0 <= options.exact_up_to <= exact.max_limit { fail :bad_exact_limit }
+  if options.orders < 1 { fail :no_orders }
+  if not 0 <= options.tip <= bill { fail :bad_tip }
+  if options.least_saving < 0 { fail :bad_least_saving }
+  if not options.labels.is_empty() and options.labels.size != diners { fail :bad_labels }
+  if not options.teams.is_empty() and options.teams.size != diners { fail :bad_teams }
+}
+
+// What the claims mean by a bad argument. It's kept apart from `check_arguments`, so that one slip
+// can't change both.
+spec fn first_bad_argument(diners: Int, bill: Int, options: Options) -> Problem? {
+  if diners < 1 { return :no_diners }
+  if bill < 0 { return :negative_bill }
+  if options.exact_up_to < 0 or options.exact_up_to > 20 { return :bad_exact_limit }
+  if options.orders < 1 { return :no_orders }
+  if options.tip < 0 or options.tip > bill { return :bad_tip }
+  if options.least_saving < 0 { return :bad_least_saving }
+  if options.labels.size != 0 and options.labels.size != diners { return :bad_labels }
+  if options.teams.size != 0 and options.teams.size != diners { return :bad_teams }
+  none
 }
