@@ -55,8 +55,21 @@ fn count_mixes(roster: Roster, end: Int) -> Int {
   count
 }
 
+// Asks about every mix, and returns each diner's share in cents.
+pub fn share_out(
+  roster: Roster,
+  bill: Cents,
+  edit book: Book,
+  price: fn([Bool]) -> Int,
+) -> List<Int> fails Problem {
+  proved require book.prices.is_empty(), roster.kinds.size <= max_diners
+
+  prices = price_every_mix(roster, bill, edit book, price)
+  fair_shares(prices, roster)
+}
+
 // Returns the table that `fair_shares` needs.
-pub fn price_every_mix(
+fn price_every_mix(
   roster: Roster,
   bill: Cents,
   edit book: Book,
@@ -102,13 +115,29 @@ pub fn price_every_mix(
 }
 
 // `prices` has the price of each mix, in the order that `Mix.advance` follows.
-pub fn fair_shares(prices: [Int], roster: Roster) -> List<Int> {
+fn fair_shares(prices: [Int], roster: Roster) -> List<Int> {
   proved require is_valid_table(prices, roster.kinds)
 
   spec bill = prices[prices.size - 1]
   claim never panics
   claim result.size == roster.kinds.size and result.sum() == bill
   claim are_fair(result, prices, roster.kinds) and alike.are_even(roster.kinds, result)
+
+  // A tip moves no share by more than itself and a cent.
+  claim every tip: Int {
+    every untipped: List<Int> {
+      every untipped_shares: List<Int> {
+        if is_tipped_by(prices, untipped, roster.kinds, tip)
+            and are_fair(untipped_shares, untipped, roster.kinds) {
+          bounds.are_near(result, untipped_shares, tip + 1)
+        }
+      }
+    }
+  } by {
+    fair_shares_move_little(result, prices, untipped_shares, untipped, roster.kinds, tip)
+  }
+
+  // The shares keep the bounds on any menu that has the table's prices.
   claim every menu: Menu {
     if matches_menu(prices, roster.kinds, menu) {
       bounds.are_kept(result, menu, roster.kinds, bill)

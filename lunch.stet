@@ -7,7 +7,6 @@ import ./bounds
 import ./breakaways { Breakaway }
 import ./exact
 import ./problem { Problem }
-import ./rounding
 import ./sampled
 import ./teams
 import ./tipping { TipRate }
@@ -251,66 +250,14 @@ export fn split(diners: Int, bill: Int, options: Options, price: fn([Bool]) -> I
   roster = Roster.new(diners, options.labels)
   method: Method = if exact.can_split(roster, options.exact_up_to) { :exact } else { :sampled }
   shares = match method {
-    :exact => {
-      prices = exact.price_every_mix(roster, bill, edit book, price)
-      fair = exact.fair_shares(prices, roster)
-      prove every plain: List<Int> {
-        every untipped_shares: List<Int> {
-          if exact.matches_answers(plain, roster.kinds, subtotal, no_tip)
-              and exact.are_fair(untipped_shares, plain, roster.kinds) {
-            bounds.are_near(fair, untipped_shares, options.tip + 1)
-          }
-        }
-      } by {
-        exact.fair_shares_move_little(
-          fair, prices, untipped_shares, plain, roster.kinds, options.tip,
-        )
-      }
-
-      fair
-    }
-    :sampled => {
-      values = sampled.shapley_values(roster, bill, options.orders, options.seed, edit book, price)
-
-      averages = rounding.to_cents(values, roster, bill)
-      proof sampled.rounded_totals_are_averages(
-        averages, values.numerators, book.prices, roster.kinds, bill, options.orders, options.seed,
-      )
-
-      proof sampled.averages_keep_the_bounds(
-        averages, roster.kinds, bill, options.orders, options.seed,
-      )
-
-      // An exact split has no need of this, since it has priced every team's mix already.
-      teams.examine(options.teams, roster, edit book, price)
-
-      prove every menu: Menu {
-        every untipped_shares: List<Int> {
-          if pricing.has_every_answer(menu, no_tip)
-              and sampled.are_averages(
-                untipped_shares, menu, roster.kinds, subtotal, options.orders, options.seed,
-              ) {
-            bounds.are_near(averages, untipped_shares, options.tip + 1)
-          }
-        }
-      } by {
-        sampled.averages_move_little(
-          averages, book.prices, untipped_shares, menu, roster.kinds, bill, options.tip,
-          options.orders, options.seed,
-        )
-      }
-
-      averages
-    }
+    :exact => exact.share_out(roster, bill, edit book, price)
+    :sampled => sampled.share_out(roster, bill, options.orders, options.seed, edit book, price)
   }
 
-  prove book.is_update_of(Book.new(rate), diners)
-  prove every number in options.teams {
-    teams.is_examined(book.prices, kinds, teams.team_of(options.teams, number))
-  } by {
-    prove teams.team_of(options.teams, number).has(true)
-  }
+  // An exact split has priced every team's mix already.
+  if method is :sampled { teams.examine(options.teams, roster, edit book, price) }
 
+  prove book.has_just_the_answers() and teams.are_examined(book.prices, kinds, options.teams)
   proof alike.labels_give_kinds(diners, options.labels)
   proof breakaways.first_subgroups_pay_most(roster.kinds, shares)
   Split {

@@ -82,6 +82,12 @@ pub spec fn was_priced_at(group: [Bool], cents: Int, rate: TipRate) -> Bool {
   any ask(asked, _) returned answer { asked == group and cents == rate.tipped(answer) }
 }
 
+// True if the book has each of the ordering tool's answers, with its tip, and nothing else.
+pub spec fn Book.has_just_the_answers(self) -> Bool {
+  has_every_answer(@prices, @rate)
+    and every group, cents in @prices { was_priced_at(group, cents, @rate) }
+}
+
 // True if each subgroup in the book has an item for each diner.
 pub spec fn Book.is_for(self, diners: Int) -> Bool {
   every group, _ in @prices { group.size == diners }

@@ -10,9 +10,57 @@ import ./pooling
 import ./problem { Problem }
 import ./rounding { Fractions }
 
+// Asks about the mixes that form in the seed's orders, and returns each diner's share in cents.
+pub fn share_out(
+  roster: Roster,
+  bill: Cents,
+  orders: Int,
+  seed: u64,
+  edit book: Book,
+  price: fn([Bool]) -> Int,
+) -> List<Int> fails Problem {
+  spec kinds = roster.kinds
+  proved require orders >= 1, book.prices.is_empty()
+
+  // The shares are the averages on any menu that has the book's prices, and so keep the bounds.
+  claim if succeeds {
+    every menu: Menu {
+      if pricing.is_part_of(book.prices, menu) {
+        are_averages(result, menu, kinds, bill, orders, seed)
+          and bounds.are_kept(result, menu, kinds, bill)
+      }
+    }
+  }
+
+  // A tip moves no share by more than itself and a cent.
+  spec tip = old book.rate.tip
+  claim if succeeds {
+    every untipped: Menu {
+      every untipped_shares: List<Int> {
+        if is_tipped_by(book.prices, untipped, tip)
+            and are_averages(untipped_shares, untipped, kinds, bill - tip, orders, seed) {
+          bounds.are_near(result, untipped_shares, tip + 1)
+        }
+      }
+    }
+  } by {
+    averages_move_little(
+      result, book.prices, untipped_shares, untipped, kinds, bill, tip, orders, seed,
+    )
+  }
+
+  values = shapley_values(roster, bill, orders, seed, edit book, price)
+  shares = rounding.to_cents(values, roster, bill)
+  proof rounded_totals_are_averages(
+    shares, values.numerators, book.prices, kinds, bill, orders, seed,
+  )
+  proof averages_keep_the_bounds(shares, kinds, bill, orders, seed)
+  shares
+}
+
 // Averages what each diner adds over the seed's orders. In any one order, what the diners add comes
 // to the bill, so the estimates do too.
-pub fn shapley_values(
+fn shapley_values(
   roster: Roster,
   bill: Cents,
   orders: Int,

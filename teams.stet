@@ -15,11 +15,7 @@ pub fn examine(numbers: [Int], roster: Roster, edit book: Book, price: fn([Bool]
   claim if succeeds { book.is_update_of(old book, diners) }
   claim if fails problem { pricing.was_stopped_by(problem, old book.rate) }
   claim if succeeds { book.prices.size <= old book.prices.size + count(numbers) }
-  claim if succeeds {
-    every number in numbers {
-      is_examined(book.prices, roster.kinds, team_of(numbers, number))
-    }
-  }
+  claim if succeeds { are_examined(book.prices, roster.kinds, numbers) }
 
   teams = members_by_number(numbers)
   var mix = Mix.empty(roster)
@@ -62,10 +58,18 @@ fn members_by_number(numbers: [Int]) -> Map<Int, List<Int>> {
 }
 
 // The subgroup of the diners who have this team number.
-pub spec fn team_of(numbers: [Int], number: Int) -> List<Bool> { numbers.map(own => own == number) }
+pub spec fn team_of(numbers: [Int], number: Int) -> List<Bool> {
+  claim result.has(true) == numbers.has(number)
+
+  numbers.map(own => own == number)
+}
+
+pub spec fn are_examined(menu: Menu, kinds: [Int], numbers: [Int]) -> Bool {
+  every number in numbers { is_examined(menu, kinds, team_of(numbers, number)) }
+}
 
 // True if the menu has the team's mix, or the team is everyone.
-pub spec fn is_examined(menu: Menu, kinds: [Int], team: [Bool]) -> Bool {
+spec fn is_examined(menu: Menu, kinds: [Int], team: [Bool]) -> Bool {
   not team.has(false) or menu.has(alike.first_like(kinds, team))
 }
 

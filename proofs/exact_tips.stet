@@ -51,7 +51,7 @@ proof fn added_moves_little(
   }
 }
 
-pub proof fn fair_shares_move_little(
+proof fn fair_shares_move_little(
   shares: [Int],
   tipped: [Int],
   untipped_shares: [Int],

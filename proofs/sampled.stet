@@ -73,13 +73,7 @@ proof fn total_is_bounded(
   }
 }
 
-pub proof fn averages_keep_the_bounds(
-  shares: [Int],
-  kinds: [Int],
-  bill: Int,
-  orders: Int,
-  seed: u64,
-) {
+proof fn averages_keep_the_bounds(shares: [Int], kinds: [Int], bill: Int, orders: Int, seed: u64) {
   require orders >= 1, alike.are_kinds(kinds)
 
   claim every menu: Menu {

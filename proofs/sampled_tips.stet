@@ -34,7 +34,7 @@ proof fn total_moves_little(
   }
 }
 
-pub proof fn averages_move_little(
+proof fn averages_move_little(
   shares: [Int],
   tipped: Menu,
   untipped_shares: [Int],

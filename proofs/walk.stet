@@ -133,7 +133,7 @@ proof fn total_stays(
   }
 }
 
-pub proof fn rounded_totals_are_averages(
+proof fn rounded_totals_are_averages(
   shares: [Int],
   totals: [i128],
   known: Menu,
