@@ -8,10 +8,10 @@
 
 part fairness, proofs/exact, proofs/exact_tips, proofs/table, proofs/whole
 
-import ./alike { Roster, Mix }
-import ./pricing { Book, Cents, Menu }
+import ./alike { Mix, Roster }
 import ./bounds
 import ./pooling
+import ./pricing { Book, Cents, Menu }
 import ./problem { Problem }
 import ./rounding { Fractions }
 import ./tipping { TipRate }

@@ -2,10 +2,10 @@
 // over the orders in which the diners could have joined.
 
 import ./alike { Roster }
-import ./pricing { Book, Menu }
 import ./bounds
 import ./breakaways { Breakaway }
 import ./exact
+import ./pricing { Book, Menu }
 import ./problem { Problem }
 import ./sampled
 import ./teams
@@ -75,21 +75,23 @@ pub data Split {
 // with a heap, the drop has to be too, with the same heap. A failure holds nothing to free.
 export fn split(diners: Int, bill: Int, options: Options, price: fn([Bool]) -> Int) -> Split
     fails Problem uses nothing {
-  // A panic would abort a C program.
-  claim never panics
-
-  // In every claim about shares and breakaways, the tool's answers are tipped at this rate.
+  // The claims know the tip by its rate, and the labels by the diners' kinds, which are equal for
+  // two diners just when they're alike.
   spec rate = TipRate { tip: options.tip, bill }
-
-  // They know the labels by this, which is equal for two diners just when they're alike.
   spec kinds = alike.kinds_for(diners, options.labels)
 
+  // --- The shares ---
+
+  // Everyone has a share, and they add up to the bill.
   claim if succeeds { result.shares.size == diners and result.shares.sum() == bill }
+
+  // A split is exact whenever the group is small enough.
   claim if succeeds {
     (result.method is :exact)
       == (diners <= 40 and alike.mix_count(kinds) <= 1 << options.exact_up_to)
   }
 
+  // Exact shares are the averages over every joining order, with the tool's answers as prices.
   claim if succeeds and result.method is :exact {
     any exact.price_every_mix returned prices {
       exact.matches_answers(prices, kinds, bill, rate)
@@ -119,6 +121,17 @@ export fn split(diners: Int, bill: Int, options: Options, price: fn([Bool]) -> I
     }
   }
 
+  // In either mode, two with the same label pay within a cent of each other.
+  claim if succeeds {
+    every a, label in options.labels {
+      every b, other in options.labels {
+        if label == other { result.shares[a] - result.shares[b] <= 1 }
+      }
+    }
+  }
+
+  // --- The tip ---
+
   // In either mode, a tip moves nobody's share by more than the tip, give or take a cent. That's
   // from any shares that the claims above would allow for the same answers, had there been no tip.
   spec no_tip = TipRate { tip: 0, bill: 0 }
@@ -147,14 +160,7 @@ export fn split(diners: Int, bill: Int, options: Options, price: fn([Bool]) -> I
     }
   }
 
-  // In either mode, two with the same label pay within a cent of each other.
-  claim if succeeds {
-    every a, label in options.labels {
-      every b, other in options.labels {
-        if label == other { result.shares[a] - result.shares[b] <= 1 }
-      }
-    }
-  }
+  // --- The questions to the tool ---
 
   // No subgroup is priced twice. Each is the first with its mix, so no mix is priced twice either.
   claim before pricing.ask(group, _) { pricing.ask(group) never called }
@@ -178,6 +184,8 @@ export fn split(diners: Int, bill: Int, options: Options, price: fn([Bool]) -> I
   claim if succeeds and result.method is :sampled {
     result.examined <= options.orders * (diners - 1) + teams.count(options.teams)
   }
+
+  // --- The breakaways ---
 
   // The breakaways are just those subgroups that were priced below their shares, by at least the
   // least saving.
@@ -209,7 +217,10 @@ export fn split(diners: Int, bill: Int, options: Options, price: fn([Bool]) -> I
     }
   }
 
+  // The largest saving is first, and no subgroup is listed twice.
   claim if succeeds { breakaways.are_ranked(result.breakaways) }
+
+  // --- The teams ---
 
   // In either mode, each team's mix is priced, unless the team is everyone and so pays the bill.
   claim if succeeds {
@@ -234,6 +245,8 @@ export fn split(diners: Int, bill: Int, options: Options, price: fn([Bool]) -> I
     }
   }
 
+  // --- The failures ---
+
   // If an argument is bad, the split names the first such, and asks nothing.
   spec bad_argument = first_bad_argument(diners, bill, options)
   claim if bad_argument is not none { fails and pricing.ask never called }
@@ -243,6 +256,11 @@ export fn split(diners: Int, bill: Int, options: Options, price: fn([Bool]) -> I
   // too large to report.
   claim if bad_argument is none { succeeds or fails :unpriced or fails :too_large }
   claim if fails :too_large { pricing.was_too_large(rate) or breakaways.find failed _ }
+
+  // A panic would abort a C program.
+  claim never panics
+
+  // --- The work ---
 
   check_arguments(diners, bill, options)
 

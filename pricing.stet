@@ -29,8 +29,8 @@ pub fn Book.look_up(edit self, group: [Bool], price: fn([Bool]) -> Int) -> Cents
   cents
 }
 
-// Each function that asks the ordering tool anything makes the same three claims, in the next three
-// terms. They're about the questions that that function has asked, and the book that it was given.
+// Each function that loops over questions to the ordering tool claims the next three things.
+// They're about that function's own questions, and the book as it was given to it.
 
 // True if the group can be the next question. It's new, it's the first subgroup with its mix, and
 // every answer so far could be used.

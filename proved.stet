@@ -1,8 +1,8 @@
 // A claim can't name a callback's calls, so the claims on `split` are about those of `pricing.ask`.
 // This file ties those to the callback itself. None of it is built into the library.
 
-import ./pricing
 import ./lunch { Options, Split }
+import ./pricing
 import ./tipping { TipRate }
 
 // Stands for any ordering tool, even one that would answer differently each time.

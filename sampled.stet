@@ -3,10 +3,10 @@
 part averages, proofs/sampled, proofs/sampled_tips, proofs/walk
 
 import random
-import ./alike { Roster, Mix }
-import ./pricing { Book, Cents, Menu }
+import ./alike { Mix, Roster }
 import ./bounds
 import ./pooling
+import ./pricing { Book, Cents, Menu }
 import ./problem { Problem }
 import ./rounding { Fractions }
 
