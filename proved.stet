@@ -20,6 +20,13 @@ pub fn split_with_tool(diners: Int, bill: Int, options: Options) -> Split {
     }
   }
 
+  // These two only make the next claim quicker to prove.
+  claim before pricing.ask(_, _) {
+    every group: List<Bool> { Tool.price(group) never called or pricing.ask(group) called }
+  }
+
+  claim before pricing.ask(group, _) { pricing.ask(group) never called }
+
   // It's never asked about a subgroup twice, about everyone or no one, or after it has refused.
   claim before Tool.price(group) { Tool.price(group) never called }
   claim before Tool.price(group) { pricing.is_subgroup(group, diners) }
