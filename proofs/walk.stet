@@ -67,7 +67,6 @@ proof fn next_joins(kinds: [Int], order: [Int], place: Int) {
 
   has_each_diner_once(order)
   alike.joining(kinds, first_to_join(order, place), diner)
-  prove group == first_to_join(order, place).with_item_at(diner, true)
   alike.first_is_like(kinds, group)
   prove group[diner] and group[order[order.size - 1]] == (place == order.size - 1)
 }
@@ -107,29 +106,6 @@ proof fn totals_stay(
 
   prove every diner, total in totals {
     total == total_added(larger, kinds, bill, seed, kinds.size, orders, diner)
-  } by {
-    total_stays(smaller, larger, kinds, bill, seed, orders, diner)
-  }
-}
-
-proof fn total_stays(
-  smaller: Menu,
-  larger: Menu,
-  kinds: [Int],
-  bill: Int,
-  seed: u64,
-  orders: Int,
-  diner: Int,
-) {
-  require kinds.size <= Size.max_items(), pricing.is_part_of(smaller, larger)
-  require are_priced(smaller, kinds, seed, kinds.size, orders)
-  decreases max(orders, 0)
-
-  claim total_added(larger, kinds, bill, seed, kinds.size, orders, diner)
-    == total_added(smaller, kinds, bill, seed, kinds.size, orders, diner)
-
-  if orders > 0 {
-    total_stays(smaller, larger, kinds, bill, seed, orders - 1, diner)
   }
 }
 
