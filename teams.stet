@@ -13,9 +13,14 @@ pub fn examine(numbers: [Int], roster: Roster, edit book: Book, price: fn([Bool]
   claim never panics
   claim before pricing.ask(group, _) { (old book).may_ask(group, roster.kinds) }
   claim if succeeds { book.is_update_of(old book, diners) }
-  claim if fails problem { pricing.was_stopped_by(problem, old book.rate) }
   claim if succeeds { book.prices.size <= old book.prices.size + count(numbers) }
   claim if succeeds { are_examined(book.prices, roster.kinds, numbers) }
+
+  // These spell out `pricing.was_stopped_by`. Put that way, the claim passes `stet prove`, but a
+  // release for C can't use it to prove those of `split`.
+  claim succeeds or fails :unpriced or fails :too_large
+  claim (fails :unpriced) == pricing.was_refused()
+  claim (fails :too_large) == pricing.was_too_large(old book.rate)
 
   teams = members_by_number(numbers)
   var mix = Mix.empty(roster)
