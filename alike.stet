@@ -78,27 +78,28 @@ pub fn Mix.add(edit self, roster: Roster, kind: Int) {
   @counts[kind] += 1
 }
 
-// Becomes the mix of these diners.
-pub fn Mix.set_to(edit self, roster: Roster, members: [Int]) {
-  spec diners = roster.kinds.size
-  proved require @counts.size == diners, @first.size == diners
+// Returns the mix of these diners.
+pub fn Mix.of_members(roster: Roster, members: [Int]) -> Mix {
+  spec kinds = roster.kinds
+  spec diners = kinds.size
   proved require members.all_distinct(diner => diner),
     every diner in members { 0 <= diner < diners }
 
   claim never panics
-  claim @is_for(roster.kinds) and @counts == mix_of(roster.kinds, group_of(diners, members))
+  claim result.is_for(kinds) and result.counts == mix_of(kinds, group_of(diners, members))
 
-  @clear()
-  proof nobody_comes_first(roster.kinds, @counts, group_of(diners, members[..0]))
+  var mix = Mix.empty(roster)
+  proof nobody_comes_first(kinds, mix.counts, group_of(diners, members[..0]))
   for done, diner in members {
-    invariant @is_for(roster.kinds)
-      and @counts == mix_of(roster.kinds, group_of(diners, members[..done]))
+    invariant mix.is_for(kinds) and mix.counts == mix_of(kinds, group_of(diners, members[..done]))
 
     spec group = group_of(diners, members[..done])
-    proof joining(roster.kinds, group, diner)
+    proof joining(kinds, group, diner)
     prove group_of(diners, members[..done + 1]) == group.with_item_at(diner, true)
-    @add(roster, roster.kinds[diner])
+    mix.add(roster, roster.kinds[diner])
   }
+
+  mix
 }
 
 // Goes on to the next mix as an odometer would, with the lowest kind turning fastest. With no

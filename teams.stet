@@ -23,11 +23,9 @@ pub fn examine(numbers: [Int], roster: Roster, edit book: Book, price: fn([Bool]
   claim (fails :too_large) == pricing.was_too_large(old book.rate)
 
   teams = members_by_number(numbers)
-  var mix = Mix.empty(roster)
   for number, members in teams {
     invariant book.is_update_of(old book, diners)
     invariant book.prices.size + _rest.size() <= old book.prices.size + teams.size
-    invariant mix.is_for(roster.kinds)
     invariant every earlier in numbers {
       _rest.has(earlier) or is_examined(book.prices, roster.kinds, team_of(numbers, earlier))
     }
@@ -37,7 +35,7 @@ pub fn examine(numbers: [Int], roster: Roster, edit book: Book, price: fn([Bool]
     // A team of everyone pays the bill, so it has nothing to ask or to save.
     if members.size == numbers.size { continue }
 
-    mix.set_to(roster, members)
+    mix = Mix.of_members(roster, members)
     proof alike.first_is_like(roster.kinds, team_of(numbers, number))
     _ = book.look_up(mix.first, price)
   }
