@@ -34,12 +34,7 @@ the real bill.
 - Any difference between the bill and the menu that isn't given as `tip` falls evenly on all the
   diners in exact mode, even one who ordered nothing. In sampled mode it falls on whoever joins last
   in each order, which is only roughly even.
-- A subgroup's saving is measured against the rounded shares, so one cent of rounding can be enough
-  to list it, unless the least saving is more than that.
 - Subgroups with equal savings are listed in the order in which they were priced.
-- Every option is checked on every call, even one that the group's size leaves unused. The problem
-  names the first that's bad of `diners`, `bill`, `exact_up_to`, `orders`, `tip`, `least_saving`,
-  `labels` and `teams`.
 - An exact split counts through the mixes like an odometer. Diner 0's label turns fastest, and the
   others follow in the order in which they first appear, so the labels' values don't affect it.
 - A problem keeps its number in C when others are added, and its message is true of every way in

@@ -13,8 +13,8 @@ build() {
 # Runs the program under a heading of README.md, just as it's shown. It has to print what this
 # function is given as input, and leave no memory behind.
 run_example() {
-  awk -v heading="## $1" '
-    /^## / { in_section = $0 == heading }
+  awk -v heading="$1" '
+    /^##+ / { in_section = $0 == heading }
     in_code && /^```/ { exit }
     in_code { print }
     in_section && /^```c$/ { in_code = 1 }
@@ -25,13 +25,14 @@ run_example() {
   diff - dist/example.out
 }
 
-run_example "Using it" <<'END'
-1680
-1680
-600
+run_example "## Splitting a bill" <<'END'
+Diner 0 pays 2800.
+Diner 1 pays 1600.
+Diner 2 pays 1600.
+Diners 1 2 would save 200 by themselves.
 END
 
-run_example "Running out of memory" <<'END'
+run_example "### Running out of memory" <<'END'
 1680
 1680
 600
